@@ -1,0 +1,71 @@
+// Who is calling, and which rows they may reach. A statement takes each table from one of these
+// functions. Everyone works for one company, so anyone who's signed in may read every dialect.
+
+import json { Json }
+import keys
+import sql { Row }
+import server/auth
+import server/http { SignedIn, Staff }
+import server/row_ids { Id }
+import server/tables
+import server/verbs
+
+// ## Callers
+
+// In order of rank, since the library knows a role by its number.
+pub type Role = linguist | lead | admin
+pub Role is Json
+pub Role is Row
+
+// A handler takes one of these first. Each also lets in the roles above it.
+pub type Linguist = SignedIn<Text>
+pub type Lead = verbs.HasRole<Text, 1>
+pub type Admin = Staff<Text>
+
+expect Int(Role.lead) == 1
+
+// The first migration adds this account.
+const admin_id: Str = "1"
+
+data TokenOwner is Row { id: Int, role: Role }
+
+// The admin's token is a setting. Every other is stored, as its hash.
+pub fn sign_in(request: http.SignInRequest, admin_token: keys.Key) -> auth.SignIn<Text> {
+  proof = auth.verify_key("ADMIN_TOKEN", request.bearer(), admin_token) catch e {
+    return auth.key_unavailable(e)
+  }
+
+  if proof is not none {
+    return auth.by_proof_lookup(proof, _ => :found(copy admin_id, Int(Role.admin)))
+  }
+
+  auth.by_hash(request.bearer(), hash => {
+    owner = Accounts.whole().find_by_token<TokenOwner>("token_hash", hash) else return :unknown
+    :found("{owner.id}", Int(owner.role))
+  })
+}
+
+// ## Tables
+
+pub type Accounts {}
+
+Accounts is tables.OfMember {
+  name = "account"
+  member_column = "id"
+}
+
+pub fn accounts(admin: Admin) -> sql.Writable<Accounts, sql.Everyone> {
+  Accounts.whole().for_staff(admin)
+}
+
+pub type Dialects {}
+Dialects is tables.Shared { name = "dialect" }
+
+pub Dialects is row_ids.Table {
+  Key = Int
+  fn column() -> row_ids.Column { Dialects.whole().ids_in("id") }
+}
+
+pub fn dialects() -> sql.Rows<Dialects> { Dialects.rows().read_only() }
+
+pub fn dialects_to_add(_: Lead) -> sql.Writable<Dialects, sql.Everyone> { Dialects.rows() }
