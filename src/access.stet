@@ -1,10 +1,12 @@
 // Who is calling, and which rows they may reach. A statement takes each table from one of these
 // functions. Everyone works for one company, so anyone who's signed in may read every dialect.
 
+import error
 import json { Json }
 import keys
 import sql { Row }
 import server/auth
+import server/db { Tx }
 import server/http { SignedIn, Staff }
 import server/row_ids { Id }
 import server/tables
@@ -68,4 +70,41 @@ pub Dialects is row_ids.Table {
 
 pub fn dialects() -> sql.Rows<Dialects> { Dialects.rows().read_only() }
 
-pub fn dialects_to_add(_: Lead) -> sql.Writable<Dialects, sql.Everyone> { Dialects.rows() }
+// Shows that this transaction holds a dialect's lock. A write to any of the dialect's rows needs
+// one, so its writers take turns, and what one has read stays true until it commits.
+pub check Editing { pub dialect_id: Id<Dialects>, pub revision: Int }
+
+data Revised is Row { id: Id<Dialects>, revision: Int }
+
+// Waits for the dialect's lock, and gives it its next revision.
+pub fn begin_edit(edit tx: Tx, id: Id<Dialects>) -> Editing {
+  revised = error.found(
+    tx.execute_one<Revised>(
+      "update {Dialects.rows()} set revision = revision + 1 where id = {id} returning *"
+    )
+  )
+  Editing { dialect_id: revised.id, revision: revised.revision }
+}
+
+// Adds an empty dialect, which nobody else sees until the commit.
+pub fn begin_dialect(_: Lead, edit tx: Tx, name: Str) -> Editing {
+  added = tx.execute_one<Revised>(
+    "insert into {Dialects.rows()} (name) values ({name}) on conflict (name) do nothing returning *"
+  ) else fail error.conflict("Another dialect has that name.", code: "name_taken")
+  Editing { dialect_id: added.id, revision: added.revision }
+}
+
+pub type Sounds {}
+
+Sounds is tables.Shared {
+  name = "sound"
+  fixed = ["dialect_id", "symbol"]
+}
+
+pub fn sounds(dialect_id: Id<Dialects>) -> sql.Rows<Sounds> {
+  Sounds.rows().where("dialect_id = {dialect_id}").read_only()
+}
+
+pub fn Editing.sounds(self, _: Lead) -> sql.Writable<Sounds, sql.Everyone> {
+  Sounds.rows().where("dialect_id = {@dialect_id}")
+}

@@ -31,5 +31,14 @@ pub Migrations is db.Schema {
           revision bigint not null default 1)
         """,
     ),
+    db.step(
+      "create_sound",
+      """
+        create table sound (
+          dialect_id bigint not null references dialect,
+          symbol text collate "C" not null,
+          primary key (dialect_id, symbol))
+        """,
+    ),
   ]
 }

@@ -1,4 +1,4 @@
-// The routes for dialects.
+// The routes for dialects and their inventories.
 import error
 import json { Json }
 import sql { Row }
@@ -7,29 +7,63 @@ import server/http { Created }
 import server/owned
 import server/row_ids { Id }
 import server/verbs { Verbs }
-import ./access { Dialects, Lead, Linguist }
+import ./access { Dialects, Editing, Lead, Linguist }
+import ./phones { Symbol }
 
 pub fn add_routes(edit router: http.Router<Text>) {
   router.read("GET /dialects", list_dialects)
   router.change("POST /dialects", add_dialect)
+  router.query("GET /dialects/:id", show_dialect)
+  router.change("POST /dialects/:id/sounds", add_sounds)
 }
 
 type Name = Text where 1 <= it.char_count() <= 100 and not it.is_blank()
 
-data Summary is Json, Row { id: Id<Dialects>, name: Text, revision: Int }
+pub data Summary is Json, Row { id: Id<Dialects>, name: Text, revision: Int }
 
 fn list_dialects(_: Linguist, paging: owned.Wanted<100>) -> Page<Summary> {
   db.page<Summary>(access.dialects(), "id", paging.page())
 }
 
-data NewDialect is Json { name: Name }
+data Dialect is Json { id: Id<Dialects>, name: Text, revision: Int, sounds: List<Symbol> }
 
-fn add_dialect(lead: Lead, edit tx: Tx, new: NewDialect) -> Created<Summary> {
-  Created(
-    tx.execute_one<Summary>("""
-      insert into {access.dialects_to_add(lead)} (name) values ({new.name})
-      on conflict (name) do nothing returning *
-      """)
-      else fail error.conflict("Another dialect has that name.", code: "name_taken")
-  )
+fn show_dialect(_: Linguist, edit tx: Tx, id: Id<Dialects>) -> Dialect { load(edit tx, id) }
+
+fn load(edit tx: Tx, id: Id<Dialects>) -> Dialect {
+  found = find(edit tx, id)
+  Dialect { id, name: found.name, revision: found.revision, sounds: inventory(edit tx, id) }
+}
+
+// Fails with 404 if there's no such dialect.
+pub fn find(edit tx: Tx, id: Id<Dialects>) -> Summary {
+  error.found(tx.find<Summary>(access.dialects(), id))
+}
+
+pub fn inventory(edit tx: Tx, id: Id<Dialects>) -> List<Symbol> {
+  tx.all<Symbol>("select symbol from {access.sounds(id)} order by symbol")
+}
+
+type Symbols = List<Symbol> where it.size <= 1000
+data NewDialect is Json { name: Name, sounds: Symbols = [] }
+
+fn add_dialect(lead: Lead, edit tx: Tx, new: NewDialect) -> Created<Dialect> {
+  editing = access.begin_dialect(lead, edit tx, new.name)
+  save_sounds(lead, edit tx, editing, new.sounds)
+  Created(load(edit tx, editing.dialect_id))
+}
+
+data NewSounds is Json { sounds: Symbols }
+
+fn add_sounds(lead: Lead, edit tx: Tx, id: Id<Dialects>, new: NewSounds) -> Dialect {
+  editing = access.begin_edit(edit tx, id)
+  save_sounds(lead, edit tx, editing, new.sounds)
+  load(edit tx, id)
+}
+
+data SoundRow is Row { dialect_id: Id<Dialects>, symbol: Symbol }
+
+// Adds those that the inventory lacks.
+pub fn save_sounds(lead: Lead, edit tx: Tx, editing: Editing, symbols: [Symbol]) {
+  rows = symbols.map(symbol => SoundRow { dialect_id: editing.dialect_id, symbol })
+  _ = tx.insert_all(editing.sounds(lead), rows, on_conflict: "do nothing")
 }

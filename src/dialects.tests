@@ -15,3 +15,19 @@ test "only a lead adds a dialect, under a name of its own" {
     expect ann.get("/dialects").json_at("items") == `[{"id":1,"name":"Boston","revision":1}]`
   })
 }
+
+test "only a lead adds sounds, and an inventory has each once" {
+  with_server(() => {
+    (ann, lee) = (add_linguist(), add_lead())
+    _ = lee.post("/dialects", `{"name":"Boston","sounds":["t","ã","t"]}`)
+    _ = lee.post("/dialects", `{"name":"Leeds","sounds":["ʊ"]}`)
+    more = `{"sounds":["k","a\u0303"]}`
+    expect ann.post("/dialects/1/sounds", more).status() == 403
+    expect lee.post("/dialects/3/sounds", more).status() == 404
+    expect lee.post("/dialects/1/sounds", `{"sounds":["ˈa"]}`).status() == 400
+    expect lee.post("/dialects/1/sounds", more).status() == 200
+    expect ann.get("/dialects/1").body
+      == `{"id":1,"name":"Boston","revision":2,"sounds":["k","t","ã"]}`
+    expect ann.get("/dialects/2").json_at("sounds") == `["ʊ"]`
+  })
+}
