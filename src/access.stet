@@ -108,3 +108,23 @@ pub fn sounds(dialect_id: Id<Dialects>) -> sql.Rows<Sounds> {
 pub fn Editing.sounds(self, _: Lead) -> sql.Writable<Sounds, sql.Everyone> {
   Sounds.rows().where("dialect_id = {@dialect_id}")
 }
+
+pub type Words {}
+
+Words is tables.Shared {
+  name = "word"
+  fixed = ["dialect_id", "spelling"]
+}
+
+pub Words is row_ids.Table {
+  Key = Int
+  fn column() -> row_ids.Column { Words.whole().ids_in("id") }
+}
+
+pub fn words(dialect_id: Id<Dialects>) -> sql.Rows<Words> {
+  Words.rows().where("dialect_id = {dialect_id}").read_only()
+}
+
+pub fn Editing.words(self) -> sql.Writable<Words, sql.Everyone> {
+  Words.rows().where("dialect_id = {@dialect_id}")
+}

@@ -1,5 +1,6 @@
 // The tables, and the rules that the database itself keeps.
 import server/db
+import server/db_rules
 import server/idempotency_sql
 
 pub type Migrations {}
@@ -38,6 +39,28 @@ pub Migrations is db.Schema {
           dialect_id bigint not null references dialect,
           symbol text collate "C" not null,
           primary key (dialect_id, symbol))
+        """,
+    ),
+    db.step(
+      "create_word",
+      """
+        create table word (
+          id bigserial primary key,
+          dialect_id bigint not null references dialect,
+          spelling text collate "C" not null,
+          pronunciations text[] not null,
+          constraint word_has_pronunciation check (cardinality(pronunciations) >= 1),
+          unique (dialect_id, spelling));
+        create index word_by_dialect on word (dialect_id, id)
+        """,
+    ),
+    db_rules.always(
+      "word_uses_inventory",
+      "word",
+      """
+        string_to_array(
+          replace(replace(array_to_string(pronunciations, ' '), 'ˈ', ''), 'ˌ', ''), ' '
+        ) <@ array(select symbol from sound where dialect_id = word.dialect_id)
         """,
     ),
   ]

@@ -12,10 +12,13 @@ import ./access { Role }
 import ./accounts
 import ./database
 import ./dialects
+import ./errors
+import ./words
 
 fn add_routes(edit router: http.Router<Text>) {
   accounts.add_routes(edit router)
   dialects.add_routes(edit router)
+  words.add_routes(edit router)
   router.health("/healthz", () => true)
 }
 
@@ -48,7 +51,7 @@ pub fn main() {
         port,
         http_config,
         request => access.sign_in(request, admin_token),
-        http.json_errors,
+        errors.respond,
         add_routes,
       )
     }

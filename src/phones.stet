@@ -86,3 +86,10 @@ pub fn Pronunciation.unknown_symbol(self, inventory: [Symbol]) -> Symbol? {
 
   @phones.map(phone => phone.symbol).first_where(symbol => not inventory.has(symbol))
 }
+
+// Folds identical variants together, each into the first of them.
+pub fn fold(variants: [Pronunciation]) -> List<Pronunciation> {
+  var folded = List<Pronunciation>()
+  for variant in variants { _ = folded.push_unique(variant) }
+  folded
+}

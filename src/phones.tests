@@ -39,3 +39,5 @@ test "a pronunciation reads back from the text that's saved" (tokens: List<(Stre
 
 expect said("k ˈæ t").unknown_symbol(symbols("t k æ")) is none
 expect said("k ˈæ t").unknown_symbol(symbols("t k a")) == symbol("æ")
+
+expect fold([said("b"), said("a"), said("ˈa"), said("b")]) == [said("b"), said("a"), said("ˈa")]

@@ -1,8 +1,9 @@
 // Helpers for the tests that run the real server beside an empty database.
 import json
 import keys { FakeKeys }
-import server/db { Schema }
-import server/scenarios { TestClient, as_user }
+import sql
+import server/db { Db, Schema }
+import server/scenarios { Reply, TestClient, as_user }
 import server/test_db
 import ./database
 import ./main
@@ -31,3 +32,40 @@ fn add_account(name: Str, role: Str) -> TestClient {
 
 pub fn add_linguist(name: Str = "ann") -> TestClient { add_account(name, "linguist") }
 pub fn add_lead(name: Str = "lee") -> TestClient { add_account(name, "lead") }
+
+// `sounds` has spaces between its symbols. Dialects are numbered from 1, and so are words.
+pub fn add_dialect(lead: TestClient, name: Str, sounds: Str) {
+  body = json.object().put("name", name).put("sounds", sounds.words().list()).finish()
+  expect lead.post("/dialects", body).status() == 201
+}
+
+// `variants` has commas between its pronunciations.
+pub fn post_word(client: TestClient, spelling: Str, variants: Str, dialect: Int = 1) -> Reply {
+  body = json.object().put("spelling", spelling).put("pronunciations", variants.split(',').list())
+  client.post("/dialects/{dialect}/words", body.finish())
+}
+
+// Adds entries such as "on: ˈɑ n, ˈɔ n".
+pub fn add_words(client: TestClient, entries: [Str], dialect: Int = 1) {
+  for entry in entries {
+    (spelling, variants) = entry.cut(':')
+    expect post_word(client, spelling, variants else "", dialect).status() == 201
+  }
+}
+
+data Entry is json.Json { spelling: Text, pronunciations: List<Text> }
+
+// Returns a dialect's entries, in the form that `add_words` takes.
+pub fn listed_words(client: TestClient, dialect: Int = 1) -> List<Text> {
+  json.decode<List<Entry>>(client.get("/dialects/{dialect}/words").json_at("items"))
+    .map(entry => "{entry.spelling}: {entry.pronunciations.join(", ")}")
+}
+
+// Sends a write past the server, and returns the database's reason for refusing it.
+pub fn database_refusal(statement: Sql) -> Text {
+  with db.Pool = db.new_pool(), Db = test_db.of_scene() {
+    _ = db.execute(db.unchecked(statement)) catch e { return e.operator_message() }
+  }
+
+  "it wasn't refused"
+}

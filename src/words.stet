@@ -1,0 +1,106 @@
+// The routes for a dialect's entries. Each is a word, with its variant pronunciations in order.
+import error
+import json { Json }
+import sql { Row }
+import unicode
+import server/db { Page, Tx }
+import server/http { Created }
+import server/owned
+import server/row_ids { Id }
+import server/verbs { Verbs }
+import ./access { Dialects, Linguist, Words }
+import ./dialects
+import ./errors
+import ./phones { Pronunciation, Symbol }
+
+pub fn add_routes(edit router: http.Router<Text>) {
+  router.query("GET /dialects/:dialect_id/words", list_words)
+  router.change("POST /dialects/:dialect_id/words", add_word)
+  router.query("GET /dialects/:dialect_id/words/:id", show_word)
+  router.change("DELETE /dialects/:dialect_id/words/:id", delete_word)
+}
+
+const max_spelling_chars = 200
+const max_variants = 20
+
+// It's kept in Unicode's form NFC. Case counts, since "Polish" isn't said as "polish" is.
+pub type Spelling { text: Text }
+pub Spelling is Equal
+
+pub Spelling is Shown {
+  fn text(self) -> Text { @text }
+}
+
+pub Spelling is FromText {
+  misfit = "must be 1 to 200 characters, and not blank"
+
+  fn read(text: Str) -> Spelling? {
+    composed = unicode.nfc(unicode.trim(text))
+    if 1 <= composed.char_count() <= max_spelling_chars {
+      Spelling { text: composed }
+    } else {
+      none
+    }
+  }
+
+  fn read_saved(text: Str) -> Spelling? { Spelling { text } }
+}
+
+pub data Word is Json, Row {
+  id: Id<Words>,
+  spelling: Spelling,
+  pronunciations: List<Pronunciation>,
+}
+
+Word is row_ids.Searchable { skip pronunciations }  // They're part of the word's own row.
+
+data Filter is http.Query { spelling: Spelling? = none }
+
+fn list_words(
+  _: Linguist,
+  edit tx: Tx,
+  dialect_id: Id<Dialects>,
+  filter: Filter,
+  paging: owned.Wanted<1000>,
+) -> Page<Word> {
+  _ = dialects.find(edit tx, dialect_id)
+  var rows = access.words(dialect_id)
+  if filter.spelling is some(spelling) { rows = rows.where("spelling = {spelling}") }
+  tx.page<Word>(rows, "id", paging.page())
+}
+
+fn show_word(_: Linguist, edit tx: Tx, dialect_id: Id<Dialects>, id: Id<Words>) -> Word {
+  find(edit tx, dialect_id, id)
+}
+
+// Fails with 404 if the dialect has no such word.
+pub fn find(edit tx: Tx, dialect_id: Id<Dialects>, id: Id<Words>) -> Word {
+  error.found(tx.find<Word>(access.words(dialect_id), id))
+}
+
+type Variants = List<Pronunciation> where 1 <= it.size <= max_variants
+data NewWord is Json { spelling: Spelling, pronunciations: Variants }
+
+fn add_word(_: Linguist, edit tx: Tx, dialect_id: Id<Dialects>, new: NewWord) -> Created<Word> {
+  editing = access.begin_edit(edit tx, dialect_id)
+  check_sounds(new.pronunciations, dialects.inventory(edit tx, dialect_id))
+  Created(
+    tx.execute_one<Word>("""
+      insert into {editing.words()} (dialect_id, spelling, pronunciations)
+      values ({dialect_id}, {new.spelling}, {phones.fold(new.pronunciations)}::text[])
+      on conflict (dialect_id, spelling) do nothing returning *
+      """)
+      else fail error.conflict("The dialect already has that word.", code: "word_exists")
+  )
+}
+
+fn check_sounds(variants: [Pronunciation], inventory: [Symbol]) {
+  for variant in variants {
+    if variant.unknown_symbol(inventory) is some(symbol) { fail errors.unknown_sound(symbol) }
+  }
+}
+
+fn delete_word(_: Linguist, edit tx: Tx, dialect_id: Id<Dialects>, id: Id<Words>) {
+  editing = access.begin_edit(edit tx, dialect_id)
+  tx.must_change("delete from {editing.words()} where id = {id}")
+}

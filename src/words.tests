@@ -1,0 +1,64 @@
+import keys
+import server/scenarios
+import ./scenes {
+  add_dialect, add_lead, add_linguist, add_words, database_refusal, listed_words, post_word,
+  with_server,
+}
+
+with scenarios
+with keys.Keys, KeyChecks = scenes.server_keys()
+
+test "a word is added once, found by its spelling and deleted" {
+  with_server(() => {
+    ann = add_linguist()
+    add_dialect(add_lead(), "Boston", "k æ f eɪ t")
+    add_words(ann, ["cat: k ˈæ t", "café: k æ f ˈeɪ, k ˈæ f eɪ, k  æ f ˈeɪ"])
+    expect listed_words(ann) == ["cat: k ˈæ t", "café: k æ f ˈeɪ, k ˈæ f eɪ"]
+    expect post_word(ann, " cafe\u{301}", "k æ f").text_at("code") == "word_exists"
+
+    found = ann.get("/dialects/1/words?spelling=caf%C3%A9")
+    expect found.int_at("items.size") == 1 and found.int_at("items.0.id") == 2
+    expect ann.delete("/dialects/1/words/2").status() == 204
+    expect listed_words(ann) == ["cat: k ˈæ t"]
+  })
+}
+
+test "a word needs a pronunciation, in its own dialect's sounds" {
+  with_server(() => {
+    lee = add_lead()
+    add_dialect(lee, "Boston", "k æ t")
+    add_dialect(lee, "Leeds", "k a t")
+    refused = post_word(lee, "cat", "k ˈæ t, k ˈa t")
+    expect refused.status() == 422 and refused.text_at("code") == "unknown_sound"
+    expect refused.text_at("error") == `The dialect's inventory has no sound "a".`
+    expect post_word(lee, "cat", "").status() == 400
+    expect lee.post("/dialects/1/words", `{"spelling":"cat","pronunciations":[]}`).status() == 400
+    expect listed_words(lee).is_empty()
+  })
+}
+
+test "a word can't be reached through another dialect" {
+  with_server(() => {
+    lee = add_lead()
+    for name in ["Boston", "Leeds"] { add_dialect(lee, name, "k æ t") }
+    add_words(lee, ["cat: k ˈæ t"])
+    expect lee.get("/dialects/2/words/1").status() == 404
+    expect lee.delete("/dialects/2/words/1").status() == 404
+    expect lee.get("/dialects/3/words").status() == 404
+    expect lee.get("/dialects/1/words/1").text_at("spelling") == "cat"
+  })
+}
+
+test "the database itself keeps each word pronounced, and within its inventory" {
+  with_server(() => {
+    lee = add_lead()
+    add_dialect(lee, "Boston", "k æ t")
+    add_dialect(lee, "Leeds", "k a t")
+    add_words(lee, ["cat: k ˈæ t"])
+    emptied = database_refusal("update word set pronunciations = array[]::text[]")
+    expect emptied.contains("word_has_pronunciation")
+    foreign = database_refusal("update word set pronunciations = array['k ˈa t']")
+    expect foreign.contains("word_uses_inventory")
+    expect database_refusal("delete from sound where symbol = 'æ'").contains("word_uses_inventory")
+  })
+}
