@@ -53,6 +53,15 @@ pub fn add_words(client: TestClient, entries: [Str], dialect: Int = 1) {
   }
 }
 
+pub fn add_variant(client: TestClient, word: Int, variant: Str) -> Reply {
+  body = json.object().put("pronunciation", variant).finish()
+  client.post("/dialects/1/words/{word}/pronunciations", body)
+}
+
+pub fn delete_variant(client: TestClient, word: Int, variant: Str) -> Reply {
+  client.delete("/dialects/1/words/{word}/pronunciations?pronunciation={variant.percent_encode()}")
+}
+
 data Entry is json.Json { spelling: Text, pronunciations: List<Text> }
 
 // Returns a dialect's entries, in the form that `add_words` takes.

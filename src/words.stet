@@ -6,9 +6,10 @@ import unicode
 import server/db { Page, Tx }
 import server/http { Created }
 import server/owned
+import server/row
 import server/row_ids { Id }
 import server/verbs { Verbs }
-import ./access { Dialects, Linguist, Words }
+import ./access { Dialects, Editing, Linguist, Words }
 import ./dialects
 import ./errors
 import ./phones { Pronunciation, Symbol }
@@ -18,6 +19,8 @@ pub fn add_routes(edit router: http.Router<Text>) {
   router.change("POST /dialects/:dialect_id/words", add_word)
   router.query("GET /dialects/:dialect_id/words/:id", show_word)
   router.change("DELETE /dialects/:dialect_id/words/:id", delete_word)
+  router.change("POST /dialects/:dialect_id/words/:id/pronunciations", add_variant)
+  router.change("DELETE /dialects/:dialect_id/words/:id/pronunciations", delete_variant)
 }
 
 const max_spelling_chars = 200
@@ -103,4 +106,52 @@ fn check_sounds(variants: [Pronunciation], inventory: [Symbol]) {
 fn delete_word(_: Linguist, edit tx: Tx, dialect_id: Id<Dialects>, id: Id<Words>) {
   editing = access.begin_edit(edit tx, dialect_id)
   tx.must_change("delete from {editing.words()} where id = {id}")
+}
+
+data NewVariant is Json { pronunciation: Pronunciation }
+
+fn add_variant(
+  _: Linguist,
+  edit tx: Tx,
+  dialect_id: Id<Dialects>,
+  id: Id<Words>,
+  new: NewVariant,
+) -> Word {
+  editing = access.begin_edit(edit tx, dialect_id)
+  word = find(edit tx, dialect_id, id)
+  check_sounds([new.pronunciation], dialects.inventory(edit tx, dialect_id))
+  variants = phones.fold(word.pronunciations + [new.pronunciation])
+  if variants.size > max_variants {
+    fail error.conflict("A word may have {max_variants} pronunciations.", code: "too_many")
+  }
+
+  save_variants(edit tx, editing, id, variants)
+}
+
+data WhichVariant is http.Query { pronunciation: Pronunciation }
+
+fn delete_variant(
+  _: Linguist,
+  edit tx: Tx,
+  dialect_id: Id<Dialects>,
+  id: Id<Words>,
+  which: WhichVariant,
+) -> Word {
+  editing = access.begin_edit(edit tx, dialect_id)
+  word = find(edit tx, dialect_id, id)
+  if not word.pronunciations.has(which.pronunciation) { fail error.not_found() }
+  kept = word.pronunciations.filter(variant => variant != which.pronunciation)
+  if kept.is_empty() {
+    fail error.conflict("That's the word's last pronunciation.", code: "last_pronunciation")
+  }
+
+  save_variants(edit tx, editing, id, kept)
+}
+
+fn save_variants(edit tx: Tx, editing: Editing, id: Id<Words>, variants: [Pronunciation]) -> Word {
+  row.required(
+    tx.execute_one<Word>(
+      "update {editing.words()} set pronunciations = {variants}::text[] where id = {id} returning *"
+    )
+  )
 }

@@ -1,4 +1,5 @@
 import keys
+import tasks
 import server/scenarios
 import ./scenes {
   add_dialect, add_lead, add_linguist, add_words, database_refusal, listed_words, post_word,
@@ -60,5 +61,43 @@ test "the database itself keeps each word pronounced, and within its inventory" 
     foreign = database_refusal("update word set pronunciations = array['k ˈa t']")
     expect foreign.contains("word_uses_inventory")
     expect database_refusal("delete from sound where symbol = 'æ'").contains("word_uses_inventory")
+  })
+}
+
+test "variants come and go, apart from the last" {
+  with_server(() => {
+    ann = add_linguist()
+    add_dialect(add_lead(), "Boston", "ɑ ɔ n")
+    add_words(ann, ["on: ˈɑ n"])
+    for _ in 0..2 { expect scenes.add_variant(ann, 1, "ˈɔ n").status() == 200 }
+    expect scenes.add_variant(ann, 1, "ˈo n").text_at("code") == "unknown_sound"
+    expect listed_words(ann) == ["on: ˈɑ n, ˈɔ n"]
+
+    expect scenes.delete_variant(ann, 1, "ɑ n").status() == 404
+    expect scenes.delete_variant(ann, 1, "ˈɑ n").status() == 200
+    expect scenes.delete_variant(ann, 1, "ˈɔ n").text_at("code") == "last_pronunciation"
+    expect listed_words(ann) == ["on: ˈɔ n"]
+  })
+}
+
+test "a word has at most 20 variants" {
+  with_server(() => {
+    lee = add_lead()
+    add_dialect(lee, "Boston", "a")
+    variants = List.filled_by(21, i => "a ".repeat(i + 1))
+    expect post_word(lee, "ah", variants.join(",")).status() == 400
+    expect post_word(lee, "ah", variants[..20].join(",")).status() == 201
+    expect scenes.add_variant(lee, 1, variants[20]).text_at("code") == "too_many"
+  })
+}
+
+test "when two linguists each delete one of a word's two variants, one stays" {
+  with_server(() => {
+    (linguists, variants) = ([add_linguist("ann"), add_linguist("bo")], ["ˈɑ n", "ˈɔ n"])
+    add_dialect(add_lead(), "Boston", "ɑ ɔ n")
+    add_words(linguists[0], ["on: ˈɑ n, ˈɔ n"])
+    statuses = tasks.map_index(2, i => scenes.delete_variant(linguists[i], 1, variants[i]).status())
+    expect statuses.sorted() == [200, 409]
+    expect listed_words(linguists[0]) == ["on: {variants[if statuses[0] == 200 { 1 } else { 0 }]}"]
   })
 }
