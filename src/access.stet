@@ -29,6 +29,14 @@ expect Int(Role.lead) == 1
 // The first migration adds this account.
 const admin_id: Str = "1"
 
+pub fn account_id(caller: Linguist) -> Int {
+  caller.id.to_int() else panic("sign_in gives each caller their account's number")
+}
+
+pub fn may_unlock(caller: Linguist, locked_by: Int) -> Bool {
+  caller.role >= Int(Role.lead) or account_id(caller) == locked_by
+}
+
 data TokenOwner is Row { id: Int, role: Role }
 
 // The admin's token is a setting. Every other is stored, as its hash.

@@ -63,5 +63,12 @@ pub Migrations is db.Schema {
         ) <@ array(select symbol from sound where dialect_id = word.dialect_id)
         """,
     ),
+    db.step("add_word_lock", "alter table word add locked_by bigint references account"),
+    db_rules.on_update(
+      "locked_word_is_unchanged",
+      "word",
+      "old.locked_by is null or new.pronunciations = old.pronunciations",
+    ),
+    db_rules.on_delete("locked_word_is_kept", "word", "old.locked_by is null"),
   ]
 }

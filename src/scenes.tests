@@ -62,6 +62,10 @@ pub fn delete_variant(client: TestClient, word: Int, variant: Str) -> Reply {
   client.delete("/dialects/1/words/{word}/pronunciations?pronunciation={variant.percent_encode()}")
 }
 
+pub fn lock(client: TestClient, word: Int) {
+  expect client.put("/dialects/1/words/{word}/lock", "").status() == 200
+}
+
 data Entry is json.Json { spelling: Text, pronunciations: List<Text> }
 
 // Returns a dialect's entries, in the form that `add_words` takes.

@@ -21,6 +21,8 @@ pub fn add_routes(edit router: http.Router<Text>) {
   router.change("DELETE /dialects/:dialect_id/words/:id", delete_word)
   router.change("POST /dialects/:dialect_id/words/:id/pronunciations", add_variant)
   router.change("DELETE /dialects/:dialect_id/words/:id/pronunciations", delete_variant)
+  router.change("PUT /dialects/:dialect_id/words/:id/lock", lock)
+  router.change("DELETE /dialects/:dialect_id/words/:id/lock", unlock)
 }
 
 const max_spelling_chars = 200
@@ -53,6 +55,7 @@ pub data Word is Json, Row {
   id: Id<Words>,
   spelling: Spelling,
   pronunciations: List<Pronunciation>,
+  locked_by: Int?,  // The account that locked it by hand, if one has.
 }
 
 Word is row_ids.Searchable { skip pronunciations }  // They're part of the word's own row.
@@ -81,6 +84,12 @@ pub fn find(edit tx: Tx, dialect_id: Id<Dialects>, id: Id<Words>) -> Word {
   error.found(tx.find<Word>(access.words(dialect_id), id))
 }
 
+fn find_unlocked(edit tx: Tx, editing: Editing, id: Id<Words>) -> Word {
+  word = find(edit tx, editing.dialect_id, id)
+  if word.locked_by is not none { fail error.conflict("That word is locked.", code: "locked") }
+  word
+}
+
 type Variants = List<Pronunciation> where 1 <= it.size <= max_variants
 data NewWord is Json { spelling: Spelling, pronunciations: Variants }
 
@@ -105,6 +114,7 @@ fn check_sounds(variants: [Pronunciation], inventory: [Symbol]) {
 
 fn delete_word(_: Linguist, edit tx: Tx, dialect_id: Id<Dialects>, id: Id<Words>) {
   editing = access.begin_edit(edit tx, dialect_id)
+  _ = find_unlocked(edit tx, editing, id)
   tx.must_change("delete from {editing.words()} where id = {id}")
 }
 
@@ -118,7 +128,7 @@ fn add_variant(
   new: NewVariant,
 ) -> Word {
   editing = access.begin_edit(edit tx, dialect_id)
-  word = find(edit tx, dialect_id, id)
+  word = find_unlocked(edit tx, editing, id)
   check_sounds([new.pronunciation], dialects.inventory(edit tx, dialect_id))
   variants = phones.fold(word.pronunciations + [new.pronunciation])
   if variants.size > max_variants {
@@ -138,7 +148,7 @@ fn delete_variant(
   which: WhichVariant,
 ) -> Word {
   editing = access.begin_edit(edit tx, dialect_id)
-  word = find(edit tx, dialect_id, id)
+  word = find_unlocked(edit tx, editing, id)
   if not word.pronunciations.has(which.pronunciation) { fail error.not_found() }
   kept = word.pronunciations.filter(variant => variant != which.pronunciation)
   if kept.is_empty() {
@@ -154,4 +164,24 @@ fn save_variants(edit tx: Tx, editing: Editing, id: Id<Words>, variants: [Pronun
       "update {editing.words()} set pronunciations = {variants}::text[] where id = {id} returning *"
     )
   )
+}
+
+// A word that's already locked keeps its first lock.
+fn lock(caller: Linguist, edit tx: Tx, dialect_id: Id<Dialects>, id: Id<Words>) -> Word {
+  editing = access.begin_edit(edit tx, dialect_id)
+  error.found(tx.execute_one<Word>("""
+    update {editing.words()} set locked_by = coalesce(locked_by, {access.account_id(caller)})
+    where id = {id} returning *
+    """))
+}
+
+fn unlock(caller: Linguist, edit tx: Tx, dialect_id: Id<Dialects>, id: Id<Words>) -> Word {
+  editing = access.begin_edit(edit tx, dialect_id)
+  word = find(edit tx, dialect_id, id)
+  if word.locked_by is some(locker) and not access.may_unlock(caller, locker) {
+    fail error.forbidden("Only a lead, or whoever locked a word, may unlock it.")
+  }
+
+  tx.must_change("update {editing.words()} set locked_by = null where id = {id}")
+  Word { ..word, locked_by: none }
 }

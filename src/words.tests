@@ -101,3 +101,36 @@ test "when two linguists each delete one of a word's two variants, one stays" {
     expect listed_words(linguists[0]) == ["on: {variants[if statuses[0] == 200 { 1 } else { 0 }]}"]
   })
 }
+
+test "a locked word can't be edited or deleted, by a route or past one" {
+  with_server(() => {
+    lee = add_lead()
+    add_dialect(lee, "Boston", "ɑ ɔ n")
+    add_words(lee, ["on: ˈɑ n, ˈɔ n"])
+    scenes.lock(lee, 1)
+    expect scenes.add_variant(lee, 1, "ɑ n").text_at("code") == "locked"
+    expect scenes.delete_variant(lee, 1, "ˈɑ n").text_at("code") == "locked"
+    expect lee.delete("/dialects/1/words/1").text_at("code") == "locked"
+
+    changed = database_refusal("update word set pronunciations = array['n'], locked_by = null")
+    expect changed.contains("locked_word_is_unchanged")
+    expect database_refusal("delete from word").contains("locked_word_is_kept")
+    expect listed_words(lee) == ["on: ˈɑ n, ˈɔ n"]
+  })
+}
+
+test "only a lead, or whoever locked a word, unlocks it" {
+  with_server(() => {
+    (ann, bo, lee) = (add_linguist("ann"), add_linguist("bo"), add_lead())
+    add_dialect(lee, "Boston", "ɑ n")
+    add_words(ann, ["on: ˈɑ n"])
+    for unlocker in [ann, lee] {
+      scenes.lock(ann, 1)
+      scenes.lock(bo, 1)
+      expect bo.get("/dialects/1/words/1").int_at("locked_by") == 2
+      expect bo.delete("/dialects/1/words/1/lock").status() == 403
+      expect unlocker.delete("/dialects/1/words/1/lock").status() == 200
+      expect scenes.add_variant(bo, 1, "ɑ n").status() == 200
+    }
+  })
+}
