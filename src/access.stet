@@ -136,3 +136,23 @@ pub fn words(dialect_id: Id<Dialects>) -> sql.Rows<Words> {
 pub fn Editing.words(self) -> sql.Writable<Words, sql.Everyone> {
   Words.rows().where("dialect_id = {@dialect_id}")
 }
+
+pub type Recordings {}
+
+Recordings is tables.Shared {
+  name = "recording"
+  fixed = ["dialect_id", "word_id", "location"]
+}
+
+pub Recordings is row_ids.Table {
+  Key = Int
+  fn column() -> row_ids.Column { Recordings.whole().ids_in("id") }
+}
+
+pub fn recordings(dialect_id: Id<Dialects>) -> sql.Rows<Recordings> {
+  Recordings.rows().where("dialect_id = {dialect_id}").read_only()
+}
+
+pub fn Editing.recordings(self) -> sql.Writable<Recordings, sql.Everyone> {
+  Recordings.rows().where("dialect_id = {@dialect_id}")
+}

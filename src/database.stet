@@ -70,5 +70,32 @@ pub Migrations is db.Schema {
       "old.locked_by is null or new.pronunciations = old.pronunciations",
     ),
     db_rules.on_delete("locked_word_is_kept", "word", "old.locked_by is null"),
+    db.step(
+      "create_recording",
+      """
+        alter table word add unique (dialect_id, id);
+        drop index word_by_dialect;
+        create table recording (
+          id bigserial primary key,
+          dialect_id bigint not null,
+          word_id bigint not null,
+          location text not null,
+          pronunciation text,
+          needs_check boolean not null default false,
+          constraint unlinked_needs_check check (pronunciation is not null or needs_check),
+          foreign key (dialect_id, word_id) references word (dialect_id, id));
+        create index recording_by_word on recording (word_id);
+        create index recording_by_dialect on recording (dialect_id, id)
+        """,
+    ),
+    db_rules.always(
+      "recording_is_of_a_variant",
+      "recording",
+      """
+        pronunciation is null or exists (
+          select 1 from word
+          where word.id = recording.word_id and recording.pronunciation = any(word.pronunciations))
+        """,
+    ),
   ]
 }

@@ -13,12 +13,14 @@ import ./accounts
 import ./database
 import ./dialects
 import ./errors
+import ./recordings
 import ./words
 
 fn add_routes(edit router: http.Router<Text>) {
   accounts.add_routes(edit router)
   dialects.add_routes(edit router)
   words.add_routes(edit router)
+  recordings.add_routes(edit router)
   router.health("/healthz", () => true)
 }
 

@@ -82,3 +82,16 @@ pub fn database_refusal(statement: Sql) -> Text {
 
   "it wasn't refused"
 }
+
+pub fn post_recording(client: TestClient, word: Int, variant: Str) -> Reply {
+  body = json.object().put("word_id", word).put("pronunciation", variant)
+  client.post("/dialects/1/recordings", body.put("location", "studio/{word}.wav").finish())
+}
+
+data Recording is json.Json { pronunciation: Text?, needs_check: Bool }
+
+// Returns what item recording is linked to, followed by a "?" if it needs another check.
+pub fn listed_recordings(client: TestClient, dialect: Int = 1) -> List<Text> {
+  json.decode<List<Recording>>(client.get("/dialects/{dialect}/recordings").json_at("items"))
+    .map(item => "{item.pronunciation else "nothing"}{if item.needs_check { "?" } else { "" }}")
+}

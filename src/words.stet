@@ -115,6 +115,10 @@ fn check_sounds(variants: [Pronunciation], inventory: [Symbol]) {
 fn delete_word(_: Linguist, edit tx: Tx, dialect_id: Id<Dialects>, id: Id<Words>) {
   editing = access.begin_edit(edit tx, dialect_id)
   _ = find_unlocked(edit tx, editing, id)
+  if tx.one<Int>("select id from {editing.recordings()} where word_id = {id} limit 1") is not none {
+    fail error.conflict("Delete the word's recordings first.", code: "has_recordings")
+  }
+
   tx.must_change("delete from {editing.words()} where id = {id}")
 }
 
@@ -155,6 +159,10 @@ fn delete_variant(
     fail error.conflict("That's the word's last pronunciation.", code: "last_pronunciation")
   }
 
+  tx.execute("""
+    update {editing.recordings()} set pronunciation = null, needs_check = true
+    where word_id = {id} and pronunciation = {which.pronunciation}
+    """)
   save_variants(edit tx, editing, id, kept)
 }
 

@@ -1,0 +1,94 @@
+// The routes for recordings. Each is of one word, and is linked to the variant that's heard in it.
+// The audio is kept elsewhere, and the server never opens its location.
+import error
+import json { Json }
+import sql { Row }
+import server/db { Page, Tx }
+import server/http { Created }
+import server/owned
+import server/row
+import server/row_ids { Id }
+import server/verbs { Verbs }
+import ./access { Dialects, Linguist, Recordings, Words }
+import ./dialects
+import ./phones { Pronunciation }
+import ./words { Word }
+
+pub fn add_routes(edit router: http.Router<Text>) {
+  router.query("GET /dialects/:dialect_id/recordings", list_recordings)
+  router.change("POST /dialects/:dialect_id/recordings", add_recording)
+  router.change("POST /dialects/:dialect_id/recordings/:id/check", check_recording)
+  router.change("DELETE /dialects/:dialect_id/recordings/:id", delete_recording)
+}
+
+pub data Recording is Json, Row {
+  id: Id<Recordings>,
+  word_id: Id<Words>,
+  location: Text,
+  pronunciation: Pronunciation?,  // It's none once its variant is gone, until the next check.
+  needs_check: Bool,
+}
+
+Recording is row_ids.Searchable { skip pronunciation }  // That's part of the recording's own row.
+
+data Filter is http.Query { word_id: Id<Words>? = none, needs_check: Bool? = none }
+
+fn list_recordings(
+  _: Linguist,
+  edit tx: Tx,
+  dialect_id: Id<Dialects>,
+  filter: Filter,
+  paging: owned.Wanted<1000>,
+) -> Page<Recording> {
+  _ = dialects.find(edit tx, dialect_id)
+  var rows = access.recordings(dialect_id)
+  if filter.word_id is some(word_id) { rows = rows.where("word_id = {word_id}") }
+  if filter.needs_check is some(needs_check) { rows = rows.where("needs_check = {needs_check}") }
+  tx.page<Recording>(rows, "id", paging.page())
+}
+
+type Location = Text where it.size <= 2000 and not it.is_blank()
+data NewRecording is Json { word_id: Id<Words>, pronunciation: Pronunciation, location: Location }
+
+fn add_recording(
+  _: Linguist,
+  edit tx: Tx,
+  dialect_id: Id<Dialects>,
+  new: NewRecording,
+) -> Created<Recording> {
+  editing = access.begin_edit(edit tx, dialect_id)
+  check_is_variant(words.find(edit tx, dialect_id, new.word_id), new.pronunciation)
+  Created(row.required(tx.execute_one<Recording>("""
+    insert into {editing.recordings()} (dialect_id, word_id, location, pronunciation)
+    values ({dialect_id}, {new.word_id}, {new.location}, {new.pronunciation}) returning *
+    """)))
+}
+
+// A check says what was heard, so one that was made before a rewrite can't clear the new mark.
+data Heard is Json { pronunciation: Pronunciation }
+
+fn check_recording(
+  _: Linguist,
+  edit tx: Tx,
+  dialect_id: Id<Dialects>,
+  id: Id<Recordings>,
+  heard: Heard,
+) -> Recording {
+  editing = access.begin_edit(edit tx, dialect_id)
+  before = error.found(tx.find<Recording>(editing.recordings(), id))
+  check_is_variant(words.find(edit tx, dialect_id, before.word_id), heard.pronunciation)
+  after = Recording { ..copy before, pronunciation: heard.pronunciation, needs_check: false }
+  tx.save(editing.recordings(), before, after)
+  after
+}
+
+fn check_is_variant(word: Word, pronunciation: Pronunciation) {
+  if not word.pronunciations.has(pronunciation) {
+    fail error.conflict("The word doesn't have that pronunciation.", code: "not_a_variant")
+  }
+}
+
+fn delete_recording(_: Linguist, edit tx: Tx, dialect_id: Id<Dialects>, id: Id<Recordings>) {
+  editing = access.begin_edit(edit tx, dialect_id)
+  tx.must_change("delete from {editing.recordings()} where id = {id}")
+}

@@ -1,0 +1,60 @@
+import keys
+import server/scenarios
+import ./scenes {
+  add_dialect, add_lead, add_words, database_refusal, delete_variant, listed_recordings,
+  post_recording, with_server,
+}
+
+with scenarios
+with keys.Keys, KeyChecks = scenes.server_keys()
+
+test "a recording is linked to one of its word's variants" {
+  with_server(() => {
+    lee = add_lead()
+    for name in ["Boston", "Leeds"] { add_dialect(lee, name, "ɑ ɔ n") }
+    add_words(lee, ["on: ˈɑ n"])
+    add_words(lee, ["on: ˈɔ n"], dialect: 2)
+    expect post_recording(lee, 1, "ˈɔ n").text_at("code") == "not_a_variant"
+    expect post_recording(lee, 2, "ˈɔ n").status() == 404
+    expect post_recording(lee, 1, "ˈɑ n").status() == 201
+    expect listed_recordings(lee) == ["ˈɑ n"] and listed_recordings(lee, 2).is_empty()
+
+    stale = database_refusal("update word set pronunciations = array['n']")
+    expect stale.contains("recording_is_of_a_variant")
+  })
+}
+
+test "a recording outlasts its variant, and waits for a check" {
+  with_server(() => {
+    lee = add_lead()
+    add_dialect(lee, "Boston", "ɑ ɔ n")
+    add_words(lee, ["on: ˈɑ n, ˈɔ n", "awn: ˈɔ n"])
+    for (word, variant) in [(1, "ˈɑ n"), (1, "ˈɔ n"), (2, "ˈɔ n")] {
+      _ = post_recording(lee, word, variant)
+    }
+
+    _ = delete_variant(lee, 1, "ˈɔ n")
+    expect listed_recordings(lee) == ["ˈɑ n", "nothing?", "ˈɔ n"]
+    marked = lee.get("/dialects/1/recordings?needs_check=true")
+    expect marked.int_at("items.size") == 1 and marked.int_at("items.0.id") == 2
+    expect lee.get("/dialects/1/recordings?word_id=1").int_at("items.size") == 2
+
+    path = "/dialects/1/recordings/2/check"
+    expect lee.post(path, `{"pronunciation":"ˈɔ n"}`).text_at("code") == "not_a_variant"
+    expect lee.post(path, `{"pronunciation":"ˈɑ n"}`).status() == 200
+    expect listed_recordings(lee) == ["ˈɑ n", "ˈɑ n", "ˈɔ n"]
+  })
+}
+
+test "a word isn't deleted while it has a recording" {
+  with_server(() => {
+    lee = add_lead()
+    for name in ["Boston", "Leeds"] { add_dialect(lee, name, "ɑ n") }
+    add_words(lee, ["on: ˈɑ n"])
+    _ = post_recording(lee, 1, "ˈɑ n")
+    expect lee.delete("/dialects/1/words/1").text_at("code") == "has_recordings"
+    expect lee.delete("/dialects/2/recordings/1").status() == 404
+    expect lee.delete("/dialects/1/recordings/1").status() == 204
+    expect lee.delete("/dialects/1/words/1").status() == 204
+  })
+}
