@@ -1,0 +1,78 @@
+// What a change to an inventory does to a pronunciation, to a word and to a recording. Nothing here
+// reads or saves data.
+import json { Json }
+import ./phones { Phone, Pronunciation, Symbol }
+
+pub type Change = merge(Merge)
+pub Change is Json { tag = :member("type") }
+
+// Two sounds become one, which takes the symbol of either, or a new one.
+pub data Merge { sounds: [Symbol; 2], into: Symbol }
+
+// The sounds that the change takes out of the inventory, unless they're among its outputs.
+pub fn Change.inputs(self) -> List<Symbol> {
+  match self {
+    :merge(merge) => copy merge.sounds[..]
+  }
+}
+
+// The sounds that it writes in their place.
+pub fn Change.outputs(self) -> List<Symbol> {
+  match self {
+    :merge(merge) => [merge.into]
+  }
+}
+
+pub fn Change.removes(self, symbol: Symbol) -> Bool {
+  @inputs().has(symbol) and not @outputs().has(symbol)
+}
+
+pub type Problem = unknown_sound(Symbol) | same_sound | third_sound
+
+// Returns the reason that the change makes no sense for this inventory, if there's one.
+pub fn Change.problem(self, inventory: [Symbol]) -> Problem? {
+  if @inputs().first_where(symbol => not inventory.has(symbol)) is some(symbol) {
+    return :unknown_sound(symbol)
+  }
+
+  match self {
+    :merge(merge) => merge.problem(inventory)
+  }
+}
+
+fn Merge.problem(self, inventory: [Symbol]) -> Problem? {
+  if @sounds[0] == @sounds[1] { return :same_sound }
+  if inventory.has(@into) and not @sounds.has(@into) { :third_sound } else { none }
+}
+
+pub fn Change.rewrite(self, before: Pronunciation) -> Pronunciation {
+  match self {
+    :merge(merge) => merge.rewrite(before)
+  }
+}
+
+fn Merge.rewrite(self, before: Pronunciation) -> Pronunciation {
+  Pronunciation {
+    phones: before.phones.map(phone => {
+      Phone {
+        symbol: if @sounds.has(phone.symbol) { @into } else { phone.symbol },
+        stress: phone.stress,
+      }
+    }),
+  }
+}
+
+// A word that's `locked` is in the change's way.
+pub type Outcome = untouched | rewritten(List<Pronunciation>) | locked
+
+pub fn Change.outcome(self, variants: [Pronunciation], is_locked: Bool) -> Outcome {
+  if variants.all(variant => @rewrite(variant) == variant) { return :untouched }
+  if is_locked { return :locked }
+  :rewritten(phones.fold(variants.map(variant => @rewrite(variant))))
+}
+
+// Whether the recordings of `linked`, which is one of a word's variants, need another check. They
+// do if it's rewritten, or if another variant is folded into it.
+pub fn Change.marks(self, variants: [Pronunciation], linked: Pronunciation) -> Bool {
+  @rewrite(linked) != linked or variants.any(other => other != linked and @rewrite(other) == linked)
+}
