@@ -10,11 +10,16 @@ import server/verbs { Verbs }
 import ./access { Dialects, Editing, Lead, Linguist }
 import ./phones { Symbol }
 
+// The limits for a route that goes through all of a dialect's words.
+pub const whole_dialect = http.Options { time_limit: 10m, cpu: 60s, memory: 2 << 30 }
+
 pub fn add_routes(edit router: http.Router<Text>) {
   router.read("GET /dialects", list_dialects)
   router.change("POST /dialects", add_dialect)
   router.query("GET /dialects/:id", show_dialect)
-  router.change("POST /dialects/:id/sounds", add_sounds)
+
+  // The database checks each of the dialect's words when its inventory changes.
+  router.with(whole_dialect, group => group.change("POST /dialects/:id/sounds", add_sounds))
 }
 
 type Name = Text where 1 <= it.char_count() <= 100 and not it.is_blank()

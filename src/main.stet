@@ -10,6 +10,7 @@ import server/db { Db, Tx }
 import server/http
 import ./access { Role }
 import ./accounts
+import ./applying
 import ./database
 import ./dialects
 import ./errors
@@ -21,6 +22,7 @@ fn add_routes(edit router: http.Router<Text>) {
   dialects.add_routes(edit router)
   words.add_routes(edit router)
   recordings.add_routes(edit router)
+  applying.add_routes(edit router)
   router.health("/healthz", () => true)
 }
 

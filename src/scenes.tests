@@ -95,3 +95,15 @@ pub fn listed_recordings(client: TestClient, dialect: Int = 1) -> List<Text> {
   json.decode<List<Recording>>(client.get("/dialects/{dialect}/recordings").json_at("items"))
     .map(item => "{item.pronunciation else "nothing"}{if item.needs_check { "?" } else { "" }}")
 }
+
+pub fn merge(first: Str, second: Str, into: Str) -> Text {
+  json.object().put("type", "merge").put("sounds", [first, second]).put("into", into).finish()
+}
+
+pub fn apply(client: TestClient, change: Str, dialect: Int = 1) -> Reply {
+  client.post("/dialects/{dialect}/changes", "\{\"change\":{change}}")
+}
+
+pub fn listed_sounds(client: TestClient, dialect: Int = 1) -> Text {
+  json.decode<List<Text>>(client.get("/dialects/{dialect}").json_at("sounds")).join(" ")
+}

@@ -1,0 +1,83 @@
+// The route by which a lead applies a change. It's one transaction, so a refusal in a late batch
+// undoes the earlier ones.
+import error
+import json { Json }
+import sql { Row }
+import server/db { Tx }
+import server/http
+import server/row_ids { Id }
+import server/verbs { Verbs }
+import ./access { Dialects, Editing, Lead }
+import ./changes { Change }
+import ./dialects
+import ./phones { Pronunciation }
+import ./plans { Batches, Plan, Tally }
+import ./recordings { Recording }
+import ./words { Spelling }
+
+pub fn add_routes(edit router: http.Router<Text>) {
+  router.with(dialects.whole_dialect, group => {
+    group.change("POST /dialects/:dialect_id/changes", apply)
+  })
+}
+
+// With a `revision`, the change is only made if the dialect is still at that one.
+data Request is Json { change: Change, revision: Int? = none }
+data Applied is Json { revision: Int, counts: Tally }
+
+fn apply(lead: Lead, edit tx: Tx, dialect_id: Id<Dialects>, request: Request) -> Applied {
+  editing = access.begin_edit(edit tx, dialect_id)
+  if request.revision is some(seen) and seen != editing.revision - 1 {
+    fail error.conflict("The dialect has changed since that revision.", code: "stale")
+  }
+
+  change = request.change
+  plans.check_change(edit tx, dialect_id, change)
+
+  var counts = Tally {}, batches = Batches(dialect_id)
+  while batches.next(edit tx) is some(batch) {
+    plan = plans.plan(change, batch)
+    check_is_clear(plan)
+    save(edit tx, editing, plan)
+    counts.add(plan.tally())
+  }
+
+  dialects.save_sounds(lead, edit tx, editing, change.outputs())
+  removed = change.inputs().filter(symbol => change.removes(symbol))
+  tx.execute("delete from {editing.sounds(lead)} where symbol = any({removed}::text[])")
+  Applied { revision: editing.revision, counts }
+}
+
+fn check_is_clear(plan: Plan) {
+  if plan.locked.first() is some(word) {
+    fail error.conflict("Word {word.id.value} is locked, and would change.", code: "locked")
+  }
+}
+
+data WordRow is Row {
+  dialect_id: Id<Dialects>,
+  spelling: Spelling,
+  pronunciations: List<Pronunciation>,
+}
+
+data RecordingRow is Row { dialect_id: Id<Dialects>, recording: Recording }
+
+// All of these rows exist. An upsert is how one statement gives each its own new values.
+fn save(edit tx: Tx, editing: Editing, plan: Plan) {
+  dialect_id = editing.dialect_id
+  _ = tx.insert_all(
+    editing.words(),
+    plan.rewrites.map(rewrite => {
+      WordRow { dialect_id, spelling: rewrite.word.spelling, pronunciations: rewrite.after }
+    }),
+    on_conflict: "(dialect_id, spelling) do update set pronunciations = excluded.pronunciations",
+  )
+
+  _ = tx.insert_all(
+    editing.recordings(),
+    plan.marked.map(recording => RecordingRow { dialect_id, recording }),
+    on_conflict: """
+      (id) do update set pronunciation = excluded.pronunciation, needs_check = excluded.needs_check
+      """,
+  )
+}

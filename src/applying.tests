@@ -1,0 +1,110 @@
+import keys
+import tasks
+import server/scenarios { TestClient }
+import ./scenes {
+  add_dialect, add_lead, add_linguist, add_words, listed_recordings, listed_sounds, listed_words,
+  merge, post_recording, post_word, with_server,
+}
+
+with scenarios
+with keys.Keys, KeyChecks = scenes.server_keys()
+
+const entries: List<Text> = ["cot: k ˈɑ t", "caught: k ˈɔ t", "on: ˈɔ n, ə n, ˈɑ n"]
+
+// Returns the lead of a dialect that has those entries.
+fn set_up() -> TestClient {
+  lee = add_lead()
+  add_dialect(lee, "Boston", "k n t ɑ ɔ ə")
+  add_words(lee, entries)
+  lee
+}
+
+test "a merge rewrites words, folds variants and marks recordings, in its dialect alone" {
+  with_server(() => {
+    lee = set_up()
+    add_dialect(lee, "Leeds", "k n t ɑ ɔ ə")
+    add_words(lee, entries, dialect: 2)
+    for (word, variant) in [(1, "k ˈɑ t"), (2, "k ˈɔ t"), (3, "ˈɔ n"), (3, "ə n"), (3, "ˈɑ n")] {
+      _ = post_recording(lee, word, variant)
+    }
+
+    expect scenes.apply(lee, merge("ɑ", "ɔ", "ɑ")).json_at("counts")
+      == `{"rewritten_words":2,"folded_variants":1,"marked_recordings":3}`
+    expect listed_words(lee) == ["cot: k ˈɑ t", "caught: k ˈɑ t", "on: ˈɑ n, ə n"]
+    expect listed_recordings(lee) == ["k ˈɑ t", "k ˈɑ t?", "ˈɑ n?", "ə n", "ˈɑ n?"]
+    expect listed_sounds(lee) == "k n t ɑ ə"
+    expect listed_words(lee, 2) == entries and listed_sounds(lee, 2) == "k n t ɑ ɔ ə"
+
+    late_check = lee.post("/dialects/1/recordings/2/check", `{"pronunciation":"k ˈɔ t"}`)
+    expect late_check.text_at("code") == "not_a_variant"
+  })
+}
+
+test "a refused merge changes nothing" {
+  with_server(() => {
+    lee = set_up()
+    scenes.lock(lee, 3)
+    before = lee.get("/dialects/1").body
+    expect scenes.apply(add_linguist(), merge("k", "t", "t")).status() == 403
+    expect scenes.apply(lee, merge("ɑ", "o", "ɑ")).text_at("code") == "unknown_sound"
+    expect scenes.apply(lee, merge("ɑ", "ɑ", "ɒ")).text_at("code") == "same_sound"
+    expect scenes.apply(lee, merge("ɑ", "ɔ", "ə")).text_at("code") == "third_sound"
+    expect scenes.apply(lee, merge("ɑ", "ɔ", "ɒ")).text_at("code") == "locked"
+    expect listed_words(lee) == entries and lee.get("/dialects/1").body == before
+  })
+}
+
+test "a change that names a revision is refused once the dialect has moved on" {
+  with_server(() => {
+    lee = set_up()
+    change = merge("ɑ", "ɔ", "ɒ")
+    revision = lee.get("/dialects/1").int_at("revision")
+    stale = lee.post("/dialects/1/changes", "\{\"change\":{change},\"revision\":{revision - 1}}")
+    expect stale.text_at("code") == "stale"
+    fresh = lee.post("/dialects/1/changes", "\{\"change\":{change},\"revision\":{revision}}")
+    expect fresh.int_at("revision") == revision + 1
+    expect listed_sounds(lee) == "k n t ɒ ə"
+  })
+}
+
+test "a word that's added during a merge is either rewritten or refused" {
+  with_server(() => {
+    (lee, ann) = (set_up(), add_linguist())
+    (merged, added) = simulate(
+      only: [],
+      () => tasks.all(
+        () => scenes.apply(lee, merge("ɑ", "ɔ", "ɑ")).status(),
+        () => post_word(ann, "taught", "t ˈɔ t").status(),
+      ),
+    )
+
+    expect merged == 200
+    expect (added, listed_words(lee)[3..].join("")) is (201, "taught: t ˈɑ t") | (422, "")
+  })
+}
+
+test "a word that's locked during a merge either stops it, or is locked afterward" {
+  with_server(() => {
+    (lee, ann) = (set_up(), add_linguist())
+    (merged, locked) = simulate(
+      only: [],
+      () => tasks.all(
+        () => scenes.apply(lee, merge("ɑ", "ɔ", "ɑ")).status(),
+        () => ann.put("/dialects/1/words/2/lock", "").text_at("pronunciations.0"),
+      ),
+    )
+
+    expect (merged, locked[..]) is (200, "k ˈɑ t") | (409, "k ˈɔ t")
+    expect listed_words(lee)[1] == "caught: {locked}"
+  })
+}
+
+test "a merge is made once, whatever fails before it's sent again" {
+  set_time_limit(120s)
+  with_server(() => {
+    lee = set_up().with_header("idempotency-key", "the merge")
+    _ = simulate(() => scenes.apply(lee, merge("ɑ", "ɔ", "ɒ")))
+    expect scenes.apply(lee, merge("ɑ", "ɔ", "ɒ")).int_at("counts.rewritten_words") == 3
+    expect listed_words(lee) == ["cot: k ˈɒ t", "caught: k ˈɒ t", "on: ˈɒ n, ə n"]
+  })
+}

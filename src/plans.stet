@@ -1,0 +1,98 @@
+// Works out all that a change would do to a dialect's rows, a batch of words at a time.
+import error
+import json { Json }
+import server/db { Tx }
+import server/row_ids { Id }
+import ./access { Dialects, Words }
+import ./changes { Change }
+import ./dialects
+import ./errors
+import ./phones { Pronunciation }
+import ./recordings { Recording }
+import ./words { Word }
+
+const batch_size = 1000
+
+// Fails unless the change makes sense for the dialect's inventory.
+pub fn check_change(edit tx: Tx, dialect_id: Id<Dialects>, change: Change) {
+  problem = change.problem(dialects.inventory(edit tx, dialect_id)) else return
+  fail match problem {
+    :unknown_sound(symbol) => errors.unknown_sound(symbol)
+    :same_sound => error.new(422, "A merge needs two different sounds.", code: "same_sound")
+    :third_sound => error.new(422, "A third sound already has that symbol.", code: "third_sound")
+  }
+}
+
+pub data Batch { words: List<Word>, recordings: List<Recording> }
+
+// Reads a dialect's words in the order of their ids, so that it needn't fit in memory.
+pub type Batches { dialect_id: Id<Dialects>, last_id: Int = 0 }
+
+pub fn Batches.new(dialect_id: Id<Dialects>) -> Batches { Batches { dialect_id } }
+
+pub fn Batches.next(edit self, edit tx: Tx) -> Batch? {
+  found = tx.all<Word>(
+    "select * from {access.words(@dialect_id)} where id > {@last_id} order by id limit {batch_size}"
+  )
+  @last_id = (try found.last()).id.value
+  ids = found.map(word => word.id)
+  linked = tx.all<Recording>(
+    "select * from {access.recordings(@dialect_id)} where word_id = any({ids}) order by id"
+  )
+  Batch { words: found, recordings: linked }
+}
+
+pub data Tally is Json {
+  rewritten_words: Int = 0,
+  folded_variants: Int = 0,
+  marked_recordings: Int = 0,
+}
+
+pub fn Tally.add(edit self, more: Tally) {
+  @rewritten_words += more.rewritten_words
+  @folded_variants += more.folded_variants
+  @marked_recordings += more.marked_recordings
+}
+
+pub data Rewrite { word: Word, after: List<Pronunciation> }
+
+pub data Plan {
+  rewrites: List<Rewrite> = [],
+  marked: List<Recording> = [],  // As they're to be saved.
+  locked: List<Word> = [],
+}
+
+pub fn plan(change: Change, batch: Batch) -> Plan {
+  recordings_by_word = batch.recordings.group_by(recording => recording.word_id)
+  var planned = Plan {}
+  for word in batch.words {
+    match change.outcome(word.pronunciations, word.locked_by is not none) {
+      :untouched => {}
+      :locked => planned.locked.push(word)
+      :rewritten(after) => {
+        planned.rewrites.push(Rewrite { word, after })
+        linked = recordings_by_word.get(word.id) else continue
+        planned.marked.append(linked.filter_map(recording => marked(change, word, recording)))
+      }
+    }
+  }
+
+  planned
+}
+
+// Returns the recording as the change leaves it, or none if it's left alone.
+fn marked(change: Change, word: Word, recording: Recording) -> Recording? {
+  linked = try recording.pronunciation
+  if not change.marks(word.pronunciations, linked) { return none }
+  Recording { ..recording, pronunciation: change.rewrite(linked), needs_check: true }
+}
+
+pub fn Plan.tally(self) -> Tally {
+  Tally {
+    rewritten_words: @rewrites.size,
+    folded_variants: @rewrites.sum(
+      rewrite => rewrite.word.pronunciations.size - rewrite.after.size
+    ),
+    marked_recordings: @marked.size,
+  }
+}
