@@ -108,3 +108,36 @@ test "a merge is made once, whatever fails before it's sent again" {
     expect listed_words(lee) == ["cot: k ˈɒ t", "caught: k ˈɒ t", "on: ˈɒ n, ə n"]
   })
 }
+
+test "a split adds its new sounds, and removes the old one only if nothing keeps it" {
+  with_server(() => {
+    lee = set_up()
+    scenes.lock(lee, 1)
+    _ = post_recording(lee, 3, "ˈɑ n")
+    nasal = `{"type":"split","sound":"ɑ","rules":[{"into":"ã","right":{"sounds":["n"]}}]`
+    expect scenes.apply(lee, nasal + `,"otherwise":"a"}`).text_at("code") == "locked"
+    expect scenes.apply(lee, nasal + "}").status() == 200
+    expect listed_words(lee) == ["cot: k ˈɑ t", "caught: k ˈɔ t", "on: ˈɔ n, ə n, ˈã n"]
+    expect listed_sounds(lee) == "k n t ã ɑ ɔ ə" and listed_recordings(lee) == ["ˈã n?"]
+
+    rule = `{"into":"ã","left":{"sounds":["#"]}}`
+    expect scenes.apply(lee, `{"type":"split","sound":"ɔ","otherwise":"o","rules":[` + rule + "]}")
+        .int_at("counts.folded_variants")
+      == 1
+    expect listed_words(lee) == ["cot: k ˈɑ t", "caught: k ˈo t", "on: ˈã n, ə n"]
+    expect listed_sounds(lee) == "k n o t ã ɑ ə"
+  })
+}
+
+test "a split's rules have to agree, and to name sounds that the inventory already has" {
+  with_server(() => {
+    lee = set_up()
+    start = `{"type":"split","sound":"t","rules":[{"into":"ʔ","right":{"sounds":["#"]}},`
+    conflicting = scenes.apply(lee, start + `{"into":"d","left":{"sounds":["ɑ"]}}]}`)
+    expect conflicting.text_at("code") == "rules_conflict"
+    unknown = scenes.apply(lee, start + `{"into":"d","right":{"sounds":["ʔ"]}}]}`)
+    expect unknown.text_at("code") == "unknown_sound"
+    expect scenes.apply(lee, start + `{"into":"ʔ","rihgt":{"sounds":["n"]}}]}`).status() == 400
+    expect listed_words(lee) == entries
+  })
+}

@@ -2,8 +2,9 @@
 // reads or saves data.
 import json { Json }
 import ./phones { Phone, Pronunciation, Symbol }
+import ./splits { Split }
 
-pub type Change = merge(Merge)
+pub type Change = merge(Merge) | split(Split)
 pub Change is Json { tag = :member("type") }
 
 // Two sounds become one, which takes the symbol of either, or a new one.
@@ -13,6 +14,7 @@ pub data Merge { sounds: [Symbol; 2], into: Symbol }
 pub fn Change.inputs(self) -> List<Symbol> {
   match self {
     :merge(merge) => copy merge.sounds[..]
+    :split(split) => [split.sound]
   }
 }
 
@@ -20,6 +22,7 @@ pub fn Change.inputs(self) -> List<Symbol> {
 pub fn Change.outputs(self) -> List<Symbol> {
   match self {
     :merge(merge) => [merge.into]
+    :split(split) => split.outputs()
   }
 }
 
@@ -27,7 +30,7 @@ pub fn Change.removes(self, symbol: Symbol) -> Bool {
   @inputs().has(symbol) and not @outputs().has(symbol)
 }
 
-pub type Problem = unknown_sound(Symbol) | same_sound | third_sound
+pub type Problem = unknown_sound(Symbol) | same_sound | third_sound | rules_conflict(Int, Int)
 
 // Returns the reason that the change makes no sense for this inventory, if there's one.
 pub fn Change.problem(self, inventory: [Symbol]) -> Problem? {
@@ -37,6 +40,7 @@ pub fn Change.problem(self, inventory: [Symbol]) -> Problem? {
 
   match self {
     :merge(merge) => merge.problem(inventory)
+    :split(split) => split_problem(split, inventory)
   }
 }
 
@@ -45,9 +49,19 @@ fn Merge.problem(self, inventory: [Symbol]) -> Problem? {
   if inventory.has(@into) and not @sounds.has(@into) { :third_sound } else { none }
 }
 
+fn split_problem(split: Split, inventory: [Symbol]) -> Problem? {
+  if split.neighbors().first_where(symbol => not inventory.has(symbol)) is some(symbol) {
+    return :unknown_sound(symbol)
+  }
+
+  (first, second) = try split.conflict()
+  :rules_conflict(first, second)
+}
+
 pub fn Change.rewrite(self, before: Pronunciation) -> Pronunciation {
   match self {
     :merge(merge) => merge.rewrite(before)
+    :split(split) => split.rewrite(before)
   }
 }
 

@@ -20,6 +20,11 @@ pub fn check_change(edit tx: Tx, dialect_id: Id<Dialects>, change: Change) {
     :unknown_sound(symbol) => errors.unknown_sound(symbol)
     :same_sound => error.new(422, "A merge needs two different sounds.", code: "same_sound")
     :third_sound => error.new(422, "A third sound already has that symbol.", code: "third_sound")
+    :rules_conflict(first, second) => error.new(
+      422,
+      "rules[{first}] and rules[{second}] could give one place two different sounds.",
+      code: "rules_conflict",
+    )
   }
 }
 

@@ -1,0 +1,137 @@
+// Splitting one sound into several, according to its neighbors and its stress.
+import json { Json }
+import ./phones { Phone, Pronunciation, Stress, Symbol }
+
+// What stands next to a sound: another, or the start or the end of the word.
+pub type Beside = edge | sound(Symbol)
+
+pub Beside is Shown {
+  fn text(self) -> Text {
+    match self {
+      :edge => phones.edge_mark
+      :sound(symbol) => "{symbol}"
+    }
+  }
+}
+
+pub Beside is FromText {
+  misfit = "must be a symbol, or # for the edge of the word"
+
+  fn read(text: Str) -> Beside? {
+    if text == phones.edge_mark { :edge } else { :sound(try Symbol.read(text)) }
+  }
+}
+
+// A condition is met by anything that it lists, or by anything at all if it's left out.
+pub type Stresses = List<Stress> where 1 <= it.size <= 3
+pub type Besides = List<Beside> where 1 <= it.size <= 1000
+
+pub data Neighbor { sounds: Besides? = none, stress: Stresses? = none }
+
+pub data Rule {
+  into: Symbol,
+  stress: Stresses? = none,
+  left: Neighbor = Neighbor {},
+  right: Neighbor = Neighbor {},
+}
+
+pub type Rules = List<Rule> where 1 <= it.size <= 100
+
+// Where no rule fits, `sound` becomes `otherwise`, or stays as it is if that's left out.
+pub data Split is Json { sound: Symbol, rules: Rules, otherwise: Symbol? = none }
+
+fn allows_stress(wanted: Stresses?, stress: Stress) -> Bool {
+  listed = wanted else return true
+  listed.has(stress)
+}
+
+// The edge has no stress, so a condition on stress alone leaves it out.
+fn Neighbor.allows_edge(self) -> Bool {
+  listed = @sounds else return @stress is none
+  listed.has(:edge)
+}
+
+fn Neighbor.allows_symbol(self, symbol: Symbol) -> Bool {
+  listed = @sounds else return true
+  listed.any(beside => beside is :sound(named) and named == symbol)
+}
+
+fn Neighbor.fits(self, sequence: [Phone], at: Int) -> Bool {
+  phone = sequence.get(at) else return @allows_edge()
+  @allows_symbol(phone.symbol) and allows_stress(@stress, phone.stress)
+}
+
+fn Rule.fits(self, sequence: [Phone], at: Size) -> Bool {
+  require at < sequence.size
+
+  allows_stress(@stress, sequence[at].stress)
+    and @left.fits(sequence, at - 1)
+    and @right.fits(sequence, at + 1)
+}
+
+fn Split.symbol_at(self, sequence: [Phone], at: Size) -> Symbol {
+  require at < sequence.size
+
+  if sequence[at].symbol != @sound { return sequence[at].symbol }
+  rule = @rules.first_where(rule => rule.fits(sequence, at)) else return @fallback()
+  rule.into
+}
+
+fn Split.fallback(self) -> Symbol { @otherwise else @sound }
+
+pub fn Split.rewrite(self, before: Pronunciation) -> Pronunciation {
+  sequence = before.phones
+  Pronunciation {
+    phones: List.filled_by(sequence.size, at => {
+      Phone { symbol: @symbol_at(sequence, at), stress: sequence[at].stress }
+    }),
+  }
+}
+
+pub fn Split.outputs(self) -> List<Symbol> { @rules.map(rule => rule.into) + [@fallback()] }
+
+// The sounds that its rules look for on either side.
+pub fn Split.neighbors(self) -> List<Symbol> {
+  @rules.flat_map(rule => rule.left.symbols() + rule.right.symbols())
+}
+
+fn Neighbor.symbols(self) -> List<Symbol> {
+  listed = @sounds else return []
+  listed.filter_map(beside => if beside is :sound(symbol) { symbol } else { none })
+}
+
+// Returns the positions of two rules that could both fit one place, and give it different sounds.
+pub fn Split.conflict(self) -> (Int, Int)? {
+  for second in 0..@rules.size {
+    for first in 0..second {
+      if @rules[first].conflicts_with(@rules[second]) { return (first, second) }
+    }
+  }
+
+  none
+}
+
+fn Rule.conflicts_with(self, other: Rule) -> Bool {
+  @into != other.into
+    and stresses_overlap(@stress, other.stress)
+    and @left.overlaps(other.left)
+    and @right.overlaps(other.right)
+}
+
+fn stresses_overlap(one: Stresses?, other: Stresses?) -> Bool {
+  Stress.all.any(stress => allows_stress(one, stress) and allows_stress(other, stress))
+}
+
+fn Neighbor.overlaps(self, other: Neighbor) -> Bool {
+  (@allows_edge() and other.allows_edge())
+    or (@shares_symbol(other) and stresses_overlap(@stress, other.stress))
+}
+
+fn Neighbor.shares_symbol(self, other: Neighbor) -> Bool {
+  if @sounds is some(listed) {
+    return listed.any(beside => beside is :sound(symbol) and other.allows_symbol(symbol))
+  }
+
+  others = other.sounds else return true
+  others.any(beside => beside is :sound(_))
+}
