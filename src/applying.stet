@@ -52,6 +52,13 @@ fn check_is_clear(plan: Plan) {
   if plan.locked.first() is some(word) {
     fail error.conflict("Word {word.id.value} is locked, and would change.", code: "locked")
   }
+
+  if plan.stranded.first() is some(word) {
+    fail error.conflict(
+      "Word {word.id.value} would lose its last pronunciation.",
+      code: "last_pronunciation",
+    )
+  }
 }
 
 data WordRow is Row {

@@ -29,7 +29,7 @@ test "a merge rewrites words, folds variants and marks recordings, in its dialec
     }
 
     expect scenes.apply(lee, merge("ɑ", "ɔ", "ɑ")).json_at("counts")
-      == `{"rewritten_words":2,"folded_variants":1,"marked_recordings":3}`
+      == `{"rewritten_words":2,"folded_variants":1,"dropped_variants":0,"marked_recordings":3}`
     expect listed_words(lee) == ["cot: k ˈɑ t", "caught: k ˈɑ t", "on: ˈɑ n, ə n"]
     expect listed_recordings(lee) == ["k ˈɑ t", "k ˈɑ t?", "ˈɑ n?", "ə n", "ˈɑ n?"]
     expect listed_sounds(lee) == "k n t ɑ ə"
@@ -139,5 +139,22 @@ test "a split's rules have to agree, and to name sounds that the inventory alrea
     expect unknown.text_at("code") == "unknown_sound"
     expect scenes.apply(lee, start + `{"into":"ʔ","rihgt":{"sounds":["n"]}}]}`).status() == 400
     expect listed_words(lee) == entries
+  })
+}
+
+test "a sound isn't removed while a locked word uses it, or a word has nothing else" {
+  with_server(() => {
+    lee = set_up()
+    for variant in ["ə n", "ˈɑ n"] { _ = post_recording(lee, 3, variant) }
+    expect scenes.apply(lee, scenes.removal("ɔ")).text_at("code") == "last_pronunciation"
+    scenes.lock(lee, 3)
+    expect scenes.apply(lee, scenes.removal("ə")).text_at("code") == "locked"
+    expect listed_words(lee) == entries and listed_sounds(lee) == "k n t ɑ ɔ ə"
+
+    _ = lee.delete("/dialects/1/words/3/lock")
+    expect scenes.apply(lee, scenes.removal("ə")).json_at("counts")
+      == `{"rewritten_words":1,"folded_variants":0,"dropped_variants":1,"marked_recordings":1}`
+    expect listed_words(lee)[2] == "on: ˈɔ n, ˈɑ n" and listed_sounds(lee) == "k n t ɑ ɔ"
+    expect listed_recordings(lee) == ["nothing?", "ˈɑ n"]
   })
 }

@@ -4,17 +4,21 @@ import json { Json }
 import ./phones { Phone, Pronunciation, Symbol }
 import ./splits { Split }
 
-pub type Change = merge(Merge) | split(Split)
+pub type Change = merge(Merge) | split(Split) | remove(Removal)
 pub Change is Json { tag = :member("type") }
 
 // Two sounds become one, which takes the symbol of either, or a new one.
 pub data Merge { sounds: [Symbol; 2], into: Symbol }
+
+// A sound leaves the inventory, and takes with it each variant that uses it.
+pub data Removal { sound: Symbol }
 
 // The sounds that the change takes out of the inventory, unless they're among its outputs.
 pub fn Change.inputs(self) -> List<Symbol> {
   match self {
     :merge(merge) => copy merge.sounds[..]
     :split(split) => [split.sound]
+    :remove(removal) => [removal.sound]
   }
 }
 
@@ -23,6 +27,7 @@ pub fn Change.outputs(self) -> List<Symbol> {
   match self {
     :merge(merge) => [merge.into]
     :split(split) => split.outputs()
+    :remove(_) => []
   }
 }
 
@@ -41,6 +46,7 @@ pub fn Change.problem(self, inventory: [Symbol]) -> Problem? {
   match self {
     :merge(merge) => merge.problem(inventory)
     :split(split) => split_problem(split, inventory)
+    :remove(_) => none
   }
 }
 
@@ -58,10 +64,12 @@ fn split_problem(split: Split, inventory: [Symbol]) -> Problem? {
   :rules_conflict(first, second)
 }
 
-pub fn Change.rewrite(self, before: Pronunciation) -> Pronunciation {
+// Returns none if the change drops this pronunciation.
+pub fn Change.rewrite(self, before: Pronunciation) -> Pronunciation? {
   match self {
     :merge(merge) => merge.rewrite(before)
     :split(split) => split.rewrite(before)
+    :remove(removal) => if before.uses(removal.sound) { none } else { before }
   }
 }
 
@@ -76,17 +84,18 @@ fn Merge.rewrite(self, before: Pronunciation) -> Pronunciation {
   }
 }
 
-// A word that's `locked` is in the change's way.
-pub type Outcome = untouched | rewritten(List<Pronunciation>) | locked
+// A word is in the change's way if it's `locked`, or `stranded` with no pronunciation left.
+pub type Outcome = untouched | rewritten(List<Pronunciation>) | locked | stranded
 
 pub fn Change.outcome(self, variants: [Pronunciation], is_locked: Bool) -> Outcome {
   if variants.all(variant => @rewrite(variant) == variant) { return :untouched }
   if is_locked { return :locked }
-  :rewritten(phones.fold(variants.map(variant => @rewrite(variant))))
+  after = phones.fold(variants.filter_map(variant => @rewrite(variant)))
+  if after.is_empty() { :stranded } else { :rewritten(after) }
 }
 
 // Whether the recordings of `linked`, which is one of a word's variants, need another check. They
-// do if it's rewritten, or if another variant is folded into it.
+// do if it's rewritten or dropped, or if another variant is folded into it.
 pub fn Change.marks(self, variants: [Pronunciation], linked: Pronunciation) -> Bool {
   @rewrite(linked) != linked or variants.any(other => other != linked and @rewrite(other) == linked)
 }

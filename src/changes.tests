@@ -38,3 +38,11 @@ test "a recording is marked if its variant is rewritten, or folded with another"
   on = variants("ˈɔ n, ə n, ˈɑ n")
   expect on.map(linked => merging("ɑ", "ɔ", "ɑ").marks(on, linked)) == [true, false, true]
 }
+
+test "a removal drops the variants that use its sound, but not a word's last" {
+  change = Change.remove(Removal { sound: symbol("ɔ") })
+  expect change.outcome(variants("ˈɔ n, ˈɑ n"), false) == :rewritten(variants("ˈɑ n"))
+  expect change.outcome(variants("ˈɔ n, ˈɑ n"), true) == :locked
+  expect change.outcome(variants("ˈɔ n, ɔ n"), false) == :stranded
+  expect change.outcome(variants("ˈɔɪ"), true) == :untouched
+}

@@ -80,6 +80,10 @@ fn cut_stress(token: Str) -> (Stress, Str) {
   (:unstressed, token)
 }
 
+pub fn Pronunciation.uses(self, symbol: Symbol) -> Bool {
+  @phones.any(phone => phone.symbol == symbol)
+}
+
 // Returns the first symbol that the inventory lacks.
 pub fn Pronunciation.unknown_symbol(self, inventory: [Symbol]) -> Symbol? {
   claim (result is none) == every phone in @phones { inventory.has(phone.symbol) }

@@ -50,21 +50,24 @@ pub fn Batches.next(edit self, edit tx: Tx) -> Batch? {
 pub data Tally is Json {
   rewritten_words: Int = 0,
   folded_variants: Int = 0,
+  dropped_variants: Int = 0,
   marked_recordings: Int = 0,
 }
 
 pub fn Tally.add(edit self, more: Tally) {
   @rewritten_words += more.rewritten_words
   @folded_variants += more.folded_variants
+  @dropped_variants += more.dropped_variants
   @marked_recordings += more.marked_recordings
 }
 
-pub data Rewrite { word: Word, after: List<Pronunciation> }
+pub data Rewrite { word: Word, after: List<Pronunciation>, dropped: Int }
 
 pub data Plan {
   rewrites: List<Rewrite> = [],
   marked: List<Recording> = [],  // As they're to be saved.
   locked: List<Word> = [],
+  stranded: List<Word> = [],
 }
 
 pub fn plan(change: Change, batch: Batch) -> Plan {
@@ -74,8 +77,10 @@ pub fn plan(change: Change, batch: Batch) -> Plan {
     match change.outcome(word.pronunciations, word.locked_by is not none) {
       :untouched => {}
       :locked => planned.locked.push(word)
+      :stranded => planned.stranded.push(word)
       :rewritten(after) => {
-        planned.rewrites.push(Rewrite { word, after })
+        dropped = word.pronunciations.count(variant => change.rewrite(variant) is none)
+        planned.rewrites.push(Rewrite { word, after, dropped })
         linked = recordings_by_word.get(word.id) else continue
         planned.marked.append(linked.filter_map(recording => marked(change, word, recording)))
       }
@@ -92,12 +97,13 @@ fn marked(change: Change, word: Word, recording: Recording) -> Recording? {
   Recording { ..recording, pronunciation: change.rewrite(linked), needs_check: true }
 }
 
+fn Rewrite.folded(self) -> Int { @word.pronunciations.size - @dropped - @after.size }
+
 pub fn Plan.tally(self) -> Tally {
   Tally {
     rewritten_words: @rewrites.size,
-    folded_variants: @rewrites.sum(
-      rewrite => rewrite.word.pronunciations.size - rewrite.after.size
-    ),
+    folded_variants: @rewrites.sum(rewrite => rewrite.folded()),
+    dropped_variants: @rewrites.sum(rewrite => rewrite.dropped),
     marked_recordings: @marked.size,
   }
 }

@@ -107,3 +107,7 @@ pub fn apply(client: TestClient, change: Str, dialect: Int = 1) -> Reply {
 pub fn listed_sounds(client: TestClient, dialect: Int = 1) -> Text {
   json.decode<List<Text>>(client.get("/dialects/{dialect}").json_at("sounds")).join(" ")
 }
+
+pub fn removal(sound: Str) -> Text {
+  json.object().put("type", "remove").put("sound", sound).finish()
+}
