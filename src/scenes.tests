@@ -104,6 +104,19 @@ pub fn apply(client: TestClient, change: Str, dialect: Int = 1) -> Reply {
   client.post("/dialects/{dialect}/changes", "\{\"change\":{change}}")
 }
 
+pub fn preview(client: TestClient, change: Str, query: Str = "") -> Reply {
+  client.post("/dialects/1/previews{query}", "\{\"change\":{change}}")
+}
+
+data Named { spelling: Text }
+data Pair is json.Json { first: Named, second: Named }
+
+// Returns a preview's pairs, each as in "cot=caught".
+pub fn listed_pairs(previewed: Reply) -> List<Text> {
+  json.decode<List<Pair>>(previewed.json_at("pairs"))
+    .map(pair => "{pair.first.spelling}={pair.second.spelling}")
+}
+
 pub fn listed_sounds(client: TestClient, dialect: Int = 1) -> Text {
   json.decode<List<Text>>(client.get("/dialects/{dialect}").json_at("sounds")).join(" ")
 }
