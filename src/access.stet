@@ -94,6 +94,11 @@ pub fn begin_edit(edit tx: Tx, id: Id<Dialects>) -> Editing {
   Editing { dialect_id: revised.id, revision: revised.revision }
 }
 
+// Keeps a dialect's writers waiting until the commit, so that several reads of it agree.
+pub fn hold_still(edit tx: Tx, id: Id<Dialects>) {
+  _ = error.found(tx.one<Int>("select id from {Dialects.rows()} where id = {id} for share"))
+}
+
 // Adds an empty dialect, which nobody else sees until the commit.
 pub fn begin_dialect(_: Lead, edit tx: Tx, name: Str) -> Editing {
   added = tx.execute_one<Revised>(
