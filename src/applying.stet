@@ -10,10 +10,9 @@ import server/verbs { Verbs }
 import ./access { Dialects, Editing, Lead }
 import ./changes { Change }
 import ./dialects
-import ./phones { Pronunciation }
 import ./plans { Batches, Plan, Tally }
 import ./recordings { Recording }
-import ./words { Spelling }
+import ./words { WordRow }
 
 pub fn add_routes(edit router: http.Router<Text>) {
   router.with(dialects.whole_dialect, group => {
@@ -59,12 +58,6 @@ fn check_is_clear(plan: Plan) {
       code: "last_pronunciation",
     )
   }
-}
-
-data WordRow is Row {
-  dialect_id: Id<Dialects>,
-  spelling: Spelling,
-  pronunciations: List<Pronunciation>,
 }
 
 data RecordingRow is Row { dialect_id: Id<Dialects>, recording: Recording }

@@ -1,9 +1,14 @@
-// Refusals that name a symbol. An error's own message is logged, so it can't hold a caller's text.
+// Refusals that several routes share, and how any is sent.
 import error { Error }
 import json
 import server/http
 import ./phones { Symbol }
 
+pub fn word_exists() -> Error {
+  error.conflict("The dialect already has that word.", code: "word_exists")
+}
+
+// An error's own message is logged, so the caller's symbol goes in a sentence beside it.
 pub fn unknown_sound(symbol: Symbol) -> Error {
   error.with_sentence(
     error.new(422, code: "unknown_sound"),
@@ -17,5 +22,8 @@ pub fn respond(request: http.Request, e: Error) -> http.Response {
   (template, values) = e.sentence() else return http.json_errors(request, e)
   var sentence = template
   for (name, value) in values { sentence = sentence.replace("\{{name}}", value) }
-  http.json(e.status, json.object().put("error", sentence).put("code", "{e.code}").finish())
+  var body = json.object().put("error", sentence).put("code", "{e.code}")
+  field = error.field_of(e)
+  if not field.is_empty() { body = body.put("field", field) }
+  http.json(e.status, body.finish())
 }

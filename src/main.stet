@@ -14,6 +14,7 @@ import ./applying
 import ./database
 import ./dialects
 import ./errors
+import ./imports
 import ./previews
 import ./recordings
 import ./words
@@ -22,6 +23,7 @@ fn add_routes(edit router: http.Router<Text>) {
   accounts.add_routes(edit router)
   dialects.add_routes(edit router)
   words.add_routes(edit router)
+  imports.add_routes(edit router)
   recordings.add_routes(edit router)
   previews.add_routes(edit router)
   applying.add_routes(edit router)

@@ -60,6 +60,13 @@ pub data Word is Json, Row {
 
 Word is row_ids.Searchable { skip pronunciations }  // They're part of the word's own row.
 
+// What a statement that writes many words has for each.
+pub data WordRow is Row {
+  dialect_id: Id<Dialects>,
+  spelling: Spelling,
+  pronunciations: List<Pronunciation>,
+}
+
 data Filter is http.Query { spelling: Spelling? = none }
 
 fn list_words(
@@ -90,8 +97,8 @@ fn find_unlocked(edit tx: Tx, editing: Editing, id: Id<Words>) -> Word {
   word
 }
 
-type Variants = List<Pronunciation> where 1 <= it.size <= max_variants
-data NewWord is Json { spelling: Spelling, pronunciations: Variants }
+pub type Variants = List<Pronunciation> where 1 <= it.size <= max_variants
+pub data NewWord is Json { spelling: Spelling, pronunciations: Variants }
 
 fn add_word(_: Linguist, edit tx: Tx, dialect_id: Id<Dialects>, new: NewWord) -> Created<Word> {
   editing = access.begin_edit(edit tx, dialect_id)
@@ -102,11 +109,11 @@ fn add_word(_: Linguist, edit tx: Tx, dialect_id: Id<Dialects>, new: NewWord) ->
       values ({dialect_id}, {new.spelling}, {phones.fold(new.pronunciations)}::text[])
       on conflict (dialect_id, spelling) do nothing returning *
       """)
-      else fail error.conflict("The dialect already has that word.", code: "word_exists")
+      else fail errors.word_exists()
   )
 }
 
-fn check_sounds(variants: [Pronunciation], inventory: [Symbol]) {
+pub fn check_sounds(variants: [Pronunciation], inventory: [Symbol]) {
   for variant in variants {
     if variant.unknown_symbol(inventory) is some(symbol) { fail errors.unknown_sound(symbol) }
   }
