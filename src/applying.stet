@@ -8,9 +8,10 @@ import server/http
 import server/row_ids { Id }
 import server/verbs { Verbs }
 import ./access { Dialects, Editing, Lead }
+import ./batches { Batches }
 import ./changes { Change }
 import ./dialects
-import ./plans { Batches, Plan, Tally }
+import ./plans { Plan, Tally }
 import ./recordings { Recording }
 import ./words { WordRow }
 
@@ -33,8 +34,8 @@ fn apply(lead: Lead, edit tx: Tx, dialect_id: Id<Dialects>, request: Request) ->
   change = request.change
   plans.check_change(edit tx, dialect_id, change)
 
-  var counts = Tally {}, batches = Batches(dialect_id)
-  while batches.next(edit tx) is some(batch) {
+  var counts = Tally {}, unread = Batches(dialect_id)
+  while unread.next(edit tx) is some(batch) {
     plan = plans.plan(change, batch)
     check_is_clear(plan)
     save(edit tx, editing, plan)

@@ -41,6 +41,8 @@ pub Migrations is db.Schema {
           primary key (dialect_id, symbol))
         """,
     ),
+    // Only one index begins with dialect_id, so that Postgres can't pick the wrong one for a
+    // dialect that it has no statistics for yet.
     db.step(
       "create_word",
       """
@@ -50,7 +52,7 @@ pub Migrations is db.Schema {
           spelling text collate "C" not null,
           pronunciations text[] not null,
           constraint word_has_pronunciation check (cardinality(pronunciations) >= 1),
-          unique (dialect_id, spelling));
+          unique (spelling, dialect_id));
         create index word_by_dialect on word (dialect_id, id)
         """,
     ),

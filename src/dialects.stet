@@ -18,14 +18,11 @@ pub fn add_routes(edit router: http.Router<Text>) {
   router.change("POST /dialects", add_dialect)
   router.query("GET /dialects/:id", show_dialect)
 
-  router.with(whole_dialect, group => {
-    // The database checks each of the dialect's words when its inventory changes.
-    group.change("POST /dialects/:id/sounds", add_sounds)
-    group.change("POST /dialects/:id/copies", copy_dialect)
-  })
+  // The database checks each of the dialect's words when its inventory changes.
+  router.with(whole_dialect, group => group.change("POST /dialects/:id/sounds", add_sounds))
 }
 
-type Name = Text where 1 <= it.char_count() <= 100 and not it.is_blank()
+pub type Name = Text where 1 <= it.char_count() <= 100 and not it.is_blank()
 
 pub data Summary is Json, Row { id: Id<Dialects>, name: Text, revision: Int }
 
@@ -33,11 +30,11 @@ fn list_dialects(_: Linguist, paging: owned.Wanted<100>) -> Page<Summary> {
   db.page<Summary>(access.dialects(), "id", paging.page())
 }
 
-data Dialect is Json { id: Id<Dialects>, name: Text, revision: Int, sounds: List<Symbol> }
+pub data Dialect is Json { id: Id<Dialects>, name: Text, revision: Int, sounds: List<Symbol> }
 
 fn show_dialect(_: Linguist, edit tx: Tx, id: Id<Dialects>) -> Dialect { load(edit tx, id) }
 
-fn load(edit tx: Tx, id: Id<Dialects>) -> Dialect {
+pub fn load(edit tx: Tx, id: Id<Dialects>) -> Dialect {
   found = find(edit tx, id)
   Dialect { id, name: found.name, revision: found.revision, sounds: inventory(edit tx, id) }
 }
@@ -58,32 +55,6 @@ fn add_dialect(lead: Lead, edit tx: Tx, new: NewDialect) -> Created<Dialect> {
   editing = access.begin_dialect(lead, edit tx, new.name)
   save_sounds(lead, edit tx, editing, new.sounds)
   Created(load(edit tx, editing.dialect_id))
-}
-
-data NewCopy is Json { name: Name }
-
-fn copy_dialect(lead: Lead, edit tx: Tx, id: Id<Dialects>, new: NewCopy) -> Created<Dialect> {
-  access.hold_still(edit tx, id)
-  editing = access.begin_dialect(lead, edit tx, new.name)
-  copy_id = editing.dialect_id
-  save_sounds(lead, edit tx, editing, inventory(edit tx, id))
-  tx.execute("""
-    insert into {editing.words()} (dialect_id, spelling, pronunciations, locked_by)
-    select {copy_id}, spelling, pronunciations, locked_by from {access.words(id)} order by id
-    """)
-
-  // Nothing but its spelling ties a word to its copy.
-  tx.execute("""
-    insert into {editing.recordings()} (dialect_id, word_id, location, pronunciation, needs_check)
-    select {copy_id}, (
-      select copied.id from {access.words(copy_id)} copied
-      where copied.spelling = (
-        select original.spelling from {access.words(id)} original where original.id = linked.word_id)
-    ), linked.location, linked.pronunciation, linked.needs_check
-    from {access.recordings(id)} linked order by linked.id
-    """)
-
-  Created(load(edit tx, copy_id))
 }
 
 data NewSounds is Json { sounds: Symbols }

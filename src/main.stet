@@ -11,6 +11,7 @@ import server/http
 import ./access { Role }
 import ./accounts
 import ./applying
+import ./copies
 import ./database
 import ./dialects
 import ./errors
@@ -22,6 +23,7 @@ import ./words
 fn add_routes(edit router: http.Router<Text>) {
   accounts.add_routes(edit router)
   dialects.add_routes(edit router)
+  copies.add_routes(edit router)
   words.add_routes(edit router)
   imports.add_routes(edit router)
   recordings.add_routes(edit router)

@@ -3,15 +3,14 @@ import error
 import json { Json }
 import server/db { Tx }
 import server/row_ids { Id }
-import ./access { Dialects, Words }
+import ./access { Dialects }
+import ./batches { Batch }
 import ./changes { Change }
 import ./dialects
 import ./errors
 import ./phones { Pronunciation }
 import ./recordings { Recording }
 import ./words { Word }
-
-const batch_size = 1000
 
 // Fails unless the change makes sense for the dialect's inventory.
 pub fn check_change(edit tx: Tx, dialect_id: Id<Dialects>, change: Change) {
@@ -26,25 +25,6 @@ pub fn check_change(edit tx: Tx, dialect_id: Id<Dialects>, change: Change) {
       code: "rules_conflict",
     )
   }
-}
-
-pub data Batch { words: List<Word>, recordings: List<Recording> }
-
-// Reads a dialect's words in the order of their ids, so that it needn't fit in memory.
-pub type Batches { dialect_id: Id<Dialects>, last_id: Int = 0 }
-
-pub fn Batches.new(dialect_id: Id<Dialects>) -> Batches { Batches { dialect_id } }
-
-pub fn Batches.next(edit self, edit tx: Tx) -> Batch? {
-  found = tx.all<Word>(
-    "select * from {access.words(@dialect_id)} where id > {@last_id} order by id limit {batch_size}"
-  )
-  @last_id = (try found.last()).id.value
-  ids = found.map(word => word.id)
-  linked = tx.all<Recording>(
-    "select * from {access.recordings(@dialect_id)} where word_id = any({ids}) order by id"
-  )
-  Batch { words: found, recordings: linked }
 }
 
 pub data Tally is Json {

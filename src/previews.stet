@@ -5,11 +5,12 @@ import server/http
 import server/row_ids { Id }
 import server/verbs { Verbs }
 import ./access { Dialects, Linguist }
+import ./batches { Batches }
 import ./changes { Change }
 import ./dialects
 import ./homophones { Cursor, Entry, Shift }
 import ./phones { Pronunciation }
-import ./plans { Batches, Rewrite, Tally }
+import ./plans { Rewrite, Tally }
 import ./words { Word }
 
 pub fn add_routes(edit router: http.Router<Text>) {
@@ -73,8 +74,8 @@ fn survey(edit tx: Tx, dialect_id: Id<Dialects>, change: Change) -> (Preview, Li
   var surveyed = Preview { revision: dialects.find(edit tx, dialect_id).revision }
   plans.check_change(edit tx, dialect_id, change)
 
-  var entries = List<Entry>(), batches = Batches(dialect_id)
-  while batches.next(edit tx) is some(batch) {
+  var entries = List<Entry>(), unread = Batches(dialect_id)
+  while unread.next(edit tx) is some(batch) {
     surveyed.add(plans.plan(change, batch))
     entries.append(batch.words.map(word => entry_of(change, word)))
   }

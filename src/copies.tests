@@ -1,0 +1,55 @@
+import keys
+import tasks
+import server/scenarios
+import ./scenes {
+  add_lead, add_linguist, add_words, listed_recordings, listed_sounds, listed_words, merge,
+  with_server,
+}
+
+with scenarios
+with Keys, keys.KeyChecks = scenes.server_keys()
+
+test "a copy has the sounds, words, locks and recordings, and then goes its own way" {
+  with_server(() => {
+    (ann, lee) = (add_linguist(), add_lead())
+    scenes.add_dialect(lee, "Boston", "k n t ɑ ɔ")
+    entries: List<Text> = ["on: ˈɔ n, ˈɑ n", "cot: k ˈɑ t"]
+    add_words(ann, entries)
+    scenes.lock(ann, 2)
+    for (word, variant) in [(2, "k ˈɑ t"), (1, "ˈɔ n")] {
+      _ = scenes.post_recording(ann, word, variant)
+    }
+
+    body = `{"name":"Denver"}`
+    expect ann.post("/dialects/1/copies", body).status() == 403
+    expect lee.post("/dialects/9/copies", body).status() == 404
+    expect lee.post("/dialects/1/copies", body).int_at("id") == 2
+    expect lee.post("/dialects/1/copies", body).text_at("code") == "name_taken"
+    expect listed_words(ann, 2) == entries and listed_sounds(ann, 2) == "k n t ɑ ɔ"
+    expect scenes.apply(lee, merge("ɑ", "ɔ", "ɔ"), dialect: 2).text_at("code") == "locked"
+
+    expect scenes.apply(lee, merge("ɑ", "ɔ", "ɑ"), dialect: 2).status() == 200
+    expect listed_recordings(ann, 2) == ["k ˈɑ t", "ˈɑ n?"]
+    expect listed_words(ann) == entries and listed_recordings(ann) == ["k ˈɑ t", "ˈɔ n"]
+  })
+}
+
+test "a copy that's made during a merge is from wholly before it or wholly after" {
+  with_server(() => {
+    lee = add_lead()
+    scenes.add_dialect(lee, "Boston", "n ɑ ɔ")
+    add_words(lee, ["on: ˈɔ n"])
+    _ = scenes.post_recording(lee, 1, "ˈɔ n")
+    statuses = simulate(
+      only: [],
+      () => tasks.all(
+        () => scenes.apply(lee, merge("ɑ", "ɔ", "ɒ")).status(),
+        () => lee.post("/dialects/1/copies", `{"name":"Denver"}`).status(),
+      ),
+    )
+
+    expect statuses == (200, 201)
+    copied = "{listed_sounds(lee, 2)}; {listed_words(lee, 2)[0]}; {listed_recordings(lee, 2)[0]}"
+    expect copied is "n ɑ ɔ; on: ˈɔ n; ˈɔ n" | "n ɒ; on: ˈɒ n; ˈɒ n?"
+  })
+}
