@@ -1,0 +1,161 @@
+#!/usr/bin/env python3
+"""Runs the built server on a made-up dictionary, and then on the largest requests that it allows.
+
+Each change is compared with a plain model that's written from the spec. WORDS sets the size.
+"""
+import http.client
+import itertools
+import json
+import os
+import random
+import subprocess
+import time
+
+WORDS = int(os.environ.get("WORDS", 20_000))
+PORT = int(os.environ["PORT"])
+TOKEN = "a token for this script alone"
+VOWELS = "i ɪ ɛ æ ɑ ɔ ʊ u ə aɪ".split()
+CONSONANTS = "p t k b d g m n s z ʃ l ɹ w".split()
+
+
+def call(method, path, body=None, status=200):
+    connection = http.client.HTTPConnection("127.0.0.1", PORT, timeout=600)
+    sent = None if body is None else json.dumps(body, ensure_ascii=False).encode()
+    headers = {"authorization": f"Bearer {TOKEN}", "content-type": "application/json"}
+    started = time.monotonic()
+    connection.request(method, path, sent, headers)
+    reply = connection.getresponse()
+    text = reply.read()
+    if (seconds := time.monotonic() - started) > 1:
+        print(f"{seconds:.1f} s: {method} {path}", flush=True)
+    assert reply.status == status, (method, path, reply.status, text[:300])
+    return json.loads(text)
+
+
+def listed(path):
+    items, after = [], ""
+    while after is not None:
+        page = call("GET", f"{path}?after={after}")
+        items += page["items"]
+        after = page.get("next")
+    return items
+
+
+def add_dialect(name, sounds, dictionary, per_import=10_000):
+    path = f"/dialects/{call('POST', '/dialects', {'name': name, 'sounds': sounds}, 201)['id']}"
+    words = [{"spelling": word, "pronunciations": said} for word, said in dictionary.items()]
+    for start in range(0, len(words), per_import):
+        call("POST", f"{path}/imports", {"words": words[start : start + per_import]}, 201)
+    return path
+
+
+def made_up_variants(rng):
+    count = rng.choice([1] + [2] * 19 + [3] * 50 + [4] * 30)
+    stressed = rng.randrange(count)
+    syllables = [
+        f"{rng.choice(CONSONANTS)} {'ˈ' * (at == stressed)}{rng.choice(VOWELS)}" for at in range(count)
+    ]
+    first = " ".join(syllables + [rng.choice(CONSONANTS)])
+    return list(dict.fromkeys([first, first.replace(rng.choice("ɑɔɛ"), rng.choice("ɑɔə"))]))
+
+
+def alike(dictionary):
+    groups = {}
+    for word, variants in dictionary.items():
+        for variant in variants:
+            groups.setdefault(variant, []).append(word)
+    return {pair for group in groups.values() for pair in itertools.combinations(group, 2)}
+
+
+def check_change(path, dictionary, change, rewrite):
+    """Previews and applies the change, and returns the dictionary as it then is."""
+    after = {word: list(dict.fromkeys(map(rewrite, said))) for word, said in dictionary.items()}
+    pairs, cursor = [], ""
+    while cursor is not None:
+        page = call("POST", f"{path}/previews?limit=10000&after={cursor}", {"change": change})
+        pairs += [(pair["first"]["spelling"], pair["second"]["spelling"]) for pair in page["pairs"]]
+        cursor = page.get("next")
+    assert sorted(pairs) == sorted(alike(after) - alike(dictionary))
+
+    applied = call("POST", f"{path}/changes", {"change": change, "revision": page["revision"]})
+    assert applied["counts"] == page["counts"]
+    assert applied["counts"]["rewritten_words"] == sum(after[w] != dictionary[w] for w in after)
+    assert {word["spelling"]: word["pronunciations"] for word in listed(f"{path}/words")} == after
+    print(f"{change['type']}: {len(pairs)} pairs, {applied['counts']}", flush=True)
+    return after
+
+
+def flap(variant):
+    padded = ["#", *variant.split(), "#"]
+    return " ".join(
+        "d" if sound == "t" and left.lstrip("ˈ") in VOWELS and right in VOWELS else sound
+        for left, sound, right in zip(padded, padded[1:], padded[2:])
+    )
+
+
+def check_dictionary():
+    rng = random.Random(1)
+    dictionary = {f"word {n}": made_up_variants(rng) for n in range(WORDS)}
+    original = add_dialect("Boston", VOWELS + CONSONANTS, dictionary)
+    for word in listed(f"{original}/words")[:: WORDS // 200]:
+        recording = {"word_id": word["id"], "pronunciation": word["pronunciations"][0]}
+        call("POST", f"{original}/recordings", {**recording, "location": word["spelling"]}, 201)
+
+    path = f"/dialects/{call('POST', f'{original}/copies', {'name': 'Denver'}, 201)['id']}"
+    merge = {"type": "merge", "sounds": ["ɑ", "ɔ"], "into": "ɒ"}
+    merged = check_change(path, dictionary, merge, lambda v: v.replace("ɑ", "ɒ").replace("ɔ", "ɒ"))
+    for recording in listed(f"{path}/recordings"):
+        assert recording["pronunciation"] == merged[recording["location"]][0]
+        assert recording["needs_check"] == ("ɒ" in recording["pronunciation"])
+
+    VOWELS[:] = [vowel for vowel in VOWELS if vowel not in "ɑɔ"] + ["ɒ"]
+    rule = {"into": "d", "left": {"sounds": VOWELS}, "right": {"sounds": VOWELS, "stress": ["unstressed"]}}
+    check_change(path, merged, {"type": "split", "sound": "t", "rules": [rule]}, flap)
+
+
+def check_largest_requests():
+    """A full inventory of the longest symbols, and words with the most and longest variants."""
+    rng = random.Random(2)
+    sounds = [f"{n:ʃ>16}" for n in range(1000)]
+    said = lambda: " ".join([sounds[0]] + rng.choices(sounds, k=99))
+    dictionary = {f"{n:𝔴>200}": [said() for _ in range(20)] for n in range(60)}
+    path = add_dialect("Largest", sounds, dictionary, per_import=60)
+    rules = [{"into": f"new{n}", "right": {"sounds": sounds[10 * n : 10 * n + 10]}} for n in range(100)]
+    becomes = {sound: rule["into"] for rule in rules for sound in rule["right"]["sounds"]}
+
+    def split(variant):
+        old = variant.split()
+        return " ".join(
+            becomes.get(right, sound) if sound == sounds[0] else sound
+            for sound, right in zip(old, old[1:] + ["#"])
+        )
+
+    check_change(path, dictionary, {"type": "split", "sound": sounds[0], "rules": rules}, split)
+
+
+def check_crowd():
+    """A merge that makes 25 million pairs still gives its first page."""
+    path = add_dialect("Crowd", ["a", "b"], {f"{n}": ["ab"[n % 2]] for n in range(10_000)})
+    change = {"type": "merge", "sounds": ["a", "b"], "into": "a"}
+    page = call("POST", f"{path}/previews?limit=10000", {"change": change})
+    assert len(page["pairs"]) == 10_000 and "next" in page
+
+
+def wait_until_up():
+    for _ in range(600):
+        try:
+            return call("GET", "/dialects")
+        except OSError:
+            time.sleep(0.1)
+    raise TimeoutError("the server didn't start")
+
+
+server = subprocess.Popen([os.environ["PROGRAM"]], env={**os.environ, "ADMIN_TOKEN": TOKEN})
+try:
+    wait_until_up()
+    check_dictionary()
+    check_largest_requests()
+    check_crowd()
+finally:
+    server.terminate()
+    server.wait()
