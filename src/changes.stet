@@ -66,6 +66,14 @@ fn split_problem(split: Split, inventory: [Symbol]) -> Problem? {
 
 // Returns none if the change drops this pronunciation.
 pub fn Change.rewrite(self, before: Pronunciation) -> Pronunciation? {
+  claim (result is none) == (self is :remove(removal) and before.uses(removal.sound))
+  claim if result is some(after) {
+    every phone in after.phones {
+      @outputs().has(phone.symbol)
+        or (before.uses(phone.symbol) and not @inputs().has(phone.symbol))
+    }
+  }
+
   match self {
     :merge(merge) => merge.rewrite(before)
     :split(split) => split.rewrite(before)
@@ -74,6 +82,13 @@ pub fn Change.rewrite(self, before: Pronunciation) -> Pronunciation? {
 }
 
 fn Merge.rewrite(self, before: Pronunciation) -> Pronunciation {
+  claim result.phones.size == before.phones.size
+  claim every at, phone in before.phones {
+    is_merged = phone.symbol == @sounds[0] or phone.symbol == @sounds[1]
+    result.phones[at].stress == phone.stress
+      and result.phones[at].symbol == if is_merged { @into } else { phone.symbol }
+  }
+
   Pronunciation {
     phones: before.phones.map(phone => {
       Phone {
@@ -88,6 +103,26 @@ fn Merge.rewrite(self, before: Pronunciation) -> Pronunciation {
 pub type Outcome = untouched | rewritten(List<Pronunciation>) | locked | stranded
 
 pub fn Change.outcome(self, variants: [Pronunciation], is_locked: Bool) -> Outcome {
+  claim (result is :untouched) == every variant in variants { @rewrite(variant) == variant }
+  claim (result is :locked) == (is_locked and result is not :untouched)
+  claim if result is :stranded {
+    every variant in variants { @rewrite(variant) is none }
+  }
+
+  // A rewritten word has each variant that survives, once, and no other.
+  claim if result is :rewritten(after) {
+    not after.is_empty()
+      and (every variant in variants {
+        if @rewrite(variant) is some(kept) { after.has(kept) }
+      })
+      and (every kept in after {
+        any variant in variants { @rewrite(variant) == kept }
+      })
+      and (every second in 0..after.size {
+        every first in 0..second { after[first] != after[second] }
+      })
+  }
+
   if variants.all(variant => @rewrite(variant) == variant) { return :untouched }
   if is_locked { return :locked }
   after = phones.fold(variants.filter_map(variant => @rewrite(variant)))
@@ -98,4 +133,50 @@ pub fn Change.outcome(self, variants: [Pronunciation], is_locked: Bool) -> Outco
 // do if it's rewritten or dropped, or if another variant is folded into it.
 pub fn Change.marks(self, variants: [Pronunciation], linked: Pronunciation) -> Bool {
   @rewrite(linked) != linked or variants.any(other => other != linked and @rewrite(other) == linked)
+}
+
+// ## The harm that a change must never do
+
+// A word that was within the inventory is within what the change leaves of it.
+pub proof fn stays_in_inventory(
+  change: Change,
+  inventory: [Symbol],
+  variants: [Pronunciation],
+  is_locked: Bool,
+) {
+  require every variant in variants {
+    every phone in variant.phones { inventory.has(phone.symbol) }
+  }
+
+  claim match change.outcome(variants, is_locked) {
+    :untouched => every variant in variants { is_within(variant, inventory, change) }
+    :rewritten(after) => every variant in after { is_within(variant, inventory, change) }
+    :locked | :stranded => true
+  }
+}
+
+spec fn is_within(variant: Pronunciation, inventory: [Symbol], change: Change) -> Bool {
+  every phone in variant.phones {
+    (inventory.has(phone.symbol) or change.outputs().has(phone.symbol))
+      and not change.removes(phone.symbol)
+  }
+}
+
+// No kind of change removes a sound from under a locked word.
+pub proof fn lock_keeps_its_sounds(change: Change, variants: [Pronunciation], symbol: Symbol) {
+  require change.removes(symbol), any variant in variants { variant.uses(symbol) }
+
+  claim change.outcome(variants, true) is :locked
+}
+
+// A recording that isn't marked is still of one of its word's variants, just as it was.
+pub proof fn unmarked_recording_still_fits(
+  change: Change,
+  variants: [Pronunciation],
+  linked: Pronunciation,
+) {
+  require variants.has(linked), not change.marks(variants, linked)
+
+  claim change.rewrite(linked) == linked
+  claim if change.outcome(variants, false) is :rewritten(after) { after.has(linked) }
 }

@@ -81,8 +81,22 @@ fn candidates(entries: [Entry], arrivals: Arrivals, first: Size) -> List<Size> {
   found
 }
 
+spec fn come_to_share(one: Entry, other: Entry, shared: Text) -> Bool {
+  (any shift in one.shifts { shift.after == shared })
+    and (any shift in other.shifts { shift.after == shared })
+    and every ours in one.shifts {
+      every theirs in other.shifts { ours.before != theirs.before }
+    }
+}
+
 // Returns the first `limit` pairs that follow the cursor. `entries` are in the order of their ids.
 pub fn new_pairs(entries: [Entry], cursor: Cursor?, limit: Size) -> List<Pair> {
+  claim every pair in result {
+    pair.first < entries.size
+      and pair.second < entries.size
+      and come_to_share(entries[pair.first], entries[pair.second], pair.shared)
+  }
+
   arrivals = arrivals_of(entries)
   var pairs = List<Pair>()
   for first, entry in entries {

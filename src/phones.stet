@@ -93,6 +93,12 @@ pub fn Pronunciation.unknown_symbol(self, inventory: [Symbol]) -> Symbol? {
 
 // Folds identical variants together, each into the first of them.
 pub fn fold(variants: [Pronunciation]) -> List<Pronunciation> {
+  claim every variant in variants { result.has(variant) }
+  claim every variant in result { variants.has(variant) }
+  claim every second in 0..result.size {
+    every first in 0..second { result[first] != result[second] }
+  }
+
   var folded = List<Pronunciation>()
   for variant in variants { _ = folded.push_unique(variant) }
   folded

@@ -80,6 +80,28 @@ fn Split.symbol_at(self, sequence: [Phone], at: Size) -> Symbol {
 fn Split.fallback(self) -> Symbol { @otherwise else @sound }
 
 pub fn Split.rewrite(self, before: Pronunciation) -> Pronunciation {
+  claim result.phones.size == before.phones.size
+  claim every at, phone in before.phones { result.phones[at].stress == phone.stress }
+  claim every at, phone in before.phones {
+    if phone.symbol != @sound { result.phones[at].symbol == phone.symbol }
+  }
+
+  // Each place is decided by the original sequence, and by any rule that fits, wherever it's
+  // listed.
+  claim every at, phone in before.phones {
+    if phone.symbol == @sound and @rules_agree() {
+      every rule in @rules {
+        if rule.fits(before.phones, at) { result.phones[at].symbol == rule.into }
+      }
+    }
+  }
+
+  claim every at, phone in before.phones {
+    if phone.symbol == @sound and every rule in @rules { not rule.fits(before.phones, at) } {
+      result.phones[at].symbol == (@otherwise else @sound)
+    }
+  }
+
   sequence = before.phones
   Pronunciation {
     phones: List.filled_by(sequence.size, at => {
@@ -100,8 +122,16 @@ fn Neighbor.symbols(self) -> List<Symbol> {
   listed.filter_map(beside => if beside is :sound(symbol) { symbol } else { none })
 }
 
+pub spec fn Split.rules_agree(self) -> Bool {
+  every second in 0..@rules.size {
+    every first in 0..second { not @rules[first].conflicts_with(@rules[second]) }
+  }
+}
+
 // Returns the positions of two rules that could both fit one place, and give it different sounds.
 pub fn Split.conflict(self) -> (Int, Int)? {
+  claim (result is none) == @rules_agree()
+
   for second in 0..@rules.size {
     for first in 0..second {
       if @rules[first].conflicts_with(@rules[second]) { return (first, second) }
@@ -134,4 +164,12 @@ fn Neighbor.shares_symbol(self, other: Neighbor) -> Bool {
 
   others = other.sounds else return true
   others.any(beside => beside is :sound(_))
+}
+
+// Listing a split's rules in another order changes no pronunciation.
+pub proof fn order_of_rules_is_ignored(one: Split, other: Split, before: Pronunciation) {
+  require one.sound == other.sound, one.otherwise == other.otherwise
+  require is_permutation(one.rules, other.rules), one.rules_agree()
+
+  claim one.rewrite(before) == other.rewrite(before)
 }
