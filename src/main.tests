@@ -1,0 +1,51 @@
+// These tests find each route by themselves, including any that's added later.
+import keys
+import server/access_test { Customer }
+import server/request_search
+import server/scenarios
+import server/test_db
+import ./scenes { with_server }
+
+with scenarios
+with keys.Keys, KeyChecks = scenes.server_keys()
+
+// Each "customer" here is a lead and a linguist, who share all dialects with the others.
+fn set_up_team(name: Str) -> Customer {
+  (lead, linguist) = (scenes.add_lead("{name} lead"), scenes.add_linguist(name))
+  new_dialect = "\{\"name\":\"{name}\",\"sounds\":[\"a\",\"b\",\"c\",\"d\"]}"
+  dialect = lead.post("/dialects", new_dialect).int_at("id")
+  path = "/dialects/{dialect}"
+
+  word = scenes.post_word(linguist, name, "a b, ˈb a, c", dialect).int_at("id")
+  _ = linguist.post("{path}/imports", `{"words":[{"spelling":"bee","pronunciations":["b b"]}]}`)
+  _ = linguist.post("{path}/words/{word}/pronunciations", `{"pronunciation":"b"}`)
+  _ = linguist.delete("{path}/words/{word}/pronunciations?pronunciation=b")
+  new_recording = "\{\"word_id\":{word},\"pronunciation\":\"a b\",\"location\":\"{name}.wav\"}"
+  recording = linguist.post("{path}/recordings", new_recording).int_at("id")
+  _ = linguist.post("{path}/recordings/{recording}/check", `{"pronunciation":"a b"}`)
+
+  split = `{"type":"split","sound":"b","rules":[{"into":"a","left":{"sounds":["#"]}}]}`
+  _ = linguist.post("{path}/previews?after=0-0&limit=5", "\{\"change\":{split}}")
+  _ = lead.post("{path}/sounds", `{"sounds":["e"]}`)
+  _ = scenes.apply(lead, scenes.merge("c", "d", "d"), dialect)
+
+  Customer {
+    people: [lead, linguist],
+    never_changes: [
+      ([linguist], "select * from sound"),
+      ([linguist], "select id, name from dialect"),
+      ([lead, linguist], "select id, name, role, token_hash::text from account"),
+    ],
+  }
+}
+
+test "no route lets a linguist change an inventory, or anyone but an admin an account" {
+  set_time_limit(5m)
+  access_test.run(with_server, set_up_team, [:shared("/*")], read_rows: test_db.rows)
+}
+
+// A route that broke one of the database's rules would get a 500.
+test "no sequence of requests breaks a rule" (seed: request_search.Seed) {
+  set_time_limit(5m)
+  request_search.run(with_server, seed, set_up_team, requests: 250)
+}
