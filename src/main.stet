@@ -50,6 +50,9 @@ pub fn main() {
   // Each write first takes its dialect's lock (access.begin_edit). At serializable, a rewrite of a
   // whole dictionary would instead be run again whenever it met a small edit.
   var opened = db.open_from_settings(db.all_read_committed())
+
+  // Rewriting a batch of the longest words takes half of the usual 3 s between two statements.
+  opened.idle_transaction_timeout = 30s
   opened.migrate<database.Migrations>()
 
   // Up to four cores serve requests. They share what's created above, and the database's
