@@ -22,3 +22,23 @@
    sound alike and no locked entry in the way.
 7. Only a lead copies a dialect or changes its inventory, and a change happens whole or not at all,
    in that dialect alone.
+
+## Other rules
+- Everyone who's signed in may read every dialect, and edit its unlocked words and its recordings.
+- Symbols and spellings are compared in Unicode's form NFC, and case counts. A dialect has one entry
+  for a spelling, so the readings of "lead" are variants of one word.
+- Any sound may be stressed, since the service doesn't know vowels from consonants.
+- Variants keep their order, and identical ones fold into the first, even when a word is added.
+- A merge can't take the symbol of a third sound. A split may, which is a conditioned merger.
+- A split's neighbors have to be in the inventory as it is before the split.
+- A locked word that a change would leave as it is isn't in its way.
+- Locking a word that's already locked keeps the first lock. A copy keeps each lock and its holder.
+- A locked word can't be deleted, nor can one that has recordings. A locked word can get recordings.
+- A recording whose variant is dropped or deleted stays with its word, linked to no variant, until a
+  check names one. A copy links to the same audio as its original, and keeps its marks.
+- A preview's pairs treat locked words as if they were unlocked. Its counts and examples leave out
+  the words that are in the way.
+- Each page of a preview is worked out afresh. Compare their `revision` to know that they agree.
+- Each write to a dialect, its words or its recordings raises its revision by one.
+- A dialect's writers take turns, so an edit waits while that dialect is being changed or copied. An
+  edit of one word or recording that waits for 30 seconds fails, and can be sent again.
