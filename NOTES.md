@@ -31,6 +31,7 @@
 - Variants keep their order, and identical ones fold into the first, even when a word is added.
 - A merge can't take the symbol of a third sound. A split may, which is a conditioned merger.
 - A split's neighbors have to be in the inventory as it is before the split.
+- A neighbor that lists `#` fits the edge of the word, whatever `stress` it also asks for.
 - A locked word that a change would leave as it is isn't in its way.
 - Locking a word that's already locked keeps the first lock. A copy keeps each lock and its holder.
 - A locked word can't be deleted, nor can one that has recordings. A locked word can get recordings.

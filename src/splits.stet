@@ -40,6 +40,21 @@ pub type Rules = List<Rule> where 1 <= it.size <= 100
 // Where no rule fits, `sound` becomes `otherwise`, or stays as it is if that's left out.
 pub data Split is Json { sound: Symbol, rules: Rules, otherwise: Symbol? = none }
 
+// What a rule means, for the claims. `left` and `right` are none at the edge of the word.
+pub spec fn Rule.covers(self, left: Phone?, stress: Stress, right: Phone?) -> Bool {
+  (if @stress is some(listed) { listed.has(stress) })
+    and @left.describes(left)
+    and @right.describes(right)
+}
+
+spec fn Neighbor.describes(self, neighbor: Phone?) -> Bool {
+  match neighbor {
+    none => if @sounds is some(listed) { listed.has(:edge) } else { @stress is none }
+    some(phone) => (if @sounds is some(listed) { listed.has(:sound(phone.symbol)) })
+      and (if @stress is some(listed) { listed.has(phone.stress) })
+  }
+}
+
 fn allows_stress(wanted: Stresses?, stress: Stress) -> Bool {
   listed = wanted else return true
   listed.has(stress)
@@ -63,6 +78,12 @@ fn Neighbor.fits(self, sequence: [Phone], at: Int) -> Bool {
 
 fn Rule.fits(self, sequence: [Phone], at: Size) -> Bool {
   require at < sequence.size
+
+  claim result == @covers(
+    left: sequence[..at].last(),
+    stress: sequence[at].stress,
+    right: sequence[at + 1..].first(),
+  )
 
   allows_stress(@stress, sequence[at].stress)
     and @left.fits(sequence, at - 1)
@@ -122,9 +143,20 @@ fn Neighbor.symbols(self) -> List<Symbol> {
   listed.filter_map(beside => if beside is :sound(symbol) { symbol } else { none })
 }
 
+// Whether some place, in some word, would get different sounds from the two rules.
+spec fn Rule.disagrees_with(self, other: Rule) -> Bool {
+  @into != other.into and any left: Phone? {
+    any stress: Stress {
+      any right: Phone? {
+        @covers(left, stress, right) and other.covers(left, stress, right)
+      }
+    }
+  }
+}
+
 pub spec fn Split.rules_agree(self) -> Bool {
   every second in 0..@rules.size {
-    every first in 0..second { not @rules[first].conflicts_with(@rules[second]) }
+    every first in 0..second { not @rules[first].disagrees_with(@rules[second]) }
   }
 }
 
@@ -142,6 +174,8 @@ pub fn Split.conflict(self) -> (Int, Int)? {
 }
 
 fn Rule.conflicts_with(self, other: Rule) -> Bool {
+  claim result == @disagrees_with(other)
+
   @into != other.into
     and stresses_overlap(@stress, other.stress)
     and @left.overlaps(other.left)
@@ -153,6 +187,21 @@ fn stresses_overlap(one: Stresses?, other: Stresses?) -> Bool {
 }
 
 fn Neighbor.overlaps(self, other: Neighbor) -> Bool {
+  claim result == any neighbor: Phone? { @describes(neighbor) and other.describes(neighbor) }
+
+  // The neighbors to try are the edge, each listed sound, and if neither lists any, some sound.
+  prove @describes(none) == @allows_edge() and other.describes(none) == other.allows_edge()
+  prove every symbol: Symbol {
+    every stress in Stress.all {
+      phone = Phone { symbol, stress }
+      @describes(phone) == (@allows_symbol(symbol) and allows_stress(@stress, stress))
+        and other.describes(phone)
+          == (other.allows_symbol(symbol) and allows_stress(other.stress, stress))
+    }
+  }
+
+  prove Symbol.read_saved("a") is not none
+
   (@allows_edge() and other.allows_edge())
     or (@shares_symbol(other) and stresses_overlap(@stress, other.stress))
 }
@@ -172,4 +221,12 @@ pub proof fn order_of_rules_is_ignored(one: Split, other: Split, before: Pronunc
   require is_permutation(one.rules, other.rules), one.rules_agree()
 
   claim one.rewrite(before) == other.rewrite(before)
+}
+
+// Rules that look only to the left give the start of a word the same sounds, however it goes on.
+pub proof fn left_is_what_comes_before(split: Split, start: Pronunciation, word: Pronunciation) {
+  require split.rules_agree(), start.phones.is_prefix_of(word.phones)
+  require every rule in split.rules { rule.right.sounds is none and rule.right.stress is none }
+
+  claim split.rewrite(start).phones.is_prefix_of(split.rewrite(word).phones)
 }

@@ -26,6 +26,11 @@ test "# is either edge of the word, and `otherwise` takes what's left" {
   expect glottal.rewrite(said("t ˈɪ t n t")) == said("t ˈɪ ʔ n ʔ")
 }
 
+test "a neighbor's stress says nothing about an edge that's listed beside it" {
+  aspirate = splitting("t", `{"into":"tʰ","right":{"sounds":["#","i"],"stress":["primary"]}}`)
+  expect aspirate.rewrite(said("t ˈi t i t")) == said("tʰ ˈi t i tʰ")
+}
+
 test "a rewritten sound is still its old self to its neighbors" {
   expect splitting("a", `{"into":"b","left":{"sounds":["a"]}}`).rewrite(said("a a a"))
     == said("a b b")
