@@ -123,6 +123,11 @@ pub fn Change.outcome(self, variants: [Pronunciation], is_locked: Bool) -> Outco
       })
   }
 
+  // They keep their order, and identical ones fold into the first.
+  claim if result is :rewritten(after) {
+    after == phones.without_repeats(variants.filter_map(variant => @rewrite(variant)))
+  }
+
   if variants.all(variant => @rewrite(variant) == variant) { return :untouched }
   if is_locked { return :locked }
   after = phones.fold(variants.filter_map(variant => @rewrite(variant)))
@@ -132,6 +137,12 @@ pub fn Change.outcome(self, variants: [Pronunciation], is_locked: Bool) -> Outco
 // Whether the recordings of `linked`, which is one of a word's variants, need another check. They
 // do if it's rewritten or dropped, or if another variant is folded into it.
 pub fn Change.marks(self, variants: [Pronunciation], linked: Pronunciation) -> Bool {
+  // They're left alone just when `linked` is the one variant that ends up as `linked`.
+  claim if variants.has(linked) {
+    (not result)
+      == every variant in variants { (@rewrite(variant) == linked) == (variant == linked) }
+  }
+
   @rewrite(linked) != linked or variants.any(other => other != linked and @rewrite(other) == linked)
 }
 
@@ -179,4 +190,30 @@ pub proof fn unmarked_recording_still_fits(
 
   claim change.rewrite(linked) == linked
   claim if change.outcome(variants, false) is :rewritten(after) { after.has(linked) }
+}
+
+// When two variants fold together, the recordings of both are marked, whichever one was rewritten.
+pub proof fn folding_marks_both(
+  change: Change,
+  variants: [Pronunciation],
+  one: Pronunciation,
+  other: Pronunciation,
+) {
+  require variants.has(one), variants.has(other), one != other
+  require change.rewrite(one) == change.rewrite(other)
+
+  claim change.marks(variants, one) and change.marks(variants, other)
+}
+
+// Nobody is sent to check a recording that the change has nothing to do with.
+pub proof fn unrelated_recording_is_not_marked(
+  change: Change,
+  variants: [Pronunciation],
+  linked: Pronunciation,
+) {
+  require every phone in linked.phones {
+    not change.inputs().has(phone.symbol) and not change.outputs().has(phone.symbol)
+  }
+
+  claim not change.marks(variants, linked)
 }

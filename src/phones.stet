@@ -93,6 +93,7 @@ pub fn Pronunciation.unknown_symbol(self, inventory: [Symbol]) -> Symbol? {
 
 // Folds identical variants together, each into the first of them.
 pub fn fold(variants: [Pronunciation]) -> List<Pronunciation> {
+  claim result == without_repeats(variants)
   claim every variant in variants { result.has(variant) }
   claim every variant in result { variants.has(variant) }
   claim every second in 0..result.size {
@@ -102,4 +103,11 @@ pub fn fold(variants: [Pronunciation]) -> List<Pronunciation> {
   var folded = List<Pronunciation>()
   for variant in variants { _ = folded.push_unique(variant) }
   folded
+}
+
+// The variants in their order, leaving out each that's the same as an earlier one.
+pub spec fn without_repeats(variants: [Pronunciation]) -> [Pronunciation] {
+  last = variants.last() else return []
+  earlier = variants[..variants.size - 1]
+  without_repeats(earlier) + if earlier.has(last) { [] } else { [last] }
 }
