@@ -32,13 +32,38 @@ pub fn Change.outputs(self) -> List<Symbol> {
 }
 
 pub fn Change.removes(self, symbol: Symbol) -> Bool {
+  claim result == match self {
+    :merge(merge) => merge.sounds.has(symbol) and symbol != merge.into
+    :split(split) => symbol == split.sound
+      and (split.otherwise is some(rest) and rest != symbol)
+      and every rule in split.rules { rule.into != symbol }
+    :remove(removal) => symbol == removal.sound
+  }
+
   @inputs().has(symbol) and not @outputs().has(symbol)
 }
 
 pub type Problem = unknown_sound(Symbol) | same_sound | third_sound | rules_conflict(Int, Int)
 
+pub spec fn Change.makes_sense(self, inventory: [Symbol]) -> Bool {
+  match self {
+    :merge(merge) => inventory.has(merge.sounds[0])
+      and inventory.has(merge.sounds[1])
+      and merge.sounds[0] != merge.sounds[1]
+      and (merge.sounds.has(merge.into) or not inventory.has(merge.into))
+    :split(split) => inventory.has(split.sound)
+      and split.rules_agree()
+      and every rule in split.rules {
+        rule.left.is_within(inventory) and rule.right.is_within(inventory)
+      }
+    :remove(removal) => inventory.has(removal.sound)
+  }
+}
+
 // Returns the reason that the change makes no sense for this inventory, if there's one.
 pub fn Change.problem(self, inventory: [Symbol]) -> Problem? {
+  claim (result is none) == @makes_sense(inventory)
+
   if @inputs().first_where(symbol => not inventory.has(symbol)) is some(symbol) {
     return :unknown_sound(symbol)
   }
@@ -67,6 +92,14 @@ fn split_problem(split: Split, inventory: [Symbol]) -> Problem? {
 // Returns none if the change drops this pronunciation.
 pub fn Change.rewrite(self, before: Pronunciation) -> Pronunciation? {
   claim (result is none) == (self is :remove(removal) and before.uses(removal.sound))
+  claim if result is some(after) {
+    match self {
+      :merge(merge) => after == merge.rewrite(before)
+      :split(split) => after == split.rewrite(before)
+      :remove(_) => after == before
+    }
+  }
+
   claim if result is some(after) {
     every phone in after.phones {
       @outputs().has(phone.symbol)

@@ -143,6 +143,11 @@ fn Neighbor.symbols(self) -> List<Symbol> {
   listed.filter_map(beside => if beside is :sound(symbol) { symbol } else { none })
 }
 
+pub spec fn Neighbor.is_within(self, inventory: [Symbol]) -> Bool {
+  listed = @sounds else return true
+  every beside in listed { if beside is :sound(symbol) { inventory.has(symbol) } }
+}
+
 // Whether some place, in some word, would get different sounds from the two rules.
 spec fn Rule.disagrees_with(self, other: Rule) -> Bool {
   @into != other.into and any left: Phone? {
