@@ -5,10 +5,10 @@ import server/db { Tx }
 import server/row_ids { Id }
 import ./access { Dialects }
 import ./batches { Batch }
-import ./changes { Change }
+import ./changes { Change, Outcome }
 import ./dialects
 import ./errors
-import ./phones { Pronunciation }
+import ./phones { Pronunciation, Symbol }
 import ./recordings { Recording }
 import ./words { Word }
 
@@ -50,10 +50,52 @@ pub data Plan {
   stranded: List<Word> = [],
 }
 
+pub spec fn outcome_for(change: Change, word: Word) -> Outcome {
+  change.outcome(word.pronunciations, is_locked: word.locked_by is not none)
+}
+
+spec fn Plan.misses_no_mark(self, change: Change, recordings: [Recording]) -> Bool {
+  every rewrite in @rewrites {
+    every recording in recordings {
+      if recording.word_id == rewrite.word.id and marked(change, rewrite.word, recording) is some(saved) {
+        @marked.has(saved)
+      }
+    }
+  }
+}
+
+spec fn Plan.has_no_other_mark(self, change: Change, recordings: [Recording]) -> Bool {
+  every saved in @marked {
+    any rewrite in @rewrites {
+      any recording in recordings {
+        recording.word_id == rewrite.word.id and marked(change, rewrite.word, recording) == saved
+      }
+    }
+  }
+}
+
 pub fn plan(change: Change, batch: Batch) -> Plan {
+  // Each word that's in the way is reported, and no other.
+  claim result.locked == batch.words.filter(word => outcome_for(change, word) is :locked)
+  claim result.stranded == batch.words.filter(word => outcome_for(change, word) is :stranded)
+
+  // Each of the others is rewritten if it would change.
+  claim result.rewrites.map(rewrite => rewrite.word)
+    == batch.words.filter(word => outcome_for(change, word) is :rewritten(_))
+  claim every rewrite in result.rewrites {
+    outcome_for(change, rewrite.word) is :rewritten(after) and after == rewrite.after
+  }
+
+  // The recordings to save are just those of rewritten words that the change marks.
+  claim result.misses_no_mark(change, batch.recordings)
+  claim result.has_no_other_mark(change, batch.recordings)
+
   recordings_by_word = batch.recordings.group_by(recording => recording.word_id)
   var planned = Plan {}
   for word in batch.words {
+    invariant planned.misses_no_mark(change, batch.recordings)
+    invariant planned.has_no_other_mark(change, batch.recordings)
+
     match change.outcome(word.pronunciations, word.locked_by is not none) {
       :untouched => {}
       :locked => planned.locked.push(word)
@@ -62,6 +104,8 @@ pub fn plan(change: Change, batch: Batch) -> Plan {
         dropped = word.pronunciations.count(variant => change.rewrite(variant) is none)
         planned.rewrites.push(Rewrite { word, after, dropped })
         linked = recordings_by_word.get(word.id) else continue
+        prove every recording in batch.recordings { if recording.word_id == word.id { linked.has(recording) } }
+        prove every recording in linked { recording.word_id == word.id and batch.recordings.has(recording) }
         planned.marked.append(linked.filter_map(recording => marked(change, word, recording)))
       }
     }
@@ -72,6 +116,14 @@ pub fn plan(change: Change, batch: Batch) -> Plan {
 
 // Returns the recording as the change leaves it, or none if it's left alone.
 fn marked(change: Change, word: Word, recording: Recording) -> Recording? {
+  claim (result is not none)
+    == (recording.pronunciation is some(linked) and change.marks(word.pronunciations, linked))
+  claim if result is some(saved) and recording.pronunciation is some(linked) {
+    saved.needs_check
+      and saved.pronunciation == change.rewrite(linked)
+      and (saved.id, saved.word_id, saved.location) == (recording.id, recording.word_id, recording.location)
+  }
+
   linked = try recording.pronunciation
   if not change.marks(word.pronunciations, linked) { return none }
   Recording { ..recording, pronunciation: change.rewrite(linked), needs_check: true }
@@ -86,4 +138,44 @@ pub fn Plan.tally(self) -> Tally {
     dropped_variants: @rewrites.sum(rewrite => rewrite.dropped),
     marked_recordings: @marked.size,
   }
+}
+
+// ## The harm that a plan must never do
+
+// It never saves a locked word, or one with no pronunciation.
+pub proof fn saves_no_locked_or_silent_word(change: Change, batch: Batch) {
+  claim every rewrite in plan(change, batch).rewrites {
+    rewrite.word.locked_by is none and not rewrite.after.is_empty()
+  }
+}
+
+// A locked word that uses a sound is reported, before that sound can be removed.
+pub proof fn reports_each_lock_on_a_removed_sound(
+  change: Change,
+  batch: Batch,
+  word: Word,
+  symbol: Symbol,
+) {
+  require batch.words.has(word), word.locked_by is not none
+  require change.removes(symbol), any variant in word.pronunciations { variant.uses(symbol) }
+
+  claim plan(change, batch).locked.has(word)
+}
+
+// Unless its word is in the way, a recording whose variant changes is saved with a mark.
+pub proof fn marks_each_stale_recording(
+  change: Change,
+  batch: Batch,
+  word: Word,
+  recording: Recording,
+  linked: Pronunciation,
+) {
+  require batch.words.has(word), batch.recordings.has(recording), recording.word_id == word.id
+  require recording.pronunciation == linked, word.pronunciations.has(linked)
+  require change.rewrite(linked) != linked
+
+  planned = plan(change, batch)
+  claim planned.locked.has(word)
+    or planned.stranded.has(word)
+    or any saved in planned.marked { saved.id == recording.id and saved.needs_check }
 }
