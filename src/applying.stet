@@ -26,6 +26,22 @@ data Request is Json { change: Change, revision: Int? = none }
 data Applied is Json { revision: Int, counts: Tally }
 
 fn apply(lead: Lead, edit tx: Tx, dialect_id: Id<Dialects>, request: Request) -> Applied {
+  // It's the caller's change that's checked and planned, once this dialect's lock is held.
+  claim before plans.check_change(_, id, _) {
+    id == dialect_id and access.begin_edit(id: dialect_id) returned _
+  }
+
+  claim before plans.plan(change, _) {
+    change == request.change and plans.check_change(change: change) returned _
+  }
+
+  // Each batch is planned and saved, up to the last.
+  claim before plans.plan(_, batch) { last Batches.next returned some(read) and read == batch }
+  claim before save(_, _, plan) { last plans.plan returned planned and planned == plan }
+  claim if succeeds {
+    last Batches.next returned none and save.calls.size == Batches.next.calls.size - 1
+  }
+
   editing = access.begin_edit(edit tx, dialect_id)
   if request.revision is some(seen) and seen != editing.revision - 1 {
     fail error.conflict("The dialect has changed since that revision.", code: "stale")
@@ -49,6 +65,8 @@ fn apply(lead: Lead, edit tx: Tx, dialect_id: Id<Dialects>, request: Request) ->
 }
 
 fn check_is_clear(plan: Plan) {
+  claim succeeds == plan.is_clear()
+
   if plan.locked.first() is some(word) {
     fail error.conflict("Word {word.id.value} is locked, and would change.", code: "locked")
   }
@@ -65,6 +83,8 @@ data RecordingRow is Row { dialect_id: Id<Dialects>, recording: Recording }
 
 // All of these rows exist. An upsert is how one statement gives each its own new values.
 fn save(edit tx: Tx, editing: Editing, plan: Plan) {
+  proved require plan.is_clear()
+
   dialect_id = editing.dialect_id
   _ = tx.insert_all(
     editing.words(),

@@ -14,6 +14,10 @@ import ./words { Word }
 
 // Fails unless the change makes sense for the dialect's inventory.
 pub fn check_change(edit tx: Tx, dialect_id: Id<Dialects>, change: Change) {
+  claim if succeeds {
+    last dialects.inventory(id: dialect_id) returned inventory and change.makes_sense(inventory)
+  }
+
   problem = change.problem(dialects.inventory(edit tx, dialect_id)) else return
   fail match problem {
     :unknown_sound(symbol) => errors.unknown_sound(symbol)
@@ -49,6 +53,9 @@ pub data Plan {
   locked: List<Word> = [],
   stranded: List<Word> = [],
 }
+
+// Whether no word is in the change's way.
+pub spec fn Plan.is_clear(self) -> Bool { @locked.is_empty() and @stranded.is_empty() }
 
 pub spec fn outcome_for(change: Change, word: Word) -> Outcome {
   change.outcome(word.pronunciations, is_locked: word.locked_by is not none)
