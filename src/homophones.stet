@@ -25,27 +25,91 @@ pub Cursor is FromText {
   }
 }
 
-// For each pronunciation that the change writes, the positions of the words that would have it, in
-// ascending order. They're grouped by what they had before, so that thousands of words that already
-// sound alike can be passed over at once.
-type Arrivals = Map<Text, Map<Text, List<Size>>>
+// Whether two words share no pronunciation before the change, and share one after it.
+pub spec fn is_new_pair(one: Entry, other: Entry) -> Bool {
+  (every ours in one.shifts { every theirs in other.shifts { ours.before != theirs.before } })
+    and any ours in one.shifts {
+      any theirs in other.shifts { ours.after is not none and ours.after == theirs.after }
+    }
+}
 
-fn arrivals_of(entries: [Entry]) -> Arrivals {
-  var arrivals = Arrivals()
-  for entry in entries {
-    for shift in entry.shifts {
-      if shift.after is some(after) and after != shift.before { arrivals[after] = Map() }
+spec fn Entry.will_have(self, pronunciation: Text) -> Bool {
+  any shift in @shifts { shift.after == pronunciation }
+}
+
+// Whether the words at these positions are a new pair that follows the cursor.
+pub spec fn is_due(entries: [Entry], cursor: Cursor?, first: Int, second: Int) -> Bool {
+  0 <= first < second < entries.size
+    and is_new_pair(entries[first], entries[second])
+    and if cursor is some(last) {
+      (entries[first].id, entries[second].id) > (last.first, last.second)
+    }
+}
+
+pub spec fn lists(pairs: [Pair], first: Int, second: Int) -> Bool {
+  any pair in pairs { pair.first == first and pair.second == second }
+}
+
+pub spec fn Pair.is_before(self, first: Int, second: Int) -> Bool {
+  (@first, @second) < (first, second)
+}
+
+pub spec fn is_in_order(pairs: [Pair]) -> Bool {
+  every later, pair in pairs {
+    every earlier in 0..later { pairs[earlier].is_before(pair.first, pair.second) }
+  }
+}
+
+// Returns the first `limit` pairs that follow the cursor. `entries` are in the order of their ids.
+pub fn new_pairs(entries: [Entry], cursor: Cursor?, limit: Size) -> List<Pair> {
+  claim result.size <= limit and is_in_order(result)
+  claim every pair in result {
+    is_due(entries, cursor, pair.first, pair.second)
+      and entries[pair.first].will_have(pair.shared)
+      and entries[pair.second].will_have(pair.shared)
+  }
+
+  // A pair is only left out if the list is full, and it comes after all that are there.
+  claim every first in 0..entries.size {
+    every second in 0..entries.size {
+      if is_due(entries, cursor, first, second) and not lists(result, first, second) {
+        result.size == limit and every pair in result { pair.is_before(first, second) }
+      }
     }
   }
 
-  for at, entry in entries {
-    for shift in entry.shifts {
-      edit origins = arrivals.get(shift.after else continue) else continue
-      origins.get_or_insert(shift.before, []).push(at)
+  arrivals = arrivals_of(entries)
+  var pairs = List<Pair>()
+  for first, entry in entries {
+    invariant pairs.size <= limit and is_in_order(pairs)
+    invariant every pair in pairs { pair.first < first and is_due(entries, cursor, pair.first, pair.second) }
+    invariant lists_all_before(pairs, entries, cursor, first)
+
+    if cursor is some(last) and entry.id < last.first { continue }
+    later = candidates(entries, arrivals, first)
+    for done, second in later {
+      invariant pairs.size <= limit and is_in_order(pairs)
+      invariant every pair in pairs { pair.first <= first and is_due(entries, cursor, pair.first, pair.second) }
+      invariant every pair in pairs { every at in done..later.size { pair.is_before(first, later[at]) } }
+      invariant lists_all_before(pairs, entries, cursor, first)
+      invariant every at in 0..done { if is_due(entries, cursor, first, later[at]) { lists(pairs, first, later[at]) } }
+
+      other = entries[second]
+      if cursor is some(last) and entry.id == last.first and other.id <= last.second { continue }
+      if pairs.size >= limit { return pairs }
+      if newly_shared(entry, other) is some(shared) { pairs.push(Pair { first, second, shared }) }
     }
   }
 
-  arrivals
+  pairs
+}
+
+spec fn lists_all_before(pairs: [Pair], entries: [Entry], cursor: Cursor?, end: Int) -> Bool {
+  every first in 0..end {
+    every second in 0..entries.size {
+      if is_due(entries, cursor, first, second) { lists(pairs, first, second) }
+    }
+  }
 }
 
 fn Entry.had(self, pronunciation: Str) -> Bool {
@@ -54,6 +118,9 @@ fn Entry.had(self, pronunciation: Str) -> Bool {
 
 // Returns a pronunciation that the two would share, unless they already share one.
 fn newly_shared(one: Entry, other: Entry) -> Text? {
+  claim (result is not none) == is_new_pair(one, other)
+  claim if result is some(shared) { one.will_have(shared) and other.will_have(shared) }
+
   if one.shifts.any(shift => other.had(shift.before)) { return none }
   for shift in one.shifts {
     if shift.after is some(after) and other.shifts.any(theirs => theirs.after == after) {
@@ -64,50 +131,159 @@ fn newly_shared(one: Entry, other: Entry) -> Text? {
   none
 }
 
-// Returns the later words that may come to sound like the one at `first`, in order.
-fn candidates(entries: [Entry], arrivals: Arrivals, first: Size) -> List<Size> {
-  entry = entries[first]
-  var found = List<Size>()
-  for shift in entry.shifts {
-    origins = arrivals.get(shift.after else continue) else continue
-    for before, positions in origins {
-      if entry.had(before) { continue }
-      found.extend(positions[positions.partition_point(at => at <= first)..])
+// ## The index that saves comparing every two words
+
+// For each pronunciation that the change writes, the positions of the words that would have it, in
+// ascending order. They're grouped by what they had before, so that thousands of words that already
+// sound alike can be passed over at once.
+type Arrivals = Map<Text, Origins>
+type Origins = Map<Text, List<Size>>
+
+spec fn is_index_of(arrivals: Arrivals, entries: [Entry]) -> Bool {
+  ascends_below(arrivals, entries.size)
+    and has_targets(arrivals, entries, entries.size)
+    and has_words(arrivals, entries, entries.size)
+}
+
+spec fn ascends_below(arrivals: Arrivals, end: Int) -> Bool {
+  every after: Text {
+    if arrivals.get(after) is some(origins) {
+      groups_ascend(origins) and every at: Size { if is_in_a_group(origins, at) { at < end } }
+    }
+  }
+}
+
+spec fn groups_ascend(origins: Origins) -> Bool {
+  every before: Text {
+    if origins.get(before) is some(positions) {
+      every later, at in positions { every earlier in 0..later { positions[earlier] <= at } }
+    }
+  }
+}
+
+spec fn is_in_a_group(origins: Origins, at: Size) -> Bool {
+  any before: Text { origins.get(before) is some(positions) and positions.has(at) }
+}
+
+// Whether it has each pronunciation that the change writes in the first `count` words.
+spec fn has_targets(arrivals: Arrivals, entries: [Entry], count: Int) -> Bool {
+  every at, entry in entries {
+    if at < count { every shift in entry.shifts { has_target(arrivals, shift) } }
+  }
+}
+
+spec fn has_target(arrivals: Arrivals, shift: Shift) -> Bool {
+  if shift.after is some(after) and after != shift.before { arrivals.has(after) }
+}
+
+// Whether the first `count` words are listed under each of its pronunciations that they'd have.
+spec fn has_words(arrivals: Arrivals, entries: [Entry], count: Int) -> Bool {
+  every at, entry in entries {
+    if at < count { every shift in entry.shifts { has_word(arrivals, shift, at) } }
+  }
+}
+
+spec fn has_word(arrivals: Arrivals, shift: Shift, at: Int) -> Bool {
+  if shift.after is some(after) and arrivals.get(after) is some(origins) {
+    origins.get(shift.before) is some(positions) and has_position(positions, at)
+  }
+}
+
+spec fn has_position(positions: [Size], at: Int) -> Bool {
+  any position in positions { position == at }
+}
+
+fn arrivals_of(entries: [Entry]) -> Arrivals {
+  claim is_index_of(result, entries)
+
+  var arrivals = Arrivals()
+  for at, entry in entries {
+    invariant ascends_below(arrivals, 0) and has_targets(arrivals, entries, at)
+
+    for done, shift in entry.shifts {
+      invariant ascends_below(arrivals, 0) and has_targets(arrivals, entries, at)
+      invariant every earlier in 0..done { has_target(arrivals, entry.shifts[earlier]) }
+
+      if shift.after is some(after) and after != shift.before { arrivals[after] = Map() }
     }
   }
 
+  for at, entry in entries {
+    invariant ascends_below(arrivals, at) and has_targets(arrivals, entries, entries.size)
+    invariant has_words(arrivals, entries, at)
+
+    for done, shift in entry.shifts {
+      invariant ascends_below(arrivals, at + 1) and has_targets(arrivals, entries, entries.size)
+      invariant has_words(arrivals, entries, at)
+      invariant every earlier in 0..done { has_word(arrivals, entry.shifts[earlier], at) }
+
+      edit origins = arrivals.get(shift.after else continue) else continue
+      origins.get_or_insert(shift.before, []).push(at)
+    }
+  }
+
+  arrivals
+}
+
+// Returns the later words that may come to sound like the one at `first`, in order.
+fn candidates(entries: [Entry], arrivals: Arrivals, first: Size) -> List<Size> {
+  proved require is_index_of(arrivals, entries)
+
+  claim every second in result { first < second < entries.size }
+  claim every later, second in result { every earlier in 0..later { result[earlier] < second } }
+  claim every second in first + 1..entries.size {
+    if is_new_pair(entries[first], entries[second]) { has_position(result, second) }
+  }
+
+  entry = entries[first]
+  var found = List<Size>()
+  for done, shift in entry.shifts {
+    invariant every second in found { first < second < entries.size }
+    invariant every second in first + 1..entries.size {
+      every earlier in 0..done {
+        if meets(entry, entry.shifts[earlier], entries[second]) { has_position(found, second) }
+      }
+    }
+
+    origins = arrivals.get(shift.after else continue) else continue
+    add_strangers(edit found, origins, entry, first)
+  }
+
+  spec unsorted = found
   found.sort()
   found.dedup()
+  prove every second in unsorted { found.has(second) }
   found
 }
 
-spec fn come_to_share(one: Entry, other: Entry, shared: Text) -> Bool {
-  (any shift in one.shifts { shift.after == shared })
-    and (any shift in other.shifts { shift.after == shared })
-    and every ours in one.shifts {
-      every theirs in other.shifts { ours.before != theirs.before }
-    }
+// Whether `ours` becomes what one of the other word's variants does, which `entry` didn't have.
+spec fn meets(entry: Entry, ours: Shift, other: Entry) -> Bool {
+  any theirs in other.shifts {
+    ours.after is not none and ours.after == theirs.after and not entry.had(theirs.before)
+  }
 }
 
-// Returns the first `limit` pairs that follow the cursor. `entries` are in the order of their ids.
-pub fn new_pairs(entries: [Entry], cursor: Cursor?, limit: Size) -> List<Pair> {
-  claim every pair in result {
-    pair.first < entries.size
-      and pair.second < entries.size
-      and come_to_share(entries[pair.first], entries[pair.second], pair.shared)
-  }
+// Adds the words after `first`, in the groups whose old pronunciation `entry` didn't have.
+fn add_strangers(edit found: List<Size>, origins: Origins, entry: Entry, first: Size) {
+  proved require groups_ascend(origins)
 
-  arrivals = arrivals_of(entries)
-  var pairs = List<Pair>()
-  for first, entry in entries {
-    if cursor is some(last) and entry.id < last.first { continue }
-    for second in candidates(entries, arrivals, first) {
-      other = entries[second]
-      if cursor is some(last) and entry.id == last.first and other.id <= last.second { continue }
-      if pairs.size >= limit { return pairs }
-      if newly_shared(entry, other) is some(shared) { pairs.push(Pair { first, second, shared }) }
-    }
-  }
+  claim every second in found { (old found).has(second) or (second > first and is_in_a_group(origins, second)) }
+  claim every second in old found { has_position(found, second) }
+  claim every before: Text { has_strangers(found, origins, entry, first, before) }
 
-  pairs
+  for before, positions in origins {
+    invariant every second in found { (old found).has(second) or (second > first and is_in_a_group(origins, second)) }
+    invariant every second in old found { has_position(found, second) }
+    invariant every done: Text { _rest.has(done) or has_strangers(found, origins, entry, first, done) }
+
+    if entry.had(before) { continue }
+    prove origins.get(before) == positions
+    found.extend(positions[positions.partition_point(at => at <= first)..])
+  }
+}
+
+spec fn has_strangers(found: [Size], origins: Origins, entry: Entry, first: Size, before: Text) -> Bool {
+  if origins.get(before) is some(positions) and not entry.had(before) {
+    every second in positions { if second > first { has_position(found, second) } }
+  }
 }
