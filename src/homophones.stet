@@ -60,8 +60,45 @@ pub spec fn is_in_order(pairs: [Pair]) -> Bool {
   }
 }
 
-// Returns the first `limit` pairs that follow the cursor. `entries` are in the order of their ids.
-pub fn new_pairs(entries: [Entry], cursor: Cursor?, limit: Size) -> List<Pair> {
+spec fn ids_ascend(entries: [Entry]) -> Bool {
+  every later, entry in entries { every earlier in 0..later { entries[earlier].id < entry.id } }
+}
+
+pub type PageSize = Int where 1 <= it <= 10_000
+
+// `next` is none on the last page.
+pub data Page { pairs: List<Pair>, next: Cursor? }
+
+// `entries` are in the order of their ids.
+pub fn page(entries: [Entry], cursor: Cursor?, size: PageSize) -> Page {
+  claim is_in_order(result.pairs) and every pair in result.pairs {
+    is_due(entries, cursor, pair.first, pair.second)
+      and entries[pair.first].will_have(pair.shared)
+      and entries[pair.second].will_have(pair.shared)
+  }
+
+  claim result.pairs.size <= size and (result.next is none or result.pairs.size == size)
+
+  // Each pair that's due is on this page, or else is left for a later one. No other is.
+  claim if ids_ascend(entries) {
+    every first in 0..entries.size {
+      every second in 0..entries.size {
+        is_left = is_due(entries, cursor, first, second) and not lists(result.pairs, first, second)
+        is_left == (result.next is not none and is_due(entries, result.next, first, second))
+      }
+    }
+  }
+
+  // One pair more than a page shows whether there's another page.
+  var pairs = new_pairs(entries, cursor, size + 1)
+  if pairs.size <= size { return Page { pairs, next: none } }
+  pairs.truncate(size)
+  last = pairs[size - 1]
+  Page { next: Cursor { first: entries[last.first].id, second: entries[last.second].id }, pairs }
+}
+
+// Returns the first `limit` pairs that follow the cursor.
+fn new_pairs(entries: [Entry], cursor: Cursor?, limit: Size) -> List<Pair> {
   claim result.size <= limit and is_in_order(result)
   claim every pair in result {
     is_due(entries, cursor, pair.first, pair.second)

@@ -57,12 +57,10 @@ test "the pages have just the pairs that comparing every two words finds" (
   var found = List<Pair>()
   var cursor: Cursor? = none
   loop {
-    page = new_pairs(entries, cursor, page_size + 1)
-    last = page.last() else break
-    cursor =
-      Cursor.read("{Cursor { first: entries[last.first].id, second: entries[last.second].id }}")
-    expect page.size <= page_size + 1
-    found.extend(page)
+    Page { pairs, next } = page(entries, cursor, page_size + 1)
+    expect pairs.size <= page_size + 1 and (cursor is none or not pairs.is_empty())
+    found.extend(pairs)
+    cursor = Cursor.read("{next else break}")
   }
 
   expect positions(found) == expected

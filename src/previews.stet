@@ -8,7 +8,7 @@ import ./access { Dialects, Linguist }
 import ./batches { Batches }
 import ./changes { Change }
 import ./dialects
-import ./homophones { Cursor, Entry, Shift }
+import ./homophones { Cursor, Entry, PageSize, Shift }
 import ./phones { Pronunciation }
 import ./plans { Rewrite, Tally }
 import ./words { Word }
@@ -23,7 +23,6 @@ const max_examples = 20
 
 data Request is Json { change: Change }
 
-type PageSize = Int where 1 <= it <= 10_000
 data Paging is http.Query { after: Cursor? = none, limit: PageSize = 1000 }
 
 data WordName { id: Int, spelling: Text }
@@ -50,24 +49,17 @@ fn preview(
   paging: Paging,
 ) -> Preview {
   (surveyed, entries) = db.snapshot(tx => survey(edit tx, dialect_id, request.change))
-
-  // One pair more than a page shows whether there's another page.
-  found = call.compute(() => homophones.new_pairs(entries, paging.after, paging.limit + 1))
-  pairs = found.first_items(paging.limit).map(pair => WordPair {
+  page = call.compute(() => homophones.page(entries, paging.after, paging.limit))
+  pairs = page.pairs.map(pair => WordPair {
     first: name_of(entries[pair.first]),
     second: name_of(entries[pair.second]),
     pronunciation: pair.shared,
   })
 
-  next = if found.size > pairs.size { pairs.last().map(cursor_after) } else { none }
-  Preview { ..surveyed, pairs, next }
+  Preview { ..surveyed, pairs, next: page.next }
 }
 
 fn name_of(entry: Entry) -> WordName { WordName { id: entry.id, spelling: entry.spelling } }
-
-fn cursor_after(pair: WordPair) -> Cursor {
-  Cursor { first: pair.first.id, second: pair.second.id }
-}
 
 // Returns all of the preview but its pairs, and the entries to find those among.
 fn survey(edit tx: Tx, dialect_id: Id<Dialects>, change: Change) -> (Preview, List<Entry>) {
