@@ -5,10 +5,10 @@ import server/http
 import server/row_ids { Id }
 import server/verbs { Verbs }
 import ./access { Dialects, Linguist }
-import ./batches { Batches }
+import ./batches { Batch, Batches }
 import ./changes { Change }
 import ./dialects
-import ./homophones { Cursor, Entry, PageSize, Shift }
+import ./homophones { Cursor, Entry, PageSize, Pair, Shift }
 import ./phones { Pronunciation }
 import ./plans { Rewrite, Tally }
 import ./words { Word }
@@ -48,34 +48,100 @@ fn preview(
   request: Request,
   paging: Paging,
 ) -> Preview {
+  // The reply is the survey of the caller's change, with the page that the caller asked for.
+  claim before survey(_, id, change) { id == dialect_id and change == request.change }
+  claim if succeeds {
+    any survey(_, _, _) returned found {
+      page = homophones.page(found.1, paging.after, paging.limit)
+      result == Preview {
+        ..found.0,
+        pairs: page.pairs.map(pair => named(found.1, pair)),
+        next: page.next,
+      }
+    }
+  }
+
   (surveyed, entries) = db.snapshot(tx => survey(edit tx, dialect_id, request.change))
   page = call.compute(() => homophones.page(entries, paging.after, paging.limit))
-  pairs = page.pairs.map(pair => WordPair {
+  prove page == homophones.page(entries, paging.after, paging.limit)
+  prove any survey(_, _, _) returned found { found.0 == surveyed and found.1 == entries }
+  Preview { ..surveyed, pairs: page.pairs.map(pair => named(entries, pair)), next: page.next }
+}
+
+fn named(entries: [Entry], pair: Pair) -> WordPair {
+  claim result.first.id == entries[pair.first].id and result.second.id == entries[pair.second].id
+  claim result.pronunciation == pair.shared
+
+  WordPair {
     first: name_of(entries[pair.first]),
     second: name_of(entries[pair.second]),
     pronunciation: pair.shared,
-  })
-
-  Preview { ..surveyed, pairs, next: page.next }
+  }
 }
 
 fn name_of(entry: Entry) -> WordName { WordName { id: entry.id, spelling: entry.spelling } }
 
+// Whether each word of the batch is among the entries, and is listed if it's in the way.
+spec fn accounts_for(surveyed: Preview, entries: [Entry], change: Change, batch: Batch) -> Bool {
+  opaque
+  every word in batch.words {
+    entries.has(entry_of(change, word)) and match plans.outcome_for(change, word) {
+      :locked => any listed in surveyed.locked { listed.id == word.id.value }
+      :stranded => any listed in surveyed.stranded { listed.id == word.id.value }
+      :untouched | :rewritten(_) => true
+    }
+  }
+}
+
 // Returns all of the preview but its pairs, and the entries to find those among.
 fn survey(edit tx: Tx, dialect_id: Id<Dialects>, change: Change) -> (Preview, List<Entry>) {
+  // It reads up to the last batch, and leaves out no word of any.
+  claim if succeeds { last Batches.next returned none }
+  claim if succeeds {
+    every Batches.next(_, _) returned read {
+      if read is some(batch) { accounts_for(result.0, result.1, change, batch) }
+    }
+  }
+
+  claim if succeeds {
+    result.0.can_apply == (result.0.locked.is_empty() and result.0.stranded.is_empty())
+  }
+
   var surveyed = Preview { revision: dialects.find(edit tx, dialect_id).revision }
   plans.check_change(edit tx, dialect_id, change)
 
   var entries = List<Entry>(), unread = Batches(dialect_id)
   while unread.next(edit tx) is some(batch) {
-    surveyed.add(plans.plan(change, batch))
-    entries.append(batch.words.map(word => entry_of(change, word)))
+    invariant every Batches.next(_, _) returned read {
+      if read is some(earlier) { accounts_for(surveyed, entries, change, earlier) }
+    }
+
+    add_batch(edit surveyed, edit entries, change, batch)
   }
 
   (surveyed, entries)
 }
 
+fn add_batch(edit surveyed: Preview, edit entries: List<Entry>, change: Change, batch: Batch) {
+  claim entries == old entries + batch.words.map(word => entry_of(change, word))
+  claim accounts_for(surveyed, entries, change, batch)
+  claim every earlier: Batch {
+    if accounts_for(old surveyed, old entries, change, earlier) {
+      accounts_for(surveyed, entries, change, earlier)
+    }
+  }
+
+  surveyed.add(plans.plan(change, batch))
+  entries.append(batch.words.map(word => entry_of(change, word)))
+}
+
 fn Preview.add(edit self, plan: plans.Plan) {
+  claim @locked.map(word => word.id)
+    == (old @locked).map(word => word.id) + plan.locked.map(word => word.id.value)
+  claim @stranded.map(word => word.id)
+    == (old @stranded).map(word => word.id) + plan.stranded.map(word => word.id.value)
+  claim @can_apply == (@locked.is_empty() and @stranded.is_empty())
+
   @counts.add(plan.tally())
   @examples.append(plan.rewrites.first_items(max_examples - @examples.size).map(example_of))
   for word in plan.locked {
@@ -105,9 +171,32 @@ fn example_of(rewrite: Rewrite) -> Example {
 
 // A locked word is rewritten here too, since it would be once its lock was out of the way.
 fn entry_of(change: Change, word: Word) -> Entry {
+  claim result.id == word.id.value and result.shifts.size == word.pronunciations.size
+  claim every at, variant in word.pronunciations {
+    result.shifts[at].before == variant.text()
+      and result.shifts[at].after == change.rewrite(variant).map(after => after.text())
+  }
+
   shifts = word.pronunciations.map(variant => {
     Shift { before: "{variant}", after: change.rewrite(variant).map(after => "{after}") }
   })
 
   Entry { id: word.id.value, spelling: "{word.spelling}", shifts }
+}
+
+// Two words that would come to be said alike are a new pair, even if they're locked.
+pub proof fn homophones_are_a_new_pair(
+  change: Change,
+  one: Word,
+  other: Word,
+  ours: Pronunciation,
+  theirs: Pronunciation,
+) {
+  require one.pronunciations.has(ours), other.pronunciations.has(theirs)
+  require change.rewrite(ours) is not none, change.rewrite(ours) == change.rewrite(theirs)
+  require every variant in one.pronunciations {
+    every another in other.pronunciations { variant.text() != another.text() }
+  }
+
+  claim homophones.is_new_pair(entry_of(change, one), entry_of(change, other))
 }
