@@ -24,6 +24,14 @@ pub fn Change.inputs(self) -> List<Symbol> {
 
 // The sounds that it writes in their place.
 pub fn Change.outputs(self) -> List<Symbol> {
+  claim every symbol: Symbol {
+    result.has(symbol) == match self {
+      :merge(merge) => symbol == merge.into
+      :split(split) => symbol == (split.otherwise else split.sound) or any rule in split.rules { rule.into == symbol }
+      :remove(_) => false
+    }
+  }
+
   match self {
     :merge(merge) => [merge.into]
     :split(split) => split.outputs()

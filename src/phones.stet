@@ -81,6 +81,8 @@ fn cut_stress(token: Str) -> (Stress, Str) {
 }
 
 pub fn Pronunciation.uses(self, symbol: Symbol) -> Bool {
+  claim result == any phone in @phones { phone.symbol == symbol }
+
   @phones.any(phone => phone.symbol == symbol)
 }
 

@@ -114,6 +114,10 @@ fn add_word(_: Linguist, edit tx: Tx, dialect_id: Id<Dialects>, new: NewWord) ->
 }
 
 pub fn check_sounds(variants: [Pronunciation], inventory: [Symbol]) {
+  claim succeeds == every variant in variants {
+    every phone in variant.phones { inventory.has(phone.symbol) }
+  }
+
   for variant in variants {
     if variant.unknown_symbol(inventory) is some(symbol) { fail errors.unknown_sound(symbol) }
   }
