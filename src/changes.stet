@@ -27,7 +27,8 @@ pub fn Change.outputs(self) -> List<Symbol> {
   claim every symbol: Symbol {
     result.has(symbol) == match self {
       :merge(merge) => symbol == merge.into
-      :split(split) => symbol == (split.otherwise else split.sound) or any rule in split.rules { rule.into == symbol }
+      :split(split) => symbol == (split.otherwise else split.sound)
+        or any rule in split.rules { rule.into == symbol }
       :remove(_) => false
     }
   }

@@ -99,5 +99,15 @@ pub Migrations is db.Schema {
           where word.id = recording.word_id and recording.pronunciation = any(word.pronunciations))
         """,
     ),
+    // A rewrite that takes a variant away has to mark its recordings. A check takes none away.
+    db_rules.on_update(
+      "stale_recording_is_marked",
+      "recording",
+      """
+        new.needs_check or old.pronunciation is null or exists (
+          select 1 from word
+          where word.id = new.word_id and old.pronunciation = any(word.pronunciations))
+        """,
+    ),
   ]
 }

@@ -27,7 +27,9 @@ pub Cursor is FromText {
 
 // Whether two words share no pronunciation before the change, and share one after it.
 pub spec fn is_new_pair(one: Entry, other: Entry) -> Bool {
-  (every ours in one.shifts { every theirs in other.shifts { ours.before != theirs.before } })
+  (every ours in one.shifts {
+    every theirs in other.shifts { ours.before != theirs.before }
+  })
     and any ours in one.shifts {
       any theirs in other.shifts { ours.after is not none and ours.after == theirs.after }
     }
@@ -61,7 +63,9 @@ pub spec fn is_in_order(pairs: [Pair]) -> Bool {
 }
 
 spec fn ids_ascend(entries: [Entry]) -> Bool {
-  every later, entry in entries { every earlier in 0..later { entries[earlier].id < entry.id } }
+  every later, entry in entries {
+    every earlier in 0..later { entries[earlier].id < entry.id }
+  }
 }
 
 pub type PageSize = Int where 1 <= it <= 10_000
@@ -119,17 +123,28 @@ fn new_pairs(entries: [Entry], cursor: Cursor?, limit: Size) -> List<Pair> {
   var pairs = List<Pair>()
   for first, entry in entries {
     invariant pairs.size <= limit and is_in_order(pairs)
-    invariant every pair in pairs { pair.first < first and is_due(entries, cursor, pair.first, pair.second) }
+    invariant every pair in pairs {
+      pair.first < first and is_due(entries, cursor, pair.first, pair.second)
+    }
+
     invariant lists_all_before(pairs, entries, cursor, first)
 
     if cursor is some(last) and entry.id < last.first { continue }
     later = candidates(entries, arrivals, first)
     for done, second in later {
       invariant pairs.size <= limit and is_in_order(pairs)
-      invariant every pair in pairs { pair.first <= first and is_due(entries, cursor, pair.first, pair.second) }
-      invariant every pair in pairs { every at in done..later.size { pair.is_before(first, later[at]) } }
+      invariant every pair in pairs {
+        pair.first <= first and is_due(entries, cursor, pair.first, pair.second)
+      }
+
+      invariant every pair in pairs {
+        every at in done..later.size { pair.is_before(first, later[at]) }
+      }
+
       invariant lists_all_before(pairs, entries, cursor, first)
-      invariant every at in 0..done { if is_due(entries, cursor, first, later[at]) { lists(pairs, first, later[at]) } }
+      invariant every at in 0..done {
+        if is_due(entries, cursor, first, later[at]) { lists(pairs, first, later[at]) }
+      }
 
       other = entries[second]
       if cursor is some(last) and entry.id == last.first and other.id <= last.second { continue }
@@ -185,7 +200,9 @@ spec fn is_index_of(arrivals: Arrivals, entries: [Entry]) -> Bool {
 spec fn ascends_below(arrivals: Arrivals, end: Int) -> Bool {
   every after: Text {
     if arrivals.get(after) is some(origins) {
-      groups_ascend(origins) and every at: Size { if is_in_a_group(origins, at) { at < end } }
+      groups_ascend(origins) and every at: Size {
+        if is_in_a_group(origins, at) { at < end }
+      }
     }
   }
 }
@@ -193,7 +210,9 @@ spec fn ascends_below(arrivals: Arrivals, end: Int) -> Bool {
 spec fn groups_ascend(origins: Origins) -> Bool {
   every before: Text {
     if origins.get(before) is some(positions) {
-      every later, at in positions { every earlier in 0..later { positions[earlier] <= at } }
+      every later, at in positions {
+        every earlier in 0..later { positions[earlier] <= at }
+      }
     }
   }
 }
@@ -205,7 +224,9 @@ spec fn is_in_a_group(origins: Origins, at: Size) -> Bool {
 // Whether it has each pronunciation that the change writes in the first `count` words.
 spec fn has_targets(arrivals: Arrivals, entries: [Entry], count: Int) -> Bool {
   every at, entry in entries {
-    if at < count { every shift in entry.shifts { has_target(arrivals, shift) } }
+    if at < count {
+      every shift in entry.shifts { has_target(arrivals, shift) }
+    }
   }
 }
 
@@ -216,7 +237,9 @@ spec fn has_target(arrivals: Arrivals, shift: Shift) -> Bool {
 // Whether the first `count` words are listed under each of its pronunciations that they'd have.
 spec fn has_words(arrivals: Arrivals, entries: [Entry], count: Int) -> Bool {
   every at, entry in entries {
-    if at < count { every shift in entry.shifts { has_word(arrivals, shift, at) } }
+    if at < count {
+      every shift in entry.shifts { has_word(arrivals, shift, at) }
+    }
   }
 }
 
@@ -267,7 +290,10 @@ fn candidates(entries: [Entry], arrivals: Arrivals, first: Size) -> List<Size> {
   proved require is_index_of(arrivals, entries)
 
   claim every second in result { first < second < entries.size }
-  claim every later, second in result { every earlier in 0..later { result[earlier] < second } }
+  claim every later, second in result {
+    every earlier in 0..later { result[earlier] < second }
+  }
+
   claim every second in first + 1..entries.size {
     if is_new_pair(entries[first], entries[second]) { has_position(result, second) }
   }
@@ -304,14 +330,22 @@ spec fn meets(entry: Entry, ours: Shift, other: Entry) -> Bool {
 fn add_strangers(edit found: List<Size>, origins: Origins, entry: Entry, first: Size) {
   proved require groups_ascend(origins)
 
-  claim every second in found { (old found).has(second) or (second > first and is_in_a_group(origins, second)) }
+  claim every second in found {
+    (old found).has(second) or (second > first and is_in_a_group(origins, second))
+  }
+
   claim every second in old found { has_position(found, second) }
   claim every before: Text { has_strangers(found, origins, entry, first, before) }
 
   for before, positions in origins {
-    invariant every second in found { (old found).has(second) or (second > first and is_in_a_group(origins, second)) }
+    invariant every second in found {
+      (old found).has(second) or (second > first and is_in_a_group(origins, second))
+    }
+
     invariant every second in old found { has_position(found, second) }
-    invariant every done: Text { _rest.has(done) or has_strangers(found, origins, entry, first, done) }
+    invariant every done: Text {
+      _rest.has(done) or has_strangers(found, origins, entry, first, done)
+    }
 
     if entry.had(before) { continue }
     prove origins.get(before) == positions
@@ -319,8 +353,16 @@ fn add_strangers(edit found: List<Size>, origins: Origins, entry: Entry, first: 
   }
 }
 
-spec fn has_strangers(found: [Size], origins: Origins, entry: Entry, first: Size, before: Text) -> Bool {
+spec fn has_strangers(
+  found: [Size],
+  origins: Origins,
+  entry: Entry,
+  first: Size,
+  before: Text,
+) -> Bool {
   if origins.get(before) is some(positions) and not entry.had(before) {
-    every second in positions { if second > first { has_position(found, second) } }
+    every second in positions {
+      if second > first { has_position(found, second) }
+    }
   }
 }

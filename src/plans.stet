@@ -64,7 +64,8 @@ pub spec fn outcome_for(change: Change, word: Word) -> Outcome {
 spec fn Plan.misses_no_mark(self, change: Change, recordings: [Recording]) -> Bool {
   every rewrite in @rewrites {
     every recording in recordings {
-      if recording.word_id == rewrite.word.id and marked(change, rewrite.word, recording) is some(saved) {
+      if recording.word_id == rewrite.word.id
+          and marked(change, rewrite.word, recording) is some(saved) {
         @marked.has(saved)
       }
     }
@@ -111,8 +112,14 @@ pub fn plan(change: Change, batch: Batch) -> Plan {
         dropped = word.pronunciations.count(variant => change.rewrite(variant) is none)
         planned.rewrites.push(Rewrite { word, after, dropped })
         linked = recordings_by_word.get(word.id) else continue
-        prove every recording in batch.recordings { if recording.word_id == word.id { linked.has(recording) } }
-        prove every recording in linked { recording.word_id == word.id and batch.recordings.has(recording) }
+        prove every recording in batch.recordings {
+          if recording.word_id == word.id { linked.has(recording) }
+        }
+
+        prove every recording in linked {
+          recording.word_id == word.id and batch.recordings.has(recording)
+        }
+
         planned.marked.append(linked.filter_map(recording => marked(change, word, recording)))
       }
     }
@@ -128,7 +135,8 @@ fn marked(change: Change, word: Word, recording: Recording) -> Recording? {
   claim if result is some(saved) and recording.pronunciation is some(linked) {
     saved.needs_check
       and saved.pronunciation == change.rewrite(linked)
-      and (saved.id, saved.word_id, saved.location) == (recording.id, recording.word_id, recording.location)
+      and (saved.id, saved.word_id, saved.location)
+        == (recording.id, recording.word_id, recording.location)
   }
 
   linked = try recording.pronunciation

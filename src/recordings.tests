@@ -58,3 +58,30 @@ test "a word isn't deleted while it has a recording" {
     expect lee.delete("/dialects/1/words/1").status() == 204
   })
 }
+
+test "the database refuses to move a recording off a variant that's gone, without a mark" {
+  with_server(() => {
+    lee = add_lead()
+    add_dialect(lee, "Boston", "ɑ ɔ ə n")
+    add_words(lee, ["on: ˈɑ n, ˈɔ n"])
+    _ = post_recording(lee, 1, "ˈɔ n")
+
+    rewritten = database_refusal("""
+      with changed as (update word set pronunciations = array['ˈɑ n', 'ˈə n'])
+      update recording set pronunciation = 'ˈə n'
+      """)
+    expect rewritten.contains("stale_recording_is_marked")
+    folded = database_refusal("""
+      with changed as (update word set pronunciations = array['ˈɑ n'])
+      update recording set pronunciation = 'ˈɑ n'
+      """)
+    expect folded.contains("stale_recording_is_marked")
+    unlinked = database_refusal("update recording set pronunciation = null")
+    expect unlinked.contains("unlinked_needs_check")
+    expect listed_recordings(lee) == ["ˈɔ n"]
+
+    // A check may still find that another variant is heard.
+    expect lee.post("/dialects/1/recordings/1/check", `{"pronunciation":"ˈɑ n"}`).status() == 200
+    expect listed_recordings(lee) == ["ˈɑ n"]
+  })
+}

@@ -145,7 +145,9 @@ fn Neighbor.symbols(self) -> List<Symbol> {
 
 pub spec fn Neighbor.is_within(self, inventory: [Symbol]) -> Bool {
   listed = @sounds else return true
-  every beside in listed { if beside is :sound(symbol) { inventory.has(symbol) } }
+  every beside in listed {
+    if beside is :sound(symbol) { inventory.has(symbol) }
+  }
 }
 
 // Whether some place, in some word, would get different sounds from the two rules.
