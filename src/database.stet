@@ -109,5 +109,13 @@ pub Migrations is db.Schema {
           where word.id = new.word_id and old.pronunciation = any(word.pronunciations))
         """,
     ),
+    // An empty or null variant would count as a word's pronunciation, and uses no unknown symbol.
+    db.step(
+      "add_variant_has_sounds",
+      """
+        alter table word add constraint variant_has_sounds check (
+          array_position(pronunciations, '') is null and array_position(pronunciations, null) is null)
+        """,
+    ),
   ]
 }

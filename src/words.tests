@@ -58,9 +58,31 @@ test "the database itself keeps each word pronounced, and within its inventory" 
     add_words(lee, ["cat: k ˈæ t"])
     emptied = database_refusal("update word set pronunciations = array[]::text[]")
     expect emptied.contains("word_has_pronunciation")
+    for silence in [
+      database_refusal("update word set pronunciations = array['']"),
+      database_refusal("update word set pronunciations = array['k ˈæ t', null]"),
+    ] {
+      expect silence.contains("variant_has_sounds")
+    }
+
     foreign = database_refusal("update word set pronunciations = array['k ˈa t']")
     expect foreign.contains("word_uses_inventory")
     expect database_refusal("delete from sound where symbol = 'æ'").contains("word_uses_inventory")
+  })
+}
+
+test "symbols that mean something to SQL or to its arrays are kept as they are" {
+  with_server(() => {
+    lee = add_lead()
+    add_dialect(lee, "X-SAMPA", `NULL r\ " ' { } % _ a`)
+    add_words(lee, ["null: NULL", `odd: r\ ˈ" ' { ˌ} % _`, "ah: a"])
+    expect post_word(lee, "are", "r").text_at("code") == "unknown_sound"
+    expect scenes.post_recording(lee, 1, "NULL").status() == 201
+    expect scenes.apply(lee, scenes.merge("NULL", `"`, `\`)).status() == 200
+    expect scenes.apply(lee, scenes.merge("%", "a", "a")).status() == 200
+    expect listed_words(lee) == [`null: \`, `odd: r\ ˈ\ ' { ˌ} a _`, "ah: a"]
+    expect scenes.listed_sounds(lee) == `' \ _ a r\ { }`
+    expect scenes.listed_recordings(lee) == [`\?`]
   })
 }
 
