@@ -1,0 +1,76 @@
+// A dialect of more than two batches, with what matters on either side of each boundary.
+import json
+import keys
+import server/scenarios { TestClient }
+import ./scenes { listed_pairs, listed_recordings, listed_sounds, merge, with_server }
+
+with scenarios
+with keys.Keys, KeyChecks = scenes.server_keys()
+
+const last_word = 2 * batch_size + 1
+const boundary_words: List<Int> = [1, batch_size, batch_size + 1, last_word]
+
+data NewWord is json.Json { spelling: Text, pronunciations: List<Text> }
+
+// The last word is "ɑ", the others at a boundary are "ɔ", and all the rest are "n".
+fn pronunciation_of(word: Int) -> Text {
+  if word == last_word { "ɑ" } else if boundary_words.has(word) { "ɔ" } else { "n" }
+}
+
+// Returns the lead of a dialect in which each word at a boundary has a recording.
+fn set_up() -> TestClient {
+  lee = scenes.add_lead()
+  scenes.add_dialect(lee, "Boston", "n ɑ ɔ")
+  words = List.filled_by(last_word, at => {
+    NewWord { spelling: "w{at + 1}", pronunciations: [pronunciation_of(at + 1)] }
+  })
+
+  expect lee.post("/dialects/1/imports", json.object().put("words", words).finish()).status() == 201
+  for word in boundary_words {
+    expect scenes.post_recording(lee, word, pronunciation_of(word)).status() == 201
+  }
+
+  lee
+}
+
+data Listed is json.Json { id: Int }
+
+fn ids_in(list: Str) -> List<Int> { json.decode<List<Listed>>(list).map(word => word.id) }
+
+test "a preview has the pairs, and the words in the way, from every batch" {
+  with_server(() => {
+    lee = set_up()
+    stranding = scenes.preview(lee, scenes.removal("ɔ"))
+    expect ids_in(stranding.json_at("stranded")) == boundary_words[..3]
+    expect stranding.json_at("can_apply") == "false"  // Though the last batch is clear.
+
+    for word in boundary_words { scenes.lock(lee, word) }
+    merging = scenes.preview(lee, merge("ɑ", "ɔ", "ɒ"))
+    expect ids_in(merging.json_at("locked")) == boundary_words
+    expect listed_pairs(merging) == boundary_words[..3].map(word => "w{word}=w{last_word}")
+
+    many = scenes.preview(lee, merge("n", "ɑ", "ɑ"))
+    expect many.int_at("counts.rewritten_words") == last_word - boundary_words.size
+    expect many.int_at("examples.size") == 20
+  })
+}
+
+test "a lock in the last batch undoes the earlier ones, in a copy too" {
+  with_server(() => {
+    lee = set_up()
+    scenes.lock(lee, last_word)
+    expect lee.post("/dialects/1/copies", `{"name":"Denver"}`).status() == 201
+    for dialect in [1, 2] {
+      expect scenes.apply(lee, merge("ɑ", "ɔ", "ɒ"), dialect).text_at("code") == "locked"
+      expect listed_recordings(lee, dialect) == ["ɔ", "ɔ", "ɔ", "ɑ"]
+      expect listed_sounds(lee, dialect) == "n ɑ ɔ"
+      expect scenes.listed_words(lee, dialect)[0] == "w1: ɔ"
+    }
+
+    _ = lee.delete("/dialects/1/words/{last_word}/lock")
+    expect scenes.apply(lee, merge("ɑ", "ɔ", "ɒ")).json_at("counts")
+      == `{"rewritten_words":4,"folded_variants":0,"dropped_variants":0,"marked_recordings":4}`
+    expect listed_recordings(lee) == ["ɒ?", "ɒ?", "ɒ?", "ɒ?"]
+    expect listed_recordings(lee, 2) == ["ɔ", "ɔ", "ɔ", "ɑ"]
+  })
+}
