@@ -99,11 +99,51 @@ test "a word that's locked during a merge either stops it, or is locked afterwar
   })
 }
 
+test "a recording that's added or checked during a merge is either marked or refused" {
+  with_server(() => {
+    (lee, ann) = (set_up(), add_linguist())
+    _ = post_recording(ann, 3, "ˈɔ n")
+    (merged, added, checked) = simulate(
+      only: [],
+      () => tasks.all(
+        () => scenes.apply(lee, merge("ɑ", "ɔ", "ɒ")).status(),
+        () => post_recording(ann, 2, "k ˈɔ t").status(),
+        () => ann.post("/dialects/1/recordings/1/check", `{"pronunciation":"ˈɑ n"}`).status(),
+      ),
+    )
+
+    expect merged == 200 and checked is 200 | 409
+    recordings = listed_recordings(lee).join(", ")
+    expect (added, recordings[..]) is (201, "ˈɒ n?, k ˈɒ t?") | (409, "ˈɒ n?")
+  })
+}
+
+test "of two changes that name one revision, just one is made" {
+  with_server(() => {
+    lee = set_up()
+    revision = lee.get("/dialects/1").int_at("revision")
+    changes = [merge("ɑ", "ɔ", "ɒ"), merge("k", "t", "ʔ")]
+    statuses = simulate(only: [], () => tasks.map_index(2, i => {
+      lee.post("/dialects/1/changes", "\{\"change\":{changes[i]},\"revision\":{revision}}").status()
+    }))
+
+    expect (statuses[0], statuses[1], listed_words(lee)[0][..]) is (200, 409, "cot: k ˈɒ t")
+      | (409, 200, "cot: ʔ ˈɑ ʔ")
+  })
+}
+
 test "a merge is made once, whatever fails before it's sent again" {
   set_time_limit(120s)
   with_server(() => {
-    lee = set_up().with_header("idempotency-key", "the merge")
+    lead = set_up()
+    _ = post_recording(lead, 2, "k ˈɔ t")
+    lee = lead.with_header("idempotency-key", "the merge")
     _ = simulate(() => scenes.apply(lee, merge("ɑ", "ɔ", "ɒ")))
+
+    // Whatever failed, the dialect is wholly as it was, or wholly merged.
+    left = "{listed_sounds(lee)}; {listed_words(lee)[1]}; {listed_recordings(lee)[0]}"
+    expect left is "k n t ɑ ɔ ə; caught: k ˈɔ t; k ˈɔ t" | "k n t ɒ ə; caught: k ˈɒ t; k ˈɒ t?"
+
     expect scenes.apply(lee, merge("ɑ", "ɔ", "ɒ")).int_at("counts.rewritten_words") == 3
     expect listed_words(lee) == ["cot: k ˈɒ t", "caught: k ˈɒ t", "on: ˈɒ n, ə n"]
   })

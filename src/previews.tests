@@ -1,4 +1,5 @@
 import keys
+import tasks
 import server/scenarios { TestClient }
 import ./scenes {
   add_dialect, add_lead, add_linguist, add_words, listed_pairs, listed_words, merge, with_server,
@@ -86,5 +87,23 @@ test "a preview refuses a change that makes no sense" {
     expect scenes.preview(lee, scenes.removal("k")).status() == 404
     add_dialect(lee, "Boston", "t")
     expect scenes.preview(lee, scenes.removal("k")).text_at("code") == "unknown_sound"
+  })
+}
+
+test "a preview that's made during an edit is true of the revision that it names" {
+  with_server(() => {
+    lee = set_up()
+    revision = lee.get("/dialects/1").int_at("revision")
+    (previewed, added) = simulate(
+      only: [],
+      () => tasks.all(
+        () => scenes.preview(lee, merge("k", "t", "t")),
+        () => scenes.post_word(lee, "taught", "t ˈɔ t").status(),
+      ),
+    )
+
+    expect added == 201
+    seen = (previewed.int_at("revision") - revision, listed_pairs(previewed).join(" "))
+    expect (seen.0, seen.1[..]) is (0, "") | (1, "caught=taught")
   })
 }
