@@ -24,10 +24,18 @@ fn set_up_team(name: Str) -> Customer {
   recording = linguist.post("{path}/recordings", new_recording).int_at("id")
   _ = linguist.post("{path}/recordings/{recording}/check", `{"pronunciation":"a b"}`)
 
-  split = `{"type":"split","sound":"b","rules":[{"into":"a","left":{"sounds":["#"]}}]}`
-  _ = linguist.post("{path}/previews?after=0-0&limit=5", "\{\"change\":{split}}")
+  split = """
+    \{"type":"split","sound":"b","rules":[
+      \{"into":"a","left":\{"sounds":["#"]},"right":\{"sounds":["b"]}},
+      \{"into":"e","left":\{"sounds":["a"]}}]}
+    """
+  previewed = linguist.post("{path}/previews?after=0-0&limit=5", "\{\"change\":{split}}")
+  expect previewed.status() == 200
   _ = lead.post("{path}/sounds", `{"sounds":["e"]}`)
-  _ = scenes.apply(lead, scenes.merge("c", "d", "d"), dialect)
+  expect scenes.apply(lead, scenes.merge("c", "d", "d"), dialect).status() == 200
+  revision = lead.get(path).int_at("revision")
+  splitting = "\{\"change\":{split},\"revision\":{revision}}"
+  expect lead.post("{path}/changes", splitting).status() == 200
 
   Customer {
     people: [lead, linguist],
