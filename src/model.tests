@@ -1,0 +1,233 @@
+// Runs generated edits and changes on the server, and on a plain model that's written from SPEC.md
+// and NOTES.md. The model keeps sounds as letters, and uses none of the program's own rules.
+import json
+import keys
+import server/scenarios { Reply, TestClient }
+import ./scenes { listed_pairs, listed_recordings, listed_sounds, listed_words, with_server }
+
+with scenarios
+with keys.Keys, KeyChecks = scenes.server_keys()
+
+// With so few sounds, words often come to sound alike, and variants often fold.
+type Letter = a | b | c
+type Variant = List<Letter>
+
+// `after` turns its sound into `into` where it follows `left`, and `before` where it precedes
+// `right`.
+type Change =
+  | merge(kept: Letter, lost: Letter)
+  | split_after(sound: Letter, left: Letter, into: Letter)
+  | split_before(sound: Letter, right: Letter, into: Letter)
+  | remove(sound: Letter)
+
+fn Change.json(self) -> Text {
+  match self {
+    :merge(kept, lost) => scenes.merge(kept.name, lost.name, into: kept.name)
+    :split_after(sound, left, into) => split_json(sound, "left", left, into)
+    :split_before(sound, right, into) => split_json(sound, "right", right, into)
+    :remove(sound) => scenes.removal(sound.name)
+  }
+}
+
+fn split_json(sound: Letter, side: Str, neighbor: Letter, into: Letter) -> Text {
+  rule = "\{\"into\":\"{into.name}\",\"{side}\":\{\"sounds\":[\"{neighbor.name}\"]}}"
+  "\{\"type\":\"split\",\"sound\":\"{sound.name}\",\"rules\":[{rule}]}"
+}
+
+fn Change.rewrite(self, was: Variant) -> Variant? {
+  if self is :remove(sound) and was.has(sound) { return none }
+  List.filled_by(was.size, at => match self {
+    :merge(kept, lost) if was[at] == lost => kept
+    :split_after(sound, left, into) if was[at] == sound and was.get(at - 1) == left => into
+    :split_before(sound, right, into) if was[at] == sound and was.get(at + 1) == right => into
+    else => was[at]
+  })
+}
+
+fn written(variant: Variant) -> Text { variant.map(letter => letter.name).join(" ") }
+
+data Word { variants: List<Variant>, is_locked: Bool = false }
+data Recording { word: Size, variant: Variant?, is_marked: Bool = false }
+
+// Words and recordings are never deleted here, so the id of each is one more than its position.
+data Model { words: List<Word> = [], recordings: List<Recording> = [] }
+
+fn Word.after(self, change: Change) -> List<Variant> {
+  var kept = List<Variant>()
+  for variant in @variants { kept.push_unique(change.rewrite(variant) else continue) }
+  kept
+}
+
+fn Model.new_pairs(self, change: Change) -> List<Text> {
+  var pairs = List<Text>()
+  for first, one in @words {
+    for second, other in @words {
+      was_alike = one.variants.any(variant => other.variants.has(variant))
+      is_alike = one.after(change).any(variant => other.after(change).has(variant))
+      if first < second and is_alike and not was_alike { pairs.push("w{first}=w{second}") }
+    }
+  }
+
+  pairs
+}
+
+fn Model.ids_where(self, wanted: fn(Word) -> Bool) -> List<Int> {
+  var ids = List<Int>()
+  for at, word in @words {
+    if wanted(word) { ids.push(at + 1) }
+  }
+
+  ids
+}
+
+fn Model.apply(edit self, change: Change) {
+  for edit recording in @recordings {
+    was = copy recording.variant else continue
+    sources = @words[recording.word].variants.filter(variant => change.rewrite(variant) == was)
+    if sources != [copy was] { recording.is_marked = true }
+    recording.variant = change.rewrite(was)
+  }
+
+  for edit word in @words { word.variants = word.after(change) }
+}
+
+fn Model.expect_listed(self, lee: TestClient, dialect: Int = 1) {
+  expect listed_words(lee, dialect) == List.filled_by(@words.size, at => {
+    "w{at}: {@words[at].variants.map(variant => written(variant)).join(", ")}"
+  })
+
+  expect listed_recordings(lee, dialect) == @recordings.map(recording => {
+    linked = recording.variant.map(variant => written(variant)) else "nothing"
+    "{linked}{if recording.is_marked { "?" } else { "" }}"
+  })
+}
+
+data Listed is json.Json { id: Int }
+
+fn ids_in(previewed: Reply, name: Str) -> List<Int> {
+  json.decode<List<Listed>>(previewed.json_at(name)).map(word => word.id)
+}
+
+fn Model.try_change(edit self, lee: TestClient, change: Change) {
+  previewed = scenes.preview(lee, change.json())
+  applied = scenes.apply(lee, change.json())
+  if change is :merge(kept, lost) and kept == lost {
+    expect previewed.status() == 422 and applied.status() == 422
+    return
+  }
+
+  locked = @ids_where(word => word.is_locked and word.after(change) != word.variants)
+  stranded = @ids_where(word => not word.is_locked and word.after(change).is_empty())
+  expect ids_in(previewed, "locked") == locked and ids_in(previewed, "stranded") == stranded
+  expect listed_pairs(previewed) == @new_pairs(change)
+  if not locked.is_empty() or not stranded.is_empty() {
+    expect previewed.json_at("can_apply") == "false" and applied.status() == 409
+    expect listed_sounds(lee) == "a b c"
+    return
+  }
+
+  expect previewed.json_at("can_apply") == "true"
+  expect applied.json_at("counts") == previewed.json_at("counts")
+  @apply(change)
+
+  // A sound that has gone is put back, so that later steps can use it.
+  left =
+    Letter.all.filter(letter => change is not :merge(_, lost) | :remove(lost) or letter != lost)
+  expect listed_sounds(lee) == written(left)
+  expect lee.post("/dialects/1/sounds", `{"sounds":["a","b","c"]}`).status() == 200
+}
+
+type Said = List<Letter> where 1 <= it.size <= 3
+type Variants = List<Said> where 1 <= it.size <= 3
+
+// A number picks among the words, the variants or the recordings that there are.
+type Step =
+  | change(Change)
+  | add_variant(word: u8, variant: Said)
+  | delete_variant(word: u8, variant: u8)
+  | switch_lock(word: u8)
+  | check(recording: u8, heard: u8)
+
+fn Model.take_step(edit self, lee: TestClient, step: Step) {
+  match step {
+    :change(change) => @try_change(lee, change)
+    :add_variant(pick, variant) => {
+      at = Int(pick) % @words.size
+      edit word = @words[at]
+      status = scenes.add_variant(lee, at + 1, written(variant)).status()
+      expect status == if word.is_locked { 409 } else { 200 }
+      if status == 200 { word.variants.push_unique(variant) }
+    }
+    :delete_variant(pick, which) => {
+      at = Int(pick) % @words.size
+      edit word = @words[at]
+      gone = copy word.variants[Int(which) % word.variants.size]
+      status = scenes.delete_variant(lee, at + 1, written(gone)).status()
+      expect status == if word.is_locked or word.variants.size == 1 { 409 } else { 200 }
+      if status != 200 { return }
+      word.variants.retain(variant => variant != gone)
+      for edit recording in @recordings {
+        if recording.word == at and recording.variant == gone {
+          recording = Recording { word: at, variant: none, is_marked: true }
+        }
+      }
+    }
+    :switch_lock(pick) => {
+      at = Int(pick) % @words.size
+      edit word = @words[at]
+      path = "/dialects/1/words/{at + 1}/lock"
+      expect (if word.is_locked { lee.delete(path) } else { lee.put(path, "") }).status() == 200
+      word.is_locked = not word.is_locked
+    }
+    :check(pick, which) => {
+      at = Int(pick) % @recordings.size
+      word = @recordings[at].word
+      heard = @words[word].variants[Int(which) % @words[word].variants.size]
+      body = json.object().put("pronunciation", written(heard)).finish()
+      expect lee.post("/dialects/1/recordings/{at + 1}/check", body).status() == 200
+      @recordings[at] = Recording { word, variant: heard }
+    }
+  }
+}
+
+// Adds the words, with a recording of each variant.
+fn set_up(lee: TestClient, words: [Variants]) -> Model {
+  scenes.add_dialect(lee, "Boston", "a b c")
+  var model = Model {}
+  for at, given in words {
+    entry = given.map(variant => written(variant)).join(",")
+    expect scenes.post_word(lee, "w{at}", entry).status() == 201
+    var variants = List<Variant>()
+    for variant in given {
+      if variants.has(variant) { continue }
+      variants.push(variant)
+      expect scenes.post_recording(lee, at + 1, written(variant)).status() == 201
+      model.recordings.push(Recording { word: at, variant })
+    }
+
+    model.words.push(Word { variants })
+  }
+
+  model
+}
+
+type Steps = List<Step> where it.size <= 8
+
+test "the server agrees with a plain model" (words: [Variants; 4], steps: Steps, last: Change) {
+  set_time_limit(120s)
+  with_server(() => {
+    lee = scenes.add_lead()
+    var model = set_up(lee, words)
+    for step in steps {
+      model.take_step(lee, step)
+      model.expect_listed(lee)
+    }
+
+    // A copy has all that's there, and a later change of the original leaves it alone.
+    expect lee.post("/dialects/1/copies", `{"name":"Denver"}`).status() == 201
+    copied = copy model
+    model.try_change(lee, last)
+    model.expect_listed(lee)
+    copied.expect_listed(lee, dialect: 2)
+  })
+}
