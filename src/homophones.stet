@@ -122,21 +122,15 @@ fn new_pairs(entries: [Entry], cursor: Cursor?, limit: Size) -> List<Pair> {
   arrivals = arrivals_of(entries)
   var pairs = List<Pair>()
   for first, entry in entries {
-    invariant pairs.size <= limit and is_in_order(pairs)
+    // No pair that starts with an earlier word has been missed.
+    invariant lists_all_before(pairs, entries, cursor, first)
     invariant every pair in pairs {
       pair.first < first and is_due(entries, cursor, pair.first, pair.second)
     }
 
-    invariant lists_all_before(pairs, entries, cursor, first)
-
     if cursor is some(last) and entry.id < last.first { continue }
     later = candidates(entries, arrivals, first)
     for done, second in later {
-      invariant pairs.size <= limit and is_in_order(pairs)
-      invariant every pair in pairs {
-        pair.first <= first and is_due(entries, cursor, pair.first, pair.second)
-      }
-
       invariant every pair in pairs {
         every at in done..later.size { pair.is_before(first, later[at]) }
       }
@@ -338,17 +332,11 @@ fn add_strangers(edit found: List<Size>, origins: Origins, entry: Entry, first: 
   claim every before: Text { has_strangers(found, origins, entry, first, before) }
 
   for before, positions in origins {
-    invariant every second in found {
-      (old found).has(second) or (second > first and is_in_a_group(origins, second))
-    }
-
-    invariant every second in old found { has_position(found, second) }
     invariant every done: Text {
       _rest.has(done) or has_strangers(found, origins, entry, first, done)
     }
 
     if entry.had(before) { continue }
-    prove origins.get(before) == positions
     found.extend(positions[positions.partition_point(at => at <= first)..])
   }
 }

@@ -112,10 +112,6 @@ fn survey(edit tx: Tx, dialect_id: Id<Dialects>, change: Change) -> (Preview, Li
 
   var entries = List<Entry>(), unread = Batches(dialect_id)
   while unread.next(edit tx) is some(batch) {
-    invariant every Batches.next(_, _) returned read {
-      if read is some(earlier) { accounts_for(surveyed, entries, change, earlier) }
-    }
-
     add_batch(edit surveyed, edit entries, change, batch)
   }
 

@@ -196,7 +196,7 @@ fn stresses_overlap(one: Stresses?, other: Stresses?) -> Bool {
 fn Neighbor.overlaps(self, other: Neighbor) -> Bool {
   claim result == any neighbor: Phone? { @describes(neighbor) and other.describes(neighbor) }
 
-  // The neighbors to try are the edge, each listed sound, and if neither lists any, some sound.
+  // These name the neighbors that the proof has to try: the edge, and each sound with each stress.
   prove @describes(none) == @allows_edge() and other.describes(none) == other.allows_edge()
   prove every symbol: Symbol {
     every stress in Stress.all {
@@ -206,8 +206,6 @@ fn Neighbor.overlaps(self, other: Neighbor) -> Bool {
           == (other.allows_symbol(symbol) and allows_stress(other.stress, stress))
     }
   }
-
-  prove Symbol.read_saved("a") is not none
 
   (@allows_edge() and other.allows_edge())
     or (@shares_symbol(other) and stresses_overlap(@stress, other.stress))
