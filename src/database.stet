@@ -99,16 +99,6 @@ pub Migrations is db.Schema {
           where word.id = recording.word_id and recording.pronunciation = any(word.pronunciations))
         """,
     ),
-    // A rewrite that takes a variant away has to mark its recordings. A check takes none away.
-    db_rules.on_update(
-      "stale_recording_is_marked",
-      "recording",
-      """
-        new.needs_check or old.pronunciation is null or exists (
-          select 1 from word
-          where word.id = new.word_id and old.pronunciation = any(word.pronunciations))
-        """,
-    ),
     // An empty or null variant would count as a word's pronunciation, and uses no unknown symbol.
     db.step(
       "add_variant_has_sounds",
@@ -116,6 +106,12 @@ pub Migrations is db.Schema {
         alter table word add constraint variant_has_sounds check (
           array_position(pronunciations, '') is null and array_position(pronunciations, null) is null)
         """,
+    ),
+    // It reads only the recording's own row. A subquery would slow each write of a word.
+    db_rules.on_update(
+      "relinked_recording_is_marked",
+      "recording",
+      "new.needs_check or new.pronunciation is not distinct from old.pronunciation",
     ),
   ]
 }

@@ -77,9 +77,13 @@ fn check_recording(
   editing = access.begin_edit(edit tx, dialect_id)
   before = error.found(tx.find<Recording>(editing.recordings(), id))
   check_is_variant(words.find(edit tx, dialect_id, before.word_id), heard.pronunciation)
-  after = Recording { ..copy before, pronunciation: heard.pronunciation, needs_check: false }
-  tx.save(editing.recordings(), before, after)
-  after
+
+  // The database refuses a new link without a mark, so clearing the mark is a write of its own.
+  linked = Recording { ..copy before, pronunciation: heard.pronunciation, needs_check: true }
+  tx.save(editing.recordings(), before, linked)
+  checked = Recording { ..copy linked, needs_check: false }
+  tx.save(editing.recordings(), linked, checked)
+  checked
 }
 
 fn check_is_variant(word: Word, pronunciation: Pronunciation) {

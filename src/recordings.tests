@@ -59,7 +59,7 @@ test "a word isn't deleted while it has a recording" {
   })
 }
 
-test "the database refuses to move a recording off a variant that's gone, without a mark" {
+test "the database refuses to give a recording another pronunciation, without a mark" {
   with_server(() => {
     lee = add_lead()
     add_dialect(lee, "Boston", "ɑ ɔ ə n")
@@ -70,12 +70,14 @@ test "the database refuses to move a recording off a variant that's gone, withou
       with changed as (update word set pronunciations = array['ˈɑ n', 'ˈə n'])
       update recording set pronunciation = 'ˈə n'
       """)
-    expect rewritten.contains("stale_recording_is_marked")
+    expect rewritten.contains("relinked_recording_is_marked")
     folded = database_refusal("""
       with changed as (update word set pronunciations = array['ˈɑ n'])
       update recording set pronunciation = 'ˈɑ n'
       """)
-    expect folded.contains("stale_recording_is_marked")
+    expect folded.contains("relinked_recording_is_marked")
+    moved = database_refusal("update recording set pronunciation = 'ˈɑ n'")
+    expect moved.contains("relinked_recording_is_marked")
     unlinked = database_refusal("update recording set pronunciation = null")
     expect unlinked.contains("unlinked_needs_check")
     expect listed_recordings(lee) == ["ˈɔ n"]
