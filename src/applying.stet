@@ -38,6 +38,10 @@ fn apply(lead: Lead, edit tx: Tx, dialect_id: Id<Dialects>, request: Request) ->
   // Each batch is planned and saved, up to the last.
   claim before plans.plan(_, batch) { last Batches.next returned some(read) and read == batch }
   claim before save(_, _, plan) { last plans.plan returned planned and planned == plan }
+  claim before Batches.next(_, _) {
+    plans.plan.calls.size == Batches.next.calls.size and save.calls.size == Batches.next.calls.size
+  }
+
   claim if succeeds {
     last Batches.next returned none and save.calls.size == Batches.next.calls.size - 1
   }

@@ -103,6 +103,15 @@ fn survey(edit tx: Tx, dialect_id: Id<Dialects>, change: Change) -> (Preview, Li
     }
   }
 
+  // The entries are the words that it read, in that order, and no others.
+  claim if succeeds {
+    result.1 == Batches.next.calls.flat_map(call => if call.result is some(some(batch)) {
+      batch.words.map(word => entry_of(change, word))
+    } else {
+      []
+    })
+  }
+
   claim if succeeds {
     result.0.can_apply == (result.0.locked.is_empty() and result.0.stranded.is_empty())
   }
