@@ -144,6 +144,8 @@ test "a merge is made once, whatever fails before it's sent again" {
     left = "{listed_sounds(lee)}; {listed_words(lee)[1]}; {listed_recordings(lee)[0]}"
     expect left is "k n t ɑ ɔ ə; caught: k ˈɔ t; k ˈɔ t" | "k n t ɒ ə; caught: k ˈɒ t; k ˈɒ t?"
 
+    // If its connection went silent, the first try holds the key until the database ends it.
+    scenarios.wait(30s)
     expect scenes.apply(lee, merge("ɑ", "ɔ", "ɒ")).int_at("counts.rewritten_words") == 3
     expect listed_words(lee) == ["cot: k ˈɒ t", "caught: k ˈɒ t", "on: ˈɒ n, ə n"]
   })
