@@ -8,3 +8,7 @@ limits src/main.stet
   // One file says which rows a statement can reach. Plain SQL can reach any (stet doc POSTGRES).
   only src/access may use server/tables
   nobody may use db.unchecked
+
+  // A write to a dialect has to wait its turn before it takes a connection. These two modules have
+  // the writes that have no dialect yet.
+  only src/accounts, src/dialects may use verbs.Verbs.change

@@ -72,3 +72,32 @@ test "previews of one dialect don't hold up another, and are then all answered" 
     expect statuses.all(status => status == 200)
   })
 }
+
+// Each of the routes under a dialect that write, with a body that it can read.
+const writes: List<(Text, Text, Text)> = [
+  ("POST", "sounds", `{"sounds":["t"]}`),
+  ("POST", "copies", `{"name":"Denver"}`),
+  ("POST", "changes", `{"change":{"type":"remove","sound":"ɔ"}}`),
+  ("POST", "imports", `{"words":[{"spelling":"ah","pronunciations":["ɑ"]}]}`),
+  ("POST", "words", `{"spelling":"ah","pronunciations":["ɑ"]}`),
+  ("DELETE", "words/1", ""),
+  ("POST", "words/1/pronunciations", `{"pronunciation":"n"}`),
+  ("DELETE", "words/1/pronunciations?pronunciation=n", ""),
+  ("PUT", "words/1/lock", ""),
+  ("DELETE", "words/1/lock", ""),
+  ("POST", "recordings", `{"word_id":1,"pronunciation":"ˈɑ n","location":"on.wav"}`),
+  ("POST", "recordings/1/check", `{"pronunciation":"ˈɑ n"}`),
+  ("DELETE", "recordings/1", ""),
+]
+
+test "no kind of write holds up another dialect, however its own is numbered" {
+  (method, path, body) = writes[each(0..writes.size)]
+  with_server(() => {
+    lee = set_up()
+    statuses = crowd_boston(lee, bostons_lock, n => {
+      lee.call(method, "/dialects/{"0".repeat(n)}1/{path}", body).status()
+    })
+
+    expect statuses.all(status => status < 500 and status != 400)
+  })
+}
