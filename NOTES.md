@@ -22,6 +22,7 @@
    sound alike and no locked entry in the way.
 7. Only a lead copies a dialect or changes its inventory, and a change happens whole or not at all,
    in that dialect alone.
+8. Requests that wait for one dialect don't hold up reads, or work on another.
 
 ## Other rules
 - Everyone who's signed in may read every dialect, and edit its unlocked words and its recordings.
@@ -42,4 +43,5 @@
 - Each page of a preview is worked out afresh. Compare their `revision` to know that they agree.
 - Each write to a dialect, its words or its recordings raises its revision by one.
 - A dialect's writers take turns, so an edit waits while that dialect is being changed or copied. An
-  edit of one word or recording that waits for 30 seconds fails, and can be sent again.
+  edit of one word or recording that waits for 30 seconds fails with 503, and can be sent again.
+- A server makes one copy and two previews of a dialect at a time. Any more wait their turn.

@@ -6,19 +6,17 @@ import sql { Row }
 import server/db { Tx }
 import server/http
 import server/row_ids { Id }
-import server/verbs { Verbs }
 import ./access { Dialects, Editing, Lead }
 import ./batches { Batches }
 import ./changes { Change }
 import ./dialects
 import ./plans { Plan, Tally }
 import ./recordings { Recording }
+import ./turns
 import ./words { WordRow }
 
 pub fn add_routes(edit router: http.Router<Text>) {
-  router.with(dialects.whole_dialect, group => {
-    group.change("POST /dialects/:dialect_id/changes", apply)
-  })
+  turns.change(edit router, "POST /dialects/:dialect_id/changes", apply, dialects.whole_dialect)
 }
 
 // With a `revision`, the change is only made if the dialect is still at that one.

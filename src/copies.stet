@@ -4,30 +4,38 @@ import sql { Row }
 import server/db { Tx }
 import server/http { Created }
 import server/row_ids { Id }
-import server/verbs { Verbs }
 import ./access { Dialects, Lead, Words }
 import ./batches { Batch, Batches }
 import ./dialects { Dialect }
 import ./phones { Pronunciation }
+import ./turns
 import ./words { Spelling }
 
 pub fn add_routes(edit router: http.Router<Text>) {
-  router.with(dialects.whole_dialect, group => {
-    group.change("POST /dialects/:id/copies", copy_dialect)
-  })
+  turns.change(
+    edit router,
+    "POST /dialects/:dialect_id/copies",
+    copy_dialect,
+    dialects.whole_dialect,
+  )
 }
 
 data NewCopy is Json { name: dialects.Name }
 
 // The recordings are matched to the copied words here, and not by a join. Postgres has no
 // statistics for a new dialect, so it would go through all of its words for each recording.
-fn copy_dialect(lead: Lead, edit tx: Tx, id: Id<Dialects>, new: NewCopy) -> Created<Dialect> {
-  access.hold_still(edit tx, id)
+fn copy_dialect(
+  lead: Lead,
+  edit tx: Tx,
+  dialect_id: Id<Dialects>,
+  new: NewCopy,
+) -> Created<Dialect> {
+  access.hold_still(edit tx, dialect_id)
   editing = access.begin_dialect(lead, edit tx, new.name)
   copy_id = editing.dialect_id
-  dialects.save_sounds(lead, edit tx, editing, dialects.inventory(edit tx, id))
+  dialects.save_sounds(lead, edit tx, editing, dialects.inventory(edit tx, dialect_id))
 
-  var originals = Batches(id), copies = Batches(copy_id)
+  var originals = Batches(dialect_id), copies = Batches(copy_id)
   while originals.next(edit tx) is some(original) {
     _ = tx.insert_all(editing.words(), words_for(copy_id, original))
     copied = copies.next(edit tx) else panic("a batch of words was just added")

@@ -9,6 +9,7 @@ import server/row_ids { Id }
 import server/verbs { Verbs }
 import ./access { Dialects, Editing, Lead, Linguist }
 import ./phones { Symbol }
+import ./turns
 
 // The limits for a route that goes through all of a dialect's words.
 pub const whole_dialect = http.Options { time_limit: 10m, cpu: 60s, memory: 2 << 30 }
@@ -19,7 +20,7 @@ pub fn add_routes(edit router: http.Router<Text>) {
   router.query("GET /dialects/:id", show_dialect)
 
   // The database checks each of the dialect's words when its inventory changes.
-  router.with(whole_dialect, group => group.change("POST /dialects/:id/sounds", add_sounds))
+  turns.change(edit router, "POST /dialects/:dialect_id/sounds", add_sounds, whole_dialect)
 }
 
 pub type Name = Text where 1 <= it.char_count() <= 100 and not it.is_blank()
@@ -59,10 +60,10 @@ fn add_dialect(lead: Lead, edit tx: Tx, new: NewDialect) -> Created<Dialect> {
 
 data NewSounds is Json { sounds: Symbols }
 
-fn add_sounds(lead: Lead, edit tx: Tx, id: Id<Dialects>, new: NewSounds) -> Dialect {
-  editing = access.begin_edit(edit tx, id)
+fn add_sounds(lead: Lead, edit tx: Tx, dialect_id: Id<Dialects>, new: NewSounds) -> Dialect {
+  editing = access.begin_edit(edit tx, dialect_id)
   save_sounds(lead, edit tx, editing, new.sounds)
-  load(edit tx, id)
+  load(edit tx, dialect_id)
 }
 
 data SoundRow is Row { dialect_id: Id<Dialects>, symbol: Symbol }

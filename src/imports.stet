@@ -4,17 +4,16 @@ import json { Json }
 import server/db { Tx }
 import server/http { Created }
 import server/row_ids { Id }
-import server/verbs { Verbs }
 import ./access { Dialects, Linguist }
 import ./dialects
 import ./errors
 import ./phones
+import ./turns
 import ./words { NewWord, Spelling, WordRow }
 
 pub fn add_routes(edit router: http.Router<Text>) {
-  router.with(http.Options { max_body: 4 << 20, cpu: 10s, time_limit: 10m }, group => {
-    group.change("POST /dialects/:dialect_id/imports", import_words)
-  })
+  limits = http.Options { max_body: 4 << 20, cpu: 10s, time_limit: 10m }
+  turns.change(edit router, "POST /dialects/:dialect_id/imports", import_words, limits)
 }
 
 type NewWords = List<NewWord> where 1 <= it.size <= 10_000

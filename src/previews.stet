@@ -11,11 +11,12 @@ import ./dialects
 import ./homophones { Cursor, Entry, PageSize, Pair, Shift }
 import ./phones { Pronunciation }
 import ./plans { Rewrite, Tally }
+import ./turns
 import ./words { Word }
 
 pub fn add_routes(edit router: http.Router<Text>) {
   router.with(dialects.whole_dialect, group => {
-    group.read("POST /dialects/:dialect_id/previews", preview)
+    group.read("POST /dialects/:dialect_id/previews", preview_in_turn)
   })
 }
 
@@ -41,8 +42,17 @@ data Preview is Json {
   next: Cursor? = none,
 }
 
-fn preview(
+fn preview_in_turn(
   _: Linguist,
+  call: http.Request,
+  dialect_id: Id<Dialects>,
+  request: Request,
+  paging: Paging,
+) -> Preview {
+  turns.among_previews(dialect_id, () => preview(call, dialect_id, request, paging))
+}
+
+fn preview(
   call: http.Request,
   dialect_id: Id<Dialects>,
   request: Request,

@@ -12,13 +12,14 @@ import server/verbs { Verbs }
 import ./access { Dialects, Linguist, Recordings, Words }
 import ./dialects
 import ./phones { Pronunciation }
+import ./turns
 import ./words { Word }
 
 pub fn add_routes(edit router: http.Router<Text>) {
   router.query("GET /dialects/:dialect_id/recordings", list_recordings)
-  router.change("POST /dialects/:dialect_id/recordings", add_recording)
-  router.change("POST /dialects/:dialect_id/recordings/:id/check", check_recording)
-  router.change("DELETE /dialects/:dialect_id/recordings/:id", delete_recording)
+  turns.change(edit router, "POST /dialects/:dialect_id/recordings", add_recording)
+  turns.change(edit router, "POST /dialects/:dialect_id/recordings/:id/check", check_recording)
+  turns.change(edit router, "DELETE /dialects/:dialect_id/recordings/:id", delete_recording)
 }
 
 pub data Recording is Json, Row {

@@ -47,7 +47,7 @@ fn crowd_boston(lee: TestClient, stuck_by: Sql, send: concurrent fn(Int) -> Int)
       wait(2s)
       hurried = lee.with_timeout(1s)
       expect hurried.get("/dialects/2/words").end is :status(200)
-      add_words(hurried, ["awn: ˈɔ n"], dialect: 2)
+      expect hurried.post("/dialects/2/sounds", `{"sounds":["t"]}`).end is :status(200)
     },
   )
 
@@ -67,7 +67,7 @@ test "previews of one dialect don't hold up another, and are then all answered" 
   with_server(() => {
     lee = set_up()
     change = scenes.merge("ɑ", "ɔ", "ɑ")
-    slow_reads: Sql = "lock table recording"
+    slow_reads: Sql = "lock table recording"  // Listing words and adding sounds don't use it.
     statuses = crowd_boston(lee, slow_reads, _ => scenes.preview(lee, change).status())
     expect statuses.all(status => status == 200)
   })
@@ -99,5 +99,32 @@ test "no kind of write holds up another dialect, however its own is numbered" {
     })
 
     expect statuses.all(status => status < 500 and status != 400)
+  })
+}
+
+test "an edit that waits for 30 seconds is refused, and can be sent again" {
+  with_server(() => {
+    lee = set_up().with_timeout(2m)
+    (_, removed, late) = tasks.all(
+      () => hold(bostons_lock, 40s),
+      () => {
+        wait(1s)
+        scenes.apply(lee, scenes.removal("ɔ")).status()
+      },
+      () => {
+        wait(2s)
+        scenes.post_word(lee, "ah", "ɑ")
+      },
+    )
+
+    expect removed == 200
+    expect late.status() == 503 and late.text_at("code") == "busy"
+    add_words(lee, ["ah: ɑ"])
+  })
+}
+
+test "a write to a dialect that isn't there gets 404" {
+  with_server(() => {
+    expect set_up().put("/dialects/{each("3", "-1", "x")}/words/1/lock", "").status() == 404
   })
 }

@@ -13,16 +13,17 @@ import ./access { Dialects, Editing, Linguist, Words }
 import ./dialects
 import ./errors
 import ./phones { Pronunciation, Symbol }
+import ./turns
 
 pub fn add_routes(edit router: http.Router<Text>) {
   router.query("GET /dialects/:dialect_id/words", list_words)
-  router.change("POST /dialects/:dialect_id/words", add_word)
+  turns.change(edit router, "POST /dialects/:dialect_id/words", add_word)
   router.query("GET /dialects/:dialect_id/words/:id", show_word)
-  router.change("DELETE /dialects/:dialect_id/words/:id", delete_word)
-  router.change("POST /dialects/:dialect_id/words/:id/pronunciations", add_variant)
-  router.change("DELETE /dialects/:dialect_id/words/:id/pronunciations", delete_variant)
-  router.change("PUT /dialects/:dialect_id/words/:id/lock", lock)
-  router.change("DELETE /dialects/:dialect_id/words/:id/lock", unlock)
+  turns.change(edit router, "DELETE /dialects/:dialect_id/words/:id", delete_word)
+  turns.change(edit router, "POST /dialects/:dialect_id/words/:id/pronunciations", add_variant)
+  turns.change(edit router, "DELETE /dialects/:dialect_id/words/:id/pronunciations", delete_variant)
+  turns.change(edit router, "PUT /dialects/:dialect_id/words/:id/lock", lock)
+  turns.change(edit router, "DELETE /dialects/:dialect_id/words/:id/lock", unlock)
 }
 
 const max_spelling_chars = 200
