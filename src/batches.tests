@@ -1,7 +1,9 @@
 // A dialect of more than two batches, with what matters on either side of each boundary.
 import json
 import keys
+import server/db { Db }
 import server/scenarios { TestClient }
+import server/test_db
 import ./scenes { listed_pairs, listed_recordings, listed_sounds, merge, with_server }
 
 with scenarios
@@ -72,5 +74,51 @@ test "a lock in the last batch undoes the earlier ones, in a copy too" {
       == `{"rewritten_words":4,"folded_variants":0,"dropped_variants":0,"marked_recordings":4}`
     expect listed_recordings(lee) == ["ɒ?", "ɒ?", "ɒ?", "ɒ?"]
     expect listed_recordings(lee, 2) == ["ɔ", "ɔ", "ɔ", "ɑ"]
+  })
+}
+
+type Few = Int where 0 <= it <= 3
+
+fn read_all(take unread: Batches) -> List<Batch> {
+  with db.Pool = db.new_pool(), Db = test_db.of_scene() {
+    db.snapshot(tx => {
+      var rest = copy unread, found = List<Batch>()
+      while rest.next(edit tx) is some(batch) { found.push(batch) }
+      found
+    })
+  }
+}
+
+// `counts` says how many recordings each word has.
+test "batches are small, and have each word once and in order, with all of its recordings" (
+  counts: [Few; 5],
+  more_words: Few,
+  max_recordings: Few,
+) {
+  set_time_limit(120s)
+  with_server(() => {
+    lee = scenes.add_lead()
+    scenes.add_dialect(lee, "Boston", "n")
+    for at in 0..counts.size { scenes.add_words(lee, ["w{at}: n"]) }
+
+    // Speakers go through the words in turn, so a word's recordings aren't next to each other.
+    for speaker in 0..3 {
+      for at, count in reverse counts {
+        if speaker < count {
+          expect scenes.post_recording(lee, at + 1, "n").status() == 201
+        }
+      }
+    }
+
+    max_words = 1 + more_words
+    var seen = List<(Int, Int)>()
+    for batch in read_all(Batches { dialect_id: Id { value: 1 }, max_words, max_recordings }) {
+      sizes = batch.words.map(word => batch.recordings.count(linked => linked.word_id == word.id))
+      expect 1 <= sizes.size <= max_words and sizes.sum() == batch.recordings.size
+      expect sizes[..sizes.size - 1].sum() <= max_recordings
+      for at, word in batch.words { seen.push((word.id.value, sizes[at])) }
+    }
+
+    expect seen == List.filled_by(counts.size, at => (at + 1, Int(counts[at])))
   })
 }
