@@ -158,6 +158,12 @@ pub fn recordings(dialect_id: Id<Dialects>) -> sql.Rows<Recordings> {
   Recordings.rows().where("dialect_id = {dialect_id}").read_only()
 }
 
+// This names no dialect, since Postgres has no statistics for a new one, and would then look
+// through all of its recordings to find these.
+pub fn recordings_of(word_ids: [Id<Words>]) -> sql.Rows<Recordings> {
+  Recordings.rows().where("word_id = any({word_ids})").read_only()
+}
+
 pub fn Editing.recordings(self) -> sql.Writable<Recordings, sql.Everyone> {
   Recordings.rows().where("dialect_id = {@dialect_id}")
 }

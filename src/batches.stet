@@ -1,7 +1,8 @@
 // Goes through a dialect's words and their recordings, so that it needn't all fit in memory.
+import sql
 import server/db { Tx }
 import server/row_ids { Id }
-import ./access { Dialects }
+import ./access { Dialects, Recordings }
 import ./recordings { Recording }
 import ./words { Word }
 
@@ -22,13 +23,19 @@ pub type Batches {
 pub fn Batches.new(dialect_id: Id<Dialects>) -> Batches { Batches { dialect_id } }
 
 pub fn Batches.next(edit self, edit tx: Tx) -> Batch? {
-  found = tx.all<Word>(
+  var found = tx.all<Word>(
     "select * from {access.words(@dialect_id)} where id > {@last_id} order by id limit {@max_words}"
   )
-  @last_id = (try found.last()).id.value
-  ids = found.map(word => word.id)
-  linked = tx.all<Recording>(
-    "select * from {access.recordings(@dialect_id)} where word_id = any({ids}) order by id"
+  first_too_many = tx.one<Int>(
+    "select word_id from {recordings_of(found)} order by word_id offset {@max_recordings} limit 1"
   )
+  if first_too_many is some(word_id) { found.retain(word => word.id.value <= word_id) }
+
+  @last_id = (try found.last()).id.value
+  linked = tx.all<Recording>("select * from {recordings_of(found)} order by id")
   Batch { words: found, recordings: linked }
+}
+
+fn recordings_of(found: [Word]) -> sql.Rows<Recordings> {
+  access.recordings_of(found.map(word => word.id))
 }

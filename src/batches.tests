@@ -77,6 +77,29 @@ test "a lock in the last batch undoes the earlier ones, in a copy too" {
   })
 }
 
+test "a copy and a change go on after a batch that ends early" {
+  set_time_limit(120s)
+  with_server(() => {
+    lee = scenes.add_lead()
+    scenes.add_dialect(lee, "Boston", "n ɑ ɔ")
+    scenes.add_words(lee, ["awe: ɔ", "on: ɔ n"])
+    expect scenes.post_recording(lee, 2, "ɔ n").status() == 201
+    with db.Pool = db.new_pool(), Db = test_db.of_scene() {
+      added = db.execute(db.unchecked("""
+        insert into recording (dialect_id, word_id, location, pronunciation)
+        select 1, 1, 'awe.wav', 'ɔ' from generate_series(1, 20001)
+        """))
+      expect added == batch_recordings + 1
+    }
+
+    expect lee.post("/dialects/1/copies", `{"name":"Denver"}`).status() == 201
+    merged = scenes.apply(lee, merge("ɑ", "ɔ", "ɑ"), dialect: 2)
+    expect merged.int_at("counts.marked_recordings") == batch_recordings + 2
+    expect scenes.listed_words(lee, 2) == ["awe: ɑ", "on: ɑ n"]
+    expect lee.get("/dialects/2/recordings?word_id=4").text_at("items.0.pronunciation") == "ɑ n"
+  })
+}
+
 type Few = Int where 0 <= it <= 3
 
 fn read_all(take unread: Batches) -> List<Batch> {
