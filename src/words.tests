@@ -113,6 +113,16 @@ test "a word has at most 20 variants" {
   })
 }
 
+test "a word may have the most variants, each of the most and the longest symbols" {
+  with_server(() => {
+    lee = add_lead()
+    symbols = List.filled_by(20, at => "{"ʃ".repeat(15)}{Char(u8(97 + at))}")
+    add_dialect(lee, "Boston", symbols.join(" "))
+    variants = symbols.map(symbol => "ˈ{symbol} ".repeat(100))
+    expect post_word(lee, "shush", variants.join(",")).status() == 201
+  })
+}
+
 test "when two linguists each delete one of a word's two variants, one stays" {
   with_server(() => {
     (linguists, variants) = ([add_linguist("ann"), add_linguist("bo")], ["ˈɑ n", "ˈɔ n"])
