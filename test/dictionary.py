@@ -10,6 +10,7 @@ import os
 import random
 import subprocess
 import time
+import urllib.parse
 
 WORDS = int(os.environ.get("WORDS", 20_000))
 PORT = int(os.environ["PORT"])
@@ -18,9 +19,9 @@ VOWELS = "i ɪ ɛ æ ɑ ɔ ʊ u ə aɪ".split()
 CONSONANTS = "p t k b d g m n s z ʃ l ɹ w".split()
 
 
-def call(method, path, body=None, status=200):
+def call(method, path, body=None, status=200, escaped=False):
     connection = http.client.HTTPConnection("127.0.0.1", PORT, timeout=600)
-    sent = None if body is None else json.dumps(body, ensure_ascii=False).encode()
+    sent = None if body is None else json.dumps(body, ensure_ascii=escaped).encode()
     headers = {"authorization": f"Bearer {TOKEN}", "content-type": "application/json"}
     started = time.monotonic()
     connection.request(method, path, sent, headers)
@@ -133,6 +134,28 @@ def check_largest_requests():
     check_change(path, dictionary, {"type": "split", "sound": sounds[0], "rules": rules}, split)
 
 
+def check_largest_values():
+    """Each route that takes or lists a value copes with the largest, however JSON spells it."""
+    send = lambda path, body, status=200: call("POST", path, body, status, escaped=True)
+    sounds = ["𝔴" * 15 + chr(0x20000 + n) for n in range(1000)]  # Each character has four bytes.
+    full = send("/dialects", {"name": "𝔴" * 100, "sounds": sounds}, 201)
+    assert send(f"/dialects/{full['id']}/sounds", {"sounds": sounds})["sounds"] == sounds
+
+    path = add_dialect("Longest", sounds[:20], {})
+    variants = [" ".join(["ˈ" + sound] * 100) for sound in sounds[:20]]
+    word = send(f"{path}/words", {"spelling": "𝔴" * 200, "pronunciations": variants}, 201)
+    of_word, last = f"{path}/words/{word['id']}/pronunciations", {"pronunciation": variants[-1]}
+    call("DELETE", f"{of_word}?{urllib.parse.urlencode(last)}")
+    assert send(of_word, last) == word
+
+    recording = send(f"{path}/recordings", {"word_id": word["id"], "location": "\1" * 2000, **last}, 201)
+    assert send(f"{path}/recordings/{recording['id']}/check", last) == recording
+
+    page = {f"{n:𝔴>200}": variants for n in range(1000)}
+    path = add_dialect("A full page", sounds[:20], page, per_import=30)
+    assert {word["spelling"]: word["pronunciations"] for word in listed(f"{path}/words")} == page
+
+
 def check_crowd():
     """A merge that makes 25 million pairs still gives its first page."""
     path = add_dialect("Crowd", ["a", "b"], {f"{n}": ["ab"[n % 2]] for n in range(10_000)})
@@ -155,6 +178,7 @@ try:
     wait_until_up()
     check_dictionary()
     check_largest_requests()
+    check_largest_values()
     check_crowd()
 finally:
     server.terminate()
