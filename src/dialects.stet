@@ -16,11 +16,15 @@ pub const whole_dialect = http.Options { time_limit: 10m, cpu: 60s, memory: 2 <<
 
 pub fn add_routes(edit router: http.Router<Text>) {
   router.read("GET /dialects", list_dialects)
-  router.change("POST /dialects", add_dialect)
   router.query("GET /dialects/:id", show_dialect)
 
-  // The database checks each of the dialect's words when its inventory changes.
-  turns.change(edit router, "POST /dialects/:dialect_id/sounds", add_sounds, whole_dialect)
+  // The longest list of symbols takes 196 KB, if JSON escapes it.
+  router.with(http.Options { max_body: 256 << 10 }, group => {
+    group.change("POST /dialects", add_dialect)
+
+    // The database checks each of the dialect's words when its inventory changes.
+    turns.change(edit group, "POST /dialects/:dialect_id/sounds", add_sounds, whole_dialect)
+  })
 }
 
 pub type Name = Text where 1 <= it.char_count() <= 100 and not it.is_blank()

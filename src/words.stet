@@ -16,8 +16,15 @@ import ./phones { Pronunciation, Symbol }
 import ./turns
 
 pub fn add_routes(edit router: http.Router<Text>) {
-  router.query("GET /dialects/:dialect_id/words", list_words)
-  turns.change(edit router, "POST /dialects/:dialect_id/words", add_word)
+  // The longest word takes 134 KB, or three times that if JSON escapes it, and a page has 1,000.
+  router.with(http.Options { cpu: 10s, memory: 1 << 30 }, group => {
+    group.query("GET /dialects/:dialect_id/words", list_words)
+  })
+
+  router.with(http.Options { max_body: 512 << 10 }, group => {
+    turns.change(edit group, "POST /dialects/:dialect_id/words", add_word)
+  })
+
   router.query("GET /dialects/:dialect_id/words/:id", show_word)
   turns.change(edit router, "DELETE /dialects/:dialect_id/words/:id", delete_word)
   turns.change(edit router, "POST /dialects/:dialect_id/words/:id/pronunciations", add_variant)
