@@ -49,6 +49,14 @@ fn preview_in_turn(
   request: Request,
   paging: Paging,
 ) -> Preview {
+  claim before preview(_, id, asked, wanted) {
+    id == dialect_id and asked == request and wanted == paging
+  }
+
+  claim if succeeds {
+    any preview(_, _, _, _) returned found { result == found }
+  }
+
   turns.among_previews(dialect_id, () => preview(call, dialect_id, request, paging))
 }
 
