@@ -128,3 +128,34 @@ test "a write to a dialect that isn't there gets 404" {
     expect set_up().put("/dialects/{each("3", "-1", "x")}/words/1/lock", "").status() == 404
   })
 }
+
+// One server's own requests never meet at the dialect's lock, since they've taken turns by then.
+test "a write waits for another server's change, and then sees all of it" {
+  (path, body, status) = each(
+    ("copies", `{"name":"Denver"}`, 201),
+    ("words", `{"spelling":"awe","pronunciations":["ɔ"]}`, 422),
+    ("imports", `{"words":[{"spelling":"awe","pronunciations":["ɔ"]}]}`, 422),
+    ("words/1/pronunciations", `{"pronunciation":"ɔ"}`, 422),
+    ("recordings", `{"word_id":1,"pronunciation":"ˈɔ n","location":"on.wav"}`, 409),
+    ("changes", `{"change":{"type":"remove","sound":"ɑ"}}`, 409),
+  )
+
+  removal: Sql = """
+    with locked as (update dialect set revision = revision + 1 where id = 1),
+      rewritten as (update word set pronunciations = array['ˈɑ n'])
+    delete from sound where dialect_id = 1 and symbol = 'ɔ'
+    """
+  with_server(() => {
+    lee = set_up()
+    (_, written) = tasks.all(
+      () => hold(removal, 2s),
+      () => {
+        wait(1s)
+        lee.post("/dialects/1/{path}", body).status()
+      },
+    )
+
+    expect written == status
+    expect scenes.listed_words(lee, if path == "copies" { 3 } else { 1 }) == ["on: ˈɑ n"]
+  })
+}
