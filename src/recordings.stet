@@ -65,7 +65,8 @@ fn add_recording(
     """)))
 }
 
-// A check says what was heard, so one that was made before a rewrite can't clear the new mark.
+// A check says what was heard, so one that was made before a rewrite is refused if the word no
+// longer has that variant.
 data Heard is Json { pronunciation: Pronunciation }
 
 fn check_recording(
