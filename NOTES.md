@@ -1,22 +1,9 @@
 # Notes
 
 ## Open questions about the spec
-- **When are two words indistinguishable?** Here, when they share a pronunciation, stress included.
-  A preview lists the pairs that would share one and share none today.
-- **What does removing a sound do to unlocked words?** Here it drops each variant that uses the
-  sound, and is refused if that would leave a word with none.
-- **What if two split rules disagree about one place?** Here the split is refused, so that the order
-  of the rules can't matter either.
-- **Does a locked entry stop a change, or sit it out?** Here it stops the whole change, even a split
-  that keeps the old sound, so that no dialect is left half rewritten.
-- **Which recordings need another check?** Here, those of a variant that was rewritten, dropped or
-  folded with another. Those of the word's other variants don't.
 - **Does a check that was made before a change, and sent after it, count?** Here it does, if the word
   still has a variant that's written that way. So after ɔ merges into ɑ, a late check of "ˈɑ n" clears
   the mark that the merge set. Refusing it would need each check to name the revision that it saw.
-- **Should any edit make a preview stale?** Here it does, even one of a recording. So on a busy
-  dialect, a change that names a `revision` may never get through. It could instead be refused only
-  if its preview would differ.
 - **Are names that look alike the same?** Here they aren't. An invisible character, such as a file's
   byte order mark, makes a spelling another word, and "Boston " is another dialect than "Boston".
 
@@ -32,8 +19,20 @@
 7. Only a lead copies a dialect or changes its inventory, and a change happens whole or not at all,
    in that dialect alone.
 8. Requests that wait for one dialect don't hold up reads, or work on another.
+9. A change that's sent with a fingerprint makes no two words sound alike that its preview didn't
+   list.
+10. A refused request changes nothing.
 
 ## Other rules
+- Two words are indistinguishable when they share a pronunciation, stress included. A preview lists
+  the pairs that would share one and share none today.
+- Removing a sound drops each variant that uses it, and is refused if that would leave a word with
+  none.
+- A split is refused if two of its rules could disagree about one place, so that their order can't
+  matter.
+- A locked entry in the way stops the whole change, even a split that keeps the old sound.
+- A recording needs another check if its variant was rewritten, dropped or folded with another. Those
+  of the word's other variants don't.
 - Everyone who's signed in may read every dialect, and edit its unlocked words and its recordings.
 - Symbols and spellings are compared in Unicode's form NFC, and case counts. A dialect has one entry
   for a spelling, so the readings of "lead" are variants of one word.
@@ -49,7 +48,13 @@
   check names one. A copy links to the same audio as its original, and keeps its marks.
 - A preview's pairs treat locked words as if they were unlocked. Its counts and examples leave out
   the words that are in the way.
-- Each page of a preview is worked out afresh. Compare their `revision` to know that they agree.
+- Each page of a preview is worked out afresh. Pages with the same `fingerprint` agree about the
+  pairs, and those with the same `revision` agree about everything.
+- A fingerprint stands for the dialect, the change as it was sent, and the words that are in a pair on
+  any page, each with its pronunciations in order. A word that's deleted and added again is another
+  word. An edit that's undone leaves the fingerprint as it was.
+- A change is refused first for a stale `revision`, then for making no sense, then for a stale
+  `fingerprint`, and last for a word that's in its way.
 - Each write to a dialect, its words or its recordings raises its revision by one.
 - A dialect's writers take turns, so an edit waits while that dialect is being changed or copied. An
   edit of one word or recording that waits for 30 seconds fails with 503, and can be sent again.
