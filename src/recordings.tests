@@ -87,3 +87,14 @@ test "the database refuses to give a recording another pronunciation, without a 
     expect listed_recordings(lee) == ["ˈɑ n"]
   })
 }
+
+test "a check that was made before a merge doesn't clear the merge's mark" {
+  with_server(() => {
+    lee = scenes.set_up_boston()
+    expect scenes.apply(lee, scenes.merge("ɑ", "ɔ", "ɑ")).status() == 200
+
+    unversioned = lee.post("/dialects/1/recordings/1/check", `{"pronunciation":"ˈɑ n"}`)
+    expect listed_recordings(lee) == ["ˈɑ n?"]
+    expect unversioned.status() == 400
+  })
+}

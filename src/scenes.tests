@@ -39,6 +39,16 @@ pub fn add_dialect(lead: TestClient, name: Str, sounds: Str) {
   expect lead.post("/dialects", body).status() == 201
 }
 
+// Returns the lead of dialect 1, where merging ɑ and ɔ makes one pair, "cot" and "caught". Word 4
+// is "on", and recording 1 is of its "ˈɑ n".
+pub fn set_up_boston() -> TestClient {
+  lee = add_lead()
+  add_dialect(lee, "Boston", "k t n ɑ ɔ ə")
+  add_words(lee, ["cot: k ˈɑ t", "caught: k ˈɔ t", "not: n ˈɑ t", "on: ˈɑ n, ˈɔ n"])
+  expect post_recording(lee, 4, "ˈɑ n").status() == 201
+  lee
+}
+
 // `variants` has commas between its pronunciations.
 pub fn post_word(client: TestClient, spelling: Str, variants: Str, dialect: Int = 1) -> Reply {
   body = json.object().put("spelling", spelling).put("pronunciations", variants.split(',').list())
