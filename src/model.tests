@@ -46,11 +46,16 @@ fn Change.rewrite(self, was: Variant) -> Variant? {
 
 fn written(variant: Variant) -> Text { variant.map(letter => letter.name).join(" ") }
 
-data Word { variants: List<Variant>, is_locked: Bool = false }
+data Word { variants: List<Variant>, is_locked: Bool = false, version: Int = 1 }
 data Recording { word: Size, variant: Variant?, is_marked: Bool = false }
 
 // Words and recordings are never deleted here, so the id of each is one more than its position.
 data Model { words: List<Word> = [], recordings: List<Recording> = [] }
+
+fn Word.set_variants(edit self, take variants: List<Variant>) {
+  if variants != @variants { @version += 1 }
+  @variants = variants
+}
 
 fn Word.after(self, change: Change) -> List<Variant> {
   var kept = List<Variant>()
@@ -88,7 +93,7 @@ fn Model.apply(edit self, change: Change) {
     recording.variant = change.rewrite(was)
   }
 
-  for edit word in @words { word.variants = word.after(change) }
+  for edit word in @words { word.set_variants(word.after(change)) }
 }
 
 fn Model.expect_listed(self, lee: TestClient, dialect: Int = 1) {
@@ -156,7 +161,9 @@ fn Model.take_step(edit self, lee: TestClient, step: Step) {
       edit word = @words[at]
       status = scenes.add_variant(lee, at + 1, written(variant)).status()
       expect status == if word.is_locked { 409 } else { 200 }
-      if status == 200 { word.variants.push_unique(variant) }
+      if status == 200 and not word.variants.has(variant) {
+        word.set_variants(word.variants + [copy variant])
+      }
     }
     :delete_variant(pick, which) => {
       at = Int(pick) % @words.size
@@ -165,7 +172,7 @@ fn Model.take_step(edit self, lee: TestClient, step: Step) {
       status = scenes.delete_variant(lee, at + 1, written(gone)).status()
       expect status == if word.is_locked or word.variants.size == 1 { 409 } else { 200 }
       if status != 200 { return }
-      word.variants.retain(variant => variant != gone)
+      word.set_variants(word.variants.filter(variant => variant != gone))
       for edit recording in @recordings {
         if recording.word == at and recording.variant == gone {
           recording = Recording { word: at, variant: none, is_marked: true }
@@ -229,5 +236,38 @@ test "the server agrees with a plain model" (words: [Variants; 4], steps: Steps,
     model.try_change(lee, last)
     model.expect_listed(lee)
     copied.expect_listed(lee, dialect: 2)
+  })
+}
+
+data Seen is json.Json { version: Int? = none }
+
+// Linguists open every word, and send their checks only after others have been at work.
+test "a late check counts just if its word's pronunciations haven't changed since it was seen" (
+  words: [Variants; 2],
+  steps: Steps,
+) {
+  set_time_limit(120s)
+  with_server(() => {
+    lee = scenes.add_lead()
+    var model = set_up(lee, words)
+    seen = copy model
+    shown = json.decode<List<Seen>>(lee.get("/dialects/1/words").json_at("items"))
+    for step in steps { model.take_step(lee, step) }
+
+    for at, recording in seen.recordings {
+      heard = recording.variant else panic("each recording begins with a variant")
+      var body = json.object().put("pronunciation", written(heard))
+      if shown[recording.word].version is some(version) { body = body.put("version", version) }
+      checked = lee.post("/dialects/1/recordings/{at + 1}/check", body.finish())
+      if model.words[recording.word].version == seen.words[recording.word].version {
+        expect checked.status() == 200
+        model.recordings[at] = recording
+      } else {
+        expect checked.status() == 409
+        expect checked.text_at("code") == "stale"
+      }
+    }
+
+    model.expect_listed(lee)
   })
 }
