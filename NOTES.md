@@ -1,9 +1,6 @@
 # Notes
 
 ## Open questions about the spec
-- **Does a check that was made before a change, and sent after it, count?** Here it does, if the word
-  still has a variant that's written that way. So after ɔ merges into ɑ, a late check of "ˈɑ n" clears
-  the mark that the merge set. Refusing it would need each check to name the revision that it saw.
 - **Are names that look alike the same?** Here they aren't. An invisible character, such as a file's
   byte order mark, makes a spelling another word, and "Boston " is another dialect than "Boston".
 
@@ -12,8 +9,8 @@
 2. No word loses its last pronunciation.
 3. A locked entry never changes, and a sound that it uses is never removed.
 4. A split is judged against the original sequence, so the order of rewriting never matters.
-5. A recording never passes as checked against a pronunciation that has changed since its check was
-   received.
+5. A recording never passes as checked against a pronunciation that has changed since the checker saw
+   it.
 6. A preview tells the truth: it changes nothing, and misses no pair of words that would come to
    sound alike and no locked entry in the way.
 7. Only a lead copies a dialect or changes its inventory, and a change happens whole or not at all,

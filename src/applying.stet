@@ -93,7 +93,10 @@ fn save(edit tx: Tx, editing: Editing, plan: Plan) {
     plan.rewrites.map(rewrite => {
       WordRow { dialect_id, spelling: rewrite.word.spelling, pronunciations: rewrite.after }
     }),
-    on_conflict: "(dialect_id, spelling) do update set pronunciations = excluded.pronunciations",
+    on_conflict: """
+      (dialect_id, spelling) do update
+      set pronunciations = excluded.pronunciations, version = word.version + 1
+      """,
   )
 
   _ = tx.insert_all(

@@ -35,8 +35,8 @@ test "a merge rewrites words, folds variants and marks recordings, in its dialec
     expect listed_sounds(lee) == "k n t ɑ ə"
     expect listed_words(lee, 2) == entries and listed_sounds(lee, 2) == "k n t ɑ ɔ ə"
 
-    late_check = lee.post("/dialects/1/recordings/2/check", `{"pronunciation":"k ˈɔ t"}`)
-    expect late_check.text_at("code") == "not_a_variant"
+    expect scenes.check(lee, 2, "k ˈɔ t", version: 1).text_at("code") == "stale"
+    expect scenes.check(lee, 2, "k ˈɔ t", version: 2).text_at("code") == "not_a_variant"
   })
 }
 
@@ -108,13 +108,29 @@ test "a recording that's added or checked during a merge is either marked or ref
       () => tasks.all(
         () => scenes.apply(lee, merge("ɑ", "ɔ", "ɒ")).status(),
         () => post_recording(ann, 2, "k ˈɔ t").status(),
-        () => ann.post("/dialects/1/recordings/1/check", `{"pronunciation":"ˈɑ n"}`).status(),
+        () => scenes.check(ann, 1, "ˈɑ n", version: 1).status(),
       ),
     )
 
     expect merged == 200 and checked is 200 | 409
     recordings = listed_recordings(lee).join(", ")
     expect (added, recordings[..]) is (201, "ˈɒ n?, k ˈɒ t?") | (409, "ˈɒ n?")
+  })
+}
+
+test "a check that races a merge never clears its mark, though its variant stays" {
+  with_server(() => {
+    (lee, ann) = (scenes.set_up_boston(), add_linguist())
+    (merged, checked) = simulate(
+      only: [],
+      () => tasks.all(
+        () => scenes.apply(lee, merge("ɑ", "ɔ", "ɑ")).status(),
+        () => scenes.check(ann, 1, "ˈɑ n", version: 1).status(),
+      ),
+    )
+
+    expect merged == 200 and checked is 200 | 409
+    expect listed_recordings(lee) == ["ˈɑ n?"]
   })
 }
 

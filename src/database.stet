@@ -113,5 +113,13 @@ pub Migrations is db.Schema {
       "recording",
       "new.needs_check or new.pronunciation is not distinct from old.pronunciation",
     ),
+    // An older build would take a check that names no version.
+    db.step("add_word_version", "alter table word add version bigint not null default 1")
+      .block_rollback(),
+    db_rules.on_update(
+      "version_counts_alterations",
+      "word",
+      "new.version = old.version + (new.pronunciations <> old.pronunciations)::int",
+    ),
   ]
 }

@@ -22,7 +22,8 @@ fn set_up_team(name: Str) -> Customer {
   _ = linguist.delete("{path}/words/{word}/pronunciations?pronunciation=b")
   new_recording = "\{\"word_id\":{word},\"pronunciation\":\"a b\",\"location\":\"{name}.wav\"}"
   recording = linguist.post("{path}/recordings", new_recording).int_at("id")
-  _ = linguist.post("{path}/recordings/{recording}/check", `{"pronunciation":"a b"}`)
+  heard = `{"pronunciation":"a b","version":3}`
+  expect linguist.post("{path}/recordings/{recording}/check", heard).status() == 200
 
   split = """
     \{"type":"split","sound":"b","rules":[

@@ -101,6 +101,7 @@ fn Model.expect_listed(self, lee: TestClient, dialect: Int = 1) {
     "w{at}: {@words[at].variants.map(variant => written(variant)).join(", ")}"
   })
 
+  expect scenes.listed_versions(lee, dialect) == @words.map(word => word.version)
   expect listed_recordings(lee, dialect) == @recordings.map(recording => {
     linked = recording.variant.map(variant => written(variant)) else "nothing"
     "{linked}{if recording.is_marked { "?" } else { "" }}"
@@ -190,8 +191,7 @@ fn Model.take_step(edit self, lee: TestClient, step: Step) {
       at = Int(pick) % @recordings.size
       word = @recordings[at].word
       heard = @words[word].variants[Int(which) % @words[word].variants.size]
-      body = json.object().put("pronunciation", written(heard)).finish()
-      expect lee.post("/dialects/1/recordings/{at + 1}/check", body).status() == 200
+      expect scenes.check(lee, at + 1, written(heard), @words[word].version).status() == 200
       @recordings[at] = Recording { word, variant: heard }
     }
   }
@@ -232,14 +232,13 @@ test "the server agrees with a plain model" (words: [Variants; 4], steps: Steps,
 
     // A copy has all that's there, and a later change of the original leaves it alone.
     expect lee.post("/dialects/1/copies", `{"name":"Denver"}`).status() == 201
-    copied = copy model
+    var copied = copy model
+    for edit word in copied.words { word.version = 1 }
     model.try_change(lee, last)
     model.expect_listed(lee)
     copied.expect_listed(lee, dialect: 2)
   })
 }
-
-data Seen is json.Json { version: Int? = none }
 
 // Linguists open every word, and send their checks only after others have been at work.
 test "a late check counts just if its word's pronunciations haven't changed since it was seen" (
@@ -251,14 +250,12 @@ test "a late check counts just if its word's pronunciations haven't changed sinc
     lee = scenes.add_lead()
     var model = set_up(lee, words)
     seen = copy model
-    shown = json.decode<List<Seen>>(lee.get("/dialects/1/words").json_at("items"))
+    shown = scenes.listed_versions(lee)
     for step in steps { model.take_step(lee, step) }
 
     for at, recording in seen.recordings {
       heard = recording.variant else panic("each recording begins with a variant")
-      var body = json.object().put("pronunciation", written(heard))
-      if shown[recording.word].version is some(version) { body = body.put("version", version) }
-      checked = lee.post("/dialects/1/recordings/{at + 1}/check", body.finish())
+      checked = scenes.check(lee, at + 1, written(heard), shown[recording.word])
       if model.words[recording.word].version == seen.words[recording.word].version {
         expect checked.status() == 200
         model.recordings[at] = recording

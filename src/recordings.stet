@@ -65,9 +65,8 @@ fn add_recording(
     """)))
 }
 
-// A check says what was heard, so one that was made before a rewrite is refused if the word no
-// longer has that variant.
-data Heard is Json { pronunciation: Pronunciation }
+// A check says what was heard, and which version of the word the checker had in front of them.
+data Heard is Json { pronunciation: Pronunciation, version: Int }
 
 fn check_recording(
   _: Linguist,
@@ -78,7 +77,12 @@ fn check_recording(
 ) -> Recording {
   editing = access.begin_edit(edit tx, dialect_id)
   before = error.found(tx.find<Recording>(editing.recordings(), id))
-  check_is_variant(words.find(edit tx, dialect_id, before.word_id), heard.pronunciation)
+  word = words.find(edit tx, dialect_id, before.word_id)
+  if heard.version != word.version {
+    fail error.conflict("The word isn't at that version.", code: "stale")
+  }
+
+  check_is_variant(word, heard.pronunciation)
 
   // The database refuses a new link without a mark, so clearing the mark is a write of its own.
   linked = Recording { ..copy before, pronunciation: heard.pronunciation, needs_check: true }

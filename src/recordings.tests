@@ -1,8 +1,8 @@
 import keys
 import server/scenarios
 import ./scenes {
-  add_dialect, add_lead, add_words, database_refusal, delete_variant, listed_recordings,
-  post_recording, with_server,
+  add_dialect, add_lead, add_words, check, database_refusal, delete_variant, listed_recordings,
+  listed_versions, post_recording, with_server,
 }
 
 with scenarios
@@ -19,7 +19,7 @@ test "a recording is linked to one of its word's variants" {
     expect post_recording(lee, 1, "ˈɑ n").status() == 201
     expect listed_recordings(lee) == ["ˈɑ n"] and listed_recordings(lee, 2).is_empty()
 
-    stale = database_refusal("update word set pronunciations = array['n']")
+    stale = database_refusal("update word set pronunciations = array['n'], version = 2")
     expect stale.contains("recording_is_of_a_variant")
   })
 }
@@ -39,9 +39,8 @@ test "a recording outlasts its variant, and waits for a check" {
     expect marked.int_at("items.size") == 1 and marked.int_at("items.0.id") == 2
     expect lee.get("/dialects/1/recordings?word_id=1").int_at("items.size") == 2
 
-    path = "/dialects/1/recordings/2/check"
-    expect lee.post(path, `{"pronunciation":"ˈɔ n"}`).text_at("code") == "not_a_variant"
-    expect lee.post(path, `{"pronunciation":"ˈɑ n"}`).status() == 200
+    expect check(lee, 2, "ˈɔ n", version: 2).text_at("code") == "not_a_variant"
+    expect check(lee, 2, "ˈɑ n", version: 2).status() == 200
     expect listed_recordings(lee) == ["ˈɑ n", "ˈɑ n", "ˈɔ n"]
   })
 }
@@ -67,12 +66,12 @@ test "the database refuses to give a recording another pronunciation, without a 
     _ = post_recording(lee, 1, "ˈɔ n")
 
     rewritten = database_refusal("""
-      with changed as (update word set pronunciations = array['ˈɑ n', 'ˈə n'])
+      with changed as (update word set pronunciations = array['ˈɑ n', 'ˈə n'], version = 2)
       update recording set pronunciation = 'ˈə n'
       """)
     expect rewritten.contains("relinked_recording_is_marked")
     folded = database_refusal("""
-      with changed as (update word set pronunciations = array['ˈɑ n'])
+      with changed as (update word set pronunciations = array['ˈɑ n'], version = 2)
       update recording set pronunciation = 'ˈɑ n'
       """)
     expect folded.contains("relinked_recording_is_marked")
@@ -83,7 +82,7 @@ test "the database refuses to give a recording another pronunciation, without a 
     expect listed_recordings(lee) == ["ˈɔ n"]
 
     // A check may still find that another variant is heard.
-    expect lee.post("/dialects/1/recordings/1/check", `{"pronunciation":"ˈɑ n"}`).status() == 200
+    expect check(lee, 1, "ˈɑ n", version: 1).status() == 200
     expect listed_recordings(lee) == ["ˈɑ n"]
   })
 }
@@ -92,9 +91,52 @@ test "a check that was made before a merge doesn't clear the merge's mark" {
   with_server(() => {
     lee = scenes.set_up_boston()
     expect scenes.apply(lee, scenes.merge("ɑ", "ɔ", "ɑ")).status() == 200
+    expect listed_versions(lee) == [1, 2, 1, 2]
+    before = lee.get("/dialects/1").body
+
+    for (heard, version) in [("ˈɑ n", 1), ("ˈɔ n", 1), ("ˈɑ n", 3), ("ˈɑ n", 0), ("ˈɑ n", -2)] {
+      late = check(lee, 1, heard, version)
+      expect late.status() == 409 and late.text_at("code") == "stale"
+    }
 
     unversioned = lee.post("/dialects/1/recordings/1/check", `{"pronunciation":"ˈɑ n"}`)
     expect listed_recordings(lee) == ["ˈɑ n?"]
     expect unversioned.status() == 400
+    expect lee.get("/dialects/1").body == before
+
+    expect check(lee, 1, "ˈɑ n", version: 2).status() == 200
+    expect listed_recordings(lee) == ["ˈɑ n"] and listed_versions(lee) == [1, 2, 1, 2]
+  })
+}
+
+test "a word's version rises when its pronunciations are altered, and with nothing else" {
+  with_server(() => {
+    lee = scenes.set_up_boston()
+    scenes.lock(lee, 4)
+    expect lee.delete("/dialects/1/words/4/lock").int_at("version") == 1
+    expect post_recording(lee, 4, "ˈɔ n").status() == 201
+    expect scenes.add_variant(lee, 4, "ˈɑ n").int_at("version") == 1
+    expect scenes.add_variant(lee, 1, "k ə t").int_at("version") == 2
+    expect listed_versions(lee) == [2, 1, 1, 1]
+    expect check(lee, 1, "ˈɑ n", version: 1).status() == 200
+
+    expect scenes.add_variant(lee, 4, "ə n").int_at("version") == 2
+    expect delete_variant(lee, 4, "ə n").int_at("version") == 3
+    expect check(lee, 1, "ˈɑ n", version: 1).text_at("code") == "stale"
+    expect lee.post("/dialects/1/copies", `{"name":"Denver"}`).status() == 201
+    expect listed_versions(lee) == [2, 1, 1, 3] and listed_versions(lee, 2) == [1, 1, 1, 1]
+  })
+}
+
+test "the database refuses a version that doesn't count the word's alterations" {
+  with_server(() => {
+    _ = scenes.set_up_boston()
+    for refusal in [
+      database_refusal("update word set pronunciations = array['ˈɔ n', 'ˈɑ n'] where id = 4"),
+      database_refusal("update word set pronunciations = array['n'], version = 3 where id = 1"),
+      database_refusal("update word set version = 2"),
+    ] {
+      expect refusal.contains("version_counts_alterations")
+    }
   })
 }

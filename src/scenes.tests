@@ -84,6 +84,13 @@ pub fn listed_words(client: TestClient, dialect: Int = 1) -> List<Text> {
     .map(entry => "{entry.spelling}: {entry.pronunciations.join(", ")}")
 }
 
+data Versioned is json.Json { version: Int }
+
+pub fn listed_versions(client: TestClient, dialect: Int = 1) -> List<Int> {
+  json.decode<List<Versioned>>(client.get("/dialects/{dialect}/words").json_at("items"))
+    .map(word => word.version)
+}
+
 // Sends a write past the server, and returns the database's reason for refusing it.
 pub fn database_refusal(statement: Sql) -> Text {
   with db.Pool = db.new_pool(), Db = test_db.of_scene() {
@@ -96,6 +103,11 @@ pub fn database_refusal(statement: Sql) -> Text {
 pub fn post_recording(client: TestClient, word: Int, variant: Str) -> Reply {
   body = json.object().put("word_id", word).put("pronunciation", variant)
   client.post("/dialects/1/recordings", body.put("location", "studio/{word}.wav").finish())
+}
+
+pub fn check(client: TestClient, recording: Int, heard: Str, version: Int) -> Reply {
+  body = json.object().put("pronunciation", heard).put("version", version).finish()
+  client.post("/dialects/1/recordings/{recording}/check", body)
 }
 
 data Recording is json.Json { pronunciation: Text?, needs_check: Bool }

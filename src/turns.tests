@@ -86,7 +86,7 @@ const writes: List<(Text, Text, Text)> = [
   ("PUT", "words/1/lock", ""),
   ("DELETE", "words/1/lock", ""),
   ("POST", "recordings", `{"word_id":1,"pronunciation":"ˈɑ n","location":"on.wav"}`),
-  ("POST", "recordings/1/check", `{"pronunciation":"ˈɑ n"}`),
+  ("POST", "recordings/1/check", `{"pronunciation":"ˈɑ n","version":1}`),
   ("DELETE", "recordings/1", ""),
 ]
 
@@ -137,16 +137,18 @@ test "a write waits for another server's change, and then sees all of it" {
     ("imports", `{"words":[{"spelling":"awe","pronunciations":["ɔ"]}]}`, 422),
     ("words/1/pronunciations", `{"pronunciation":"ɔ"}`, 422),
     ("recordings", `{"word_id":1,"pronunciation":"ˈɔ n","location":"on.wav"}`, 409),
+    ("recordings/1/check", `{"pronunciation":"ˈɑ n","version":1}`, 409),
     ("changes", `{"change":{"type":"remove","sound":"ɑ"}}`, 409),
   )
 
   removal: Sql = """
     with locked as (update dialect set revision = revision + 1 where id = 1),
-      rewritten as (update word set pronunciations = array['ˈɑ n'])
+      rewritten as (update word set pronunciations = array['ˈɑ n'], version = 2)
     delete from sound where dialect_id = 1 and symbol = 'ɔ'
     """
   with_server(() => {
     lee = set_up()
+    expect scenes.post_recording(lee, 1, "ˈɑ n").status() == 201
     (_, written) = tasks.all(
       () => hold(removal, 2s),
       () => {

@@ -63,6 +63,7 @@ pub data Word is Json, Row {
   id: Id<Words>,
   spelling: Spelling,
   pronunciations: List<Pronunciation>,
+  version: Int,     // It starts at 1, and rises each time that the pronunciations are altered.
   locked_by: Int?,  // The account that locked it by hand, if one has.
 }
 
@@ -153,7 +154,8 @@ fn add_variant(
   editing = access.begin_edit(edit tx, dialect_id)
   word = find_unlocked(edit tx, editing, id)
   check_sounds([new.pronunciation], dialects.inventory(edit tx, dialect_id))
-  variants = phones.fold(word.pronunciations + [new.pronunciation])
+  if word.pronunciations.has(new.pronunciation) { return word }
+  variants = word.pronunciations + [new.pronunciation]
   if variants.size > max_variants {
     fail error.conflict("A word may have {max_variants} pronunciations.", code: "too_many")
   }
@@ -185,12 +187,12 @@ fn delete_variant(
   save_variants(edit tx, editing, id, kept)
 }
 
+// `variants` have to differ from those that the word has, since this raises its version.
 fn save_variants(edit tx: Tx, editing: Editing, id: Id<Words>, variants: [Pronunciation]) -> Word {
-  row.required(
-    tx.execute_one<Word>(
-      "update {editing.words()} set pronunciations = {variants}::text[] where id = {id} returning *"
-    )
-  )
+  row.required(tx.execute_one<Word>("""
+    update {editing.words()} set pronunciations = {variants}::text[], version = version + 1
+    where id = {id} returning *
+    """))
 }
 
 // A word that's already locked keeps its first lock.

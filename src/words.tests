@@ -65,7 +65,7 @@ test "the database itself keeps each word pronounced, and within its inventory" 
       expect silence.contains("variant_has_sounds")
     }
 
-    foreign = database_refusal("update word set pronunciations = array['k ˈa t']")
+    foreign = database_refusal("update word set pronunciations = array['k ˈa t'], version = 2")
     expect foreign.contains("word_uses_inventory")
     expect database_refusal("delete from sound where symbol = 'æ'").contains("word_uses_inventory")
   })
@@ -144,7 +144,8 @@ test "a locked word can't be edited or deleted, by a route or past one" {
     expect scenes.delete_variant(lee, 1, "ˈɑ n").text_at("code") == "locked"
     expect lee.delete("/dialects/1/words/1").text_at("code") == "locked"
 
-    changed = database_refusal("update word set pronunciations = array['n'], locked_by = null")
+    changed =
+      database_refusal("update word set pronunciations = array['n'], version = 2, locked_by = null")
     expect changed.contains("locked_word_is_unchanged")
     expect database_refusal("delete from word").contains("locked_word_is_kept")
     expect listed_words(lee) == ["on: ˈɑ n, ˈɔ n"]

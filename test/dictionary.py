@@ -146,10 +146,10 @@ def check_largest_values():
     word = send(f"{path}/words", {"spelling": "𝔴" * 200, "pronunciations": variants}, 201)
     of_word, last = f"{path}/words/{word['id']}/pronunciations", {"pronunciation": variants[-1]}
     call("DELETE", f"{of_word}?{urllib.parse.urlencode(last)}")
-    assert send(of_word, last) == word
+    assert send(of_word, last) == {**word, "version": 3}
 
     recording = send(f"{path}/recordings", {"word_id": word["id"], "location": "\1" * 2000, **last}, 201)
-    assert send(f"{path}/recordings/{recording['id']}/check", last) == recording
+    assert send(f"{path}/recordings/{recording['id']}/check", {**last, "version": 3}) == recording
 
     page = {f"{n:𝔴>200}": variants for n in range(1000)}
     path = add_dialect("A full page", sounds[:20], page, per_import=30)
