@@ -31,3 +31,20 @@ test "only a lead adds sounds, and an inventory has each once" {
     expect ann.get("/dialects/2").json_at("sounds") == `["ʊ"]`
   })
 }
+
+test "a dialect's name is trimmed and put in NFC, so one that looks the same is taken" {
+  path = each("/dialects", "/dialects/1/copies")
+  with_server(() => {
+    lee = add_lead()
+    scenes.add_dialect(lee, "Québec", "k")
+    second = lee.post(path, `{"name":"Québec"}`)
+    expect second.status() == 409 and second.text_at("code") == "name_taken"
+    for body in [`{"name":"Québec "}`, `{"name":"Que\u0301bec"}`] {
+      refused = lee.post(path, body)
+      expect refused.status() == 409 and refused.body == second.body
+    }
+
+    id = lee.post(path, `{"name":" Denver "}`).int_at("id")
+    expect lee.get("/dialects/{id}").text_at("name") == "Denver"
+  })
+}

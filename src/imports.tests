@@ -33,6 +33,22 @@ test "an import adds all of its words or none, and says which is at fault" {
   })
 }
 
+test "a word list that begins with a byte order mark doesn't import a second word" {
+  with_server(() => {
+    lee = scenes.set_up_boston()
+    before = listed_words(lee)
+    refused = lee.post(
+      "/dialects/1/imports",
+      `{"words":[` + """
+        \{"spelling":"tot","pronunciations":["t ˈɑ t"]},
+        \{"spelling":"\\ufeffcot","pronunciations":["k ˈɑ t"]}]}
+        """,
+    )
+    expect listed_words(lee) == before
+    expect refused.status() == 400 and refused.text_at("field") == "words[1].spelling"
+  })
+}
+
 test "a change to more words than one batch is whole, or isn't made" {
   with_server(() => {
     lee = add_lead()
