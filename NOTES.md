@@ -1,8 +1,9 @@
 # Notes
 
 ## Open questions about the spec
-- **Are names that look alike the same?** Here they aren't. An invisible character, such as a file's
-  byte order mark, makes a spelling another word, and "Boston " is another dialect than "Boston".
+- **Does an old name stop a new one that looks like it?** Here it doesn't. Beside a "Boston " that was
+  saved before names were trimmed, "Boston" can still be added, and so can "cot" beside an old one
+  with a byte order mark.
 
 ## Rules that must always hold
 1. Every pronunciation uses only symbols in its own dialect's inventory.
@@ -33,6 +34,8 @@
 - Everyone who's signed in may read every dialect, and edit its unlocked words and its recordings.
 - Symbols and spellings are compared in Unicode's form NFC, and case counts. A dialect has one entry
   for a spelling, so the readings of "lead" are variants of one word.
+- A name's length is counted once it's trimmed and in NFC. `?spelling=` takes the characters that a
+  new spelling can't have, so it still finds an old word that has one.
 - Any sound may be stressed, since the service doesn't know vowels from consonants.
 - Variants keep their order, and identical ones fold into the first, even when a word is added.
 - A merge can't take the symbol of a third sound. A split may, which is a conditioned merger.

@@ -31,7 +31,7 @@ fn copy_dialect(
   new: NewCopy,
 ) -> Created<Dialect> {
   access.hold_still(edit tx, dialect_id)
-  editing = access.begin_dialect(lead, edit tx, new.name)
+  editing = access.begin_dialect(lead, edit tx, new.name.text)
   copy_id = editing.dialect_id
   dialects.save_sounds(lead, edit tx, editing, dialects.inventory(edit tx, dialect_id))
 

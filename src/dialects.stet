@@ -8,6 +8,7 @@ import server/owned
 import server/row_ids { Id }
 import server/verbs { Verbs }
 import ./access { Dialects, Editing, Lead, Linguist }
+import ./names
 import ./phones { Symbol }
 import ./turns
 
@@ -27,7 +28,23 @@ pub fn add_routes(edit router: http.Router<Text>) {
   })
 }
 
-pub type Name = Text where 1 <= it.char_count() <= 100 and not it.is_blank()
+const max_name_chars = 100
+
+// A new dialect's name. One that's already saved is read as plain text.
+pub type Name { pub readonly text: Text }
+
+pub Name is Shown {
+  fn text(self) -> Text { @text }
+}
+
+pub Name is FromText {
+  misfit = "must be 1 to 100 characters, not blank, and have no control or invisible character"
+
+  fn read(text: Str) -> Name? {
+    tidied = try names.tidy(text, max_name_chars)
+    if names.hides_a_character(tidied) { none } else { Name { text: tidied } }
+  }
+}
 
 pub data Summary is Json, Row { id: Id<Dialects>, name: Text, revision: Int }
 
@@ -57,7 +74,7 @@ type Symbols = List<Symbol> where it.size <= 1000
 data NewDialect is Json { name: Name, sounds: Symbols = [] }
 
 fn add_dialect(lead: Lead, edit tx: Tx, new: NewDialect) -> Created<Dialect> {
-  editing = access.begin_dialect(lead, edit tx, new.name)
+  editing = access.begin_dialect(lead, edit tx, new.name.text)
   save_sounds(lead, edit tx, editing, new.sounds)
   Created(load(edit tx, editing.dialect_id))
 }

@@ -1,7 +1,11 @@
 // Each route that takes a new spelling or a dialect's name gets the same drawn names.
 import json
 import keys
+import sql
 import server/scenarios { Reply, TestClient }
+import server/test_db
+import ./database
+import ./main
 import ./scenes { with_server }
 
 with scenarios
@@ -88,4 +92,63 @@ test "a new name is saved trimmed and in NFC, unless it hides a character" (
 ) {
   set_time_limit(120s)
   expect_pieces_saved(route, pieces)
+}
+
+test "each kind of character is trimmed, refused or kept, at a name's ends and inside it" {
+  (route, piece) = (each(Route.word, Route.dialect), each(Piece.all))
+  expect_pieces_saved(route, each([piece, :letter, piece], [:letter, piece, :letter]))
+}
+
+test "a name may have its script's joiners, but not only a hidden character" {
+  (name, saved) = each<(Text, Text?)>(
+    ("\u{200b}", none),
+    ("a\nb", none),
+    ("tot\n", "tot"),
+    ("می\u{200c}خواهم", "می\u{200c}خواهم"),
+  )
+  expect_saved(each(Route.all), name, saved)
+}
+
+test "a name's length is counted once it's trimmed and composed" {
+  route = each(Route.all)
+  longest = if route is :word | :imported { 200 } else { 100 }
+  length = each(longest, longest + 1)
+  saved: Text? = if length == longest { "é".repeat(longest) } else { none }
+  expect_saved(route, " {"e\u{301}".repeat(length)} ", saved)
+}
+
+const old_rows: [Sql] = [
+  "insert into dialect (name) values ('Boston ')",
+  "insert into sound select 1, unnest(array['k', 't', 'n', 'ɑ', 'ɔ', 'ə'])",
+  """
+    insert into word (dialect_id, spelling, pronunciations)
+    values (1, chr(65279) || 'cot', array['k ˈɔ t'])
+    """,
+]
+
+test "a dialect and a word from an older database keep their names, and can still be worked on" {
+  before_versions = database.Migrations.steps[..14]
+  test_db.run(main.main, before_versions, inserts: old_rows, () => {
+    lee = scenes.add_lead()
+    expect lee.get("/dialects").text_at("items.0.name") == "Boston "
+    expect scenes.listed_words(lee) == ["\u{feff}cot: k ˈɔ t"]
+      and scenes.listed_versions(lee) == [1]
+    expect lee.get("/dialects/1/words?spelling=%EF%BB%BFcot").int_at("items.size") == 1
+
+    expect lee.post("/dialects/1/copies", `{"name":"Denver"}`).status() == 201
+    merge = scenes.merge("ɑ", "ɔ", "ɑ")
+    expect scenes.preview(lee, merge).text_at("examples.0.spelling") == "\u{feff}cot"
+    for dialect in [1, 2] {
+      expect scenes.apply(lee, merge, dialect).int_at("counts.rewritten_words") == 1
+      expect scenes.listed_words(lee, dialect) == ["\u{feff}cot: k ˈɑ t"]
+    }
+
+    repeating = lee.with_header("idempotency-key", "an edit")
+    for _ in 0..2 {
+      edited = scenes.add_variant(repeating, 1, "k ə t")
+      expect edited.text_at("spelling") == "\u{feff}cot" and edited.int_at("version") == 3
+    }
+
+    expect lee.post("/dialects/1/sounds", `{"sounds":["i"]}`).text_at("name") == "Boston "
+  })
 }

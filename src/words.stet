@@ -2,7 +2,6 @@
 import error
 import json { Json }
 import sql { Row }
-import unicode
 import server/db { Page, Tx }
 import server/http { Created }
 import server/owned
@@ -12,6 +11,7 @@ import server/verbs { Verbs }
 import ./access { Dialects, Editing, Linguist, Words }
 import ./dialects
 import ./errors
+import ./names
 import ./phones { Pronunciation, Symbol }
 import ./turns
 
@@ -47,17 +47,13 @@ pub Spelling is Shown {
 pub Spelling is FromText {
   misfit = "must be 1 to 200 characters, and not blank"
 
-  fn read(text: Str) -> Spelling? {
-    composed = unicode.nfc(unicode.trim(text))
-    if 1 <= composed.char_count() <= max_spelling_chars {
-      Spelling { text: composed }
-    } else {
-      none
-    }
-  }
-
+  fn read(text: Str) -> Spelling? { Spelling { text: try names.tidy(text, max_spelling_chars) } }
   fn read_saved(text: Str) -> Spelling? { Spelling { text } }
 }
+
+// Looking a word up takes any spelling, so that it finds one that was saved without this rule.
+pub type NewSpelling = Spelling
+  where not names.hides_a_character(it.text), "must have no control or invisible character"
 
 pub data Word is Json, Row {
   id: Id<Words>,
@@ -107,7 +103,7 @@ fn find_unlocked(edit tx: Tx, editing: Editing, id: Id<Words>) -> Word {
 }
 
 pub type Variants = List<Pronunciation> where 1 <= it.size <= max_variants
-pub data NewWord is Json { spelling: Spelling, pronunciations: Variants }
+pub data NewWord is Json { spelling: NewSpelling, pronunciations: Variants }
 
 fn add_word(_: Linguist, edit tx: Tx, dialect_id: Id<Dialects>, new: NewWord) -> Created<Word> {
   editing = access.begin_edit(edit tx, dialect_id)
