@@ -158,6 +158,35 @@ spec fn lists_all_before(pairs: [Pair], entries: [Entry], cursor: Cursor?, end: 
   }
 }
 
+// Returns the entries that are in a pair on any page. It stops at each word's first partner, so it
+// doesn't go through all of the pairs.
+pub fn paired(entries: [Entry]) -> List<read Entry> {
+  arrivals = arrivals_of(entries)
+
+  // A search can be long, so words that have the same variants share one.
+  var answers = Map<[Shift], Bool>()
+  var found = List<read Entry>()
+  for entry in entries {
+    if answers.get_or_insert_by(entry.shifts, () => has_partner(entries, arrivals, entry)) {
+      found.push(entry)
+    }
+  }
+
+  found
+}
+
+fn has_partner(entries: [Entry], arrivals: Arrivals, entry: Entry) -> Bool {
+  for shift in entry.shifts {
+    origins = arrivals.get(shift.after else continue) else continue
+    for before, positions in origins {
+      if entry.had(before) { continue }
+      if positions.any(at => newly_shared(entry, entries[at]) is not none) { return true }
+    }
+  }
+
+  false
+}
+
 fn Entry.had(self, pronunciation: Str) -> Bool {
   @shifts.any(shift => shift.before == pronunciation)
 }

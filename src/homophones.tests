@@ -31,6 +31,16 @@ test "thousands of words that already sound alike take no time" {
   expect new_pairs(words, none, 30_000).size == 20_000
 }
 
+test "the words in a pair are found without going through a hundred million pairs" {
+  crowd = entries_of(List.filled(10_000, "a>b"[..]) + List.filled(10_000, "b"[..]) + ["c"[..]])
+  expect paired(crowd).size == 20_000
+
+  // These already share "x", so each is in a pair with just one of the last two.
+  alike = List.filled(10_000, "x a>b"[..]) + List.filled(10_000, "x b"[..])
+  expect paired(entries_of(alike)).is_empty()
+  expect paired(entries_of(alike + ["a>b"[..], "b"[..]])).size == 20_002
+}
+
 type Small = Int where 0 <= it <= 5
 
 test "the pages have just the pairs that comparing every two words finds" (
@@ -64,4 +74,9 @@ test "the pages have just the pairs that comparing every two words finds" (
   }
 
   expect positions(found) == expected
+  in_a_pair = entries.filter(entry => expected.any(((first, second)) => {
+    entries[first] == entry or entries[second] == entry
+  }))
+
+  expect paired(entries).map(entry => entry.id) == in_a_pair.map(entry => entry.id)
 }
