@@ -1,10 +1,11 @@
 // Finds the pairs of words that share no pronunciation before a change, and share one after it.
 // A group of n words can make n² pairs, so they're found a page at a time.
+import json { Json }
 
 // One of a word's variants. `after` is none if the change drops it.
 pub data Shift { before: Text, after: Text? }
 
-pub data Entry { id: Int, spelling: Text, shifts: List<Shift> }
+pub data Entry is Json { id: Int, spelling: Text, shifts: List<Shift> }
 
 // `first` and `second` are positions among the entries, and `shared` is how both would be said.
 pub data Pair { first: Size, second: Size, shared: Text }

@@ -8,6 +8,7 @@ import ./access { Dialects, Linguist }
 import ./batches { Batch, Batches }
 import ./changes { Change }
 import ./dialects
+import ./fingerprints
 import ./homophones { Cursor, Entry, PageSize, Pair, Shift }
 import ./phones { Pronunciation }
 import ./plans { Rewrite, Tally }
@@ -33,6 +34,7 @@ data WordPair { first: WordName, second: WordName, pronunciation: Text }
 
 data Preview is Json {
   revision: Int,
+  fingerprint: Text = "",
   can_apply: Bool = true,
   counts: Tally = Tally {},
   examples: List<Example> = [],
@@ -73,6 +75,7 @@ fn preview(
       page = homophones.page(found.1, paging.after, paging.limit)
       result == Preview {
         ..found.0,
+        fingerprint: fingerprints.of(dialect_id, request.change, found.1),
         pairs: page.pairs.map(pair => named(found.1, pair)),
         next: page.next,
       }
@@ -82,8 +85,14 @@ fn preview(
   (surveyed, entries) = db.snapshot(tx => survey(edit tx, dialect_id, request.change))
   page = call.compute(() => homophones.page(entries, paging.after, paging.limit))
   prove page == homophones.page(entries, paging.after, paging.limit)
+  fingerprint = call.compute(() => fingerprints.of(dialect_id, request.change, entries))
   prove any survey(_, _, _) returned found { found.0 == surveyed and found.1 == entries }
-  Preview { ..surveyed, pairs: page.pairs.map(pair => named(entries, pair)), next: page.next }
+  Preview {
+    ..surveyed,
+    fingerprint,
+    pairs: page.pairs.map(pair => named(entries, pair)),
+    next: page.next,
+  }
 }
 
 fn named(entries: [Entry], pair: Pair) -> WordPair {
@@ -111,7 +120,8 @@ spec fn accounts_for(surveyed: Preview, entries: [Entry], change: Change, batch:
   }
 }
 
-// Returns all of the preview but its pairs, and the entries to find those among.
+// Returns all of the preview but its pairs and its fingerprint, and the entries that those come
+// from.
 fn survey(edit tx: Tx, dialect_id: Id<Dialects>, change: Change) -> (Preview, List<Entry>) {
   // It reads up to the last batch, and leaves out no word of any.
   claim if succeeds { last Batches.next returned none }
