@@ -11,16 +11,20 @@ import ./batches { Batches }
 import ./changes { Change }
 import ./dialects
 import ./plans { Plan, Tally }
+import ./previews
 import ./recordings { Recording }
 import ./turns
 import ./words { WordRow }
 
 pub fn add_routes(edit router: http.Router<Text>) {
-  turns.change(edit router, "POST /dialects/:dialect_id/changes", apply, dialects.whole_dialect)
+  // The largest change that a preview takes still has room for a revision and a fingerprint.
+  limits = http.Options { ..dialects.whole_dialect, max_body: 65_536 + 256 }
+  turns.change(edit router, "POST /dialects/:dialect_id/changes", apply, limits)
 }
 
-// With a `revision`, the change is only made if the dialect is still at that one.
-data Request is Json { change: Change, revision: Int? = none }
+// With a `revision`, the change is only made if the dialect is still at that one. With a
+// `fingerprint`, it's only made if a preview of it would still have that one.
+data Request is Json { change: Change, revision: Int? = none, fingerprint: Text? = none }
 data Applied is Json { revision: Int, counts: Tally }
 
 fn apply(lead: Lead, edit tx: Tx, dialect_id: Id<Dialects>, request: Request) -> Applied {
@@ -51,6 +55,10 @@ fn apply(lead: Lead, edit tx: Tx, dialect_id: Id<Dialects>, request: Request) ->
 
   change = request.change
   plans.check_change(edit tx, dialect_id, change)
+  if request.fingerprint is some(seen)
+      and seen != previews.fingerprint_now(edit tx, dialect_id, change) {
+    fail error.conflict("A preview of that change now has another fingerprint.", code: "stale")
+  }
 
   var counts = Tally {}, unread = Batches(dialect_id)
   while unread.next(edit tx) is some(batch) {

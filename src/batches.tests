@@ -57,6 +57,17 @@ test "a preview has the pairs, and the words in the way, from every batch" {
   })
 }
 
+test "a fingerprint covers the words of the last batch" {
+  with_server(() => {
+    (lee, change) = (set_up(), merge("ɑ", "ɔ", "ɒ"))
+    seen = scenes.preview(lee, change, "?limit=1").text_at("fingerprint")
+    expect scenes.add_variant(lee, last_word, "n n").status() == 200
+    expect scenes.apply_previewed(lee, change, seen).text_at("code") == "stale"
+    expect scenes.delete_variant(lee, last_word, "n n").status() == 200
+    expect scenes.apply_previewed(lee, change, seen).int_at("counts.rewritten_words") == 4
+  })
+}
+
 test "a lock in the last batch undoes the earlier ones, in a copy too" {
   with_server(() => {
     lee = set_up()

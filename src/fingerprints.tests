@@ -1,6 +1,9 @@
 import keys
-import server/scenarios { TestClient }
-import ./scenes { add_words, listed_pairs, merge, preview, set_up_boston, with_server }
+import tasks
+import server/scenarios { Reply, TestClient }
+import ./scenes {
+  add_words, apply_previewed, listed_pairs, merge, preview, set_up_boston, with_server,
+}
 
 with scenarios
 with keys.Keys, KeyChecks = scenes.server_keys()
@@ -8,6 +11,18 @@ with keys.Keys, KeyChecks = scenes.server_keys()
 fn into_ah() -> Text { merge("ɑ", "ɔ", "ɑ") }
 
 fn fingerprint(client: TestClient) -> Text { preview(client, into_ah()).text_at("fingerprint") }
+
+fn is_stale(reply: Reply) -> Bool { reply.status() == 409 and reply.text_at("code") == "stale" }
+
+fn apply_with_both(lee: TestClient, seen: Str, revision: Int) -> Reply {
+  body = "\{\"change\":{into_ah()},\"fingerprint\":\"{seen}\",\"revision\":{revision}}"
+  lee.post("/dialects/1/changes", body)
+}
+
+// All that a caller can read of dialect 1.
+fn everything(lee: TestClient) -> List<Text> {
+  ["", "/words", "/recordings"].map(path => lee.get("/dialects/1{path}").body)
+}
 
 test "a fingerprint is the same on every page, for every caller, and after a restart" {
   with_server(() => {
@@ -73,5 +88,98 @@ test "a preview with no pairs still has a fingerprint of its own dialect and cha
         expect seen.add(previewed.text_at("fingerprint"))
       }
     }
+  })
+}
+
+test "work on words that are in no pair doesn't stop a change that sends its fingerprint" {
+  with_server(() => {
+    lee = set_up_boston()
+    previewed = preview(lee, into_ah())
+    seen = previewed.text_at("fingerprint")
+    add_words(lee, ["nut: n ˈə t", "awk: ˈɔ k"])
+    expect scenes.post_recording(lee, 2, "k ˈɔ t").status() == 201
+    expect fingerprint(lee) == seen
+    expect is_stale(apply_with_both(lee, seen, previewed.int_at("revision")))
+    expect apply_previewed(lee, into_ah(), seen).int_at("counts.rewritten_words") == 3
+  })
+}
+
+test "a new pair makes a fingerprint stale, and the refusal changes nothing" {
+  with_server(() => {
+    lee = set_up_boston()
+    seen = fingerprint(lee)
+    add_words(lee, ["naught: n ˈɔ t"])
+    (before, revision) = (everything(lee), lee.get("/dialects/1").int_at("revision"))
+    expect is_stale(apply_previewed(lee, into_ah(), seen))
+    expect is_stale(apply_previewed(lee, into_ah(), ""))
+    expect is_stale(apply_with_both(lee, seen, revision))
+    expect everything(lee) == before
+
+    fresh = preview(lee, into_ah(), "?limit=1").text_at("fingerprint")
+    applied = if each(false, true) {
+      apply_with_both(lee, fresh, revision)
+    } else {
+      apply_previewed(lee, into_ah(), fresh)
+    }
+
+    expect applied.status() == 200
+  })
+}
+
+test "a fingerprint is for one change of one dialect, and is stale ahead of a lock" {
+  with_server(() => {
+    lee = set_up_boston()
+    seen = fingerprint(lee)
+    expect is_stale(apply_previewed(lee, merge("ɑ", "ɔ", "ɔ"), seen))
+    expect lee.post("/dialects/1/copies", `{"name":"Denver"}`).status() == 201
+    expect is_stale(apply_previewed(lee, into_ah(), seen, dialect: 2))
+
+    scenes.lock(lee, 2)
+    refused = apply_previewed(lee, into_ah(), seen)
+    expect refused.status() == 409 and refused.text_at("code") == "locked"
+    expect scenes.add_variant(lee, 1, "k ə t").status() == 200
+    expect is_stale(apply_previewed(lee, into_ah(), seen))
+  })
+}
+
+test "a fingerprint is stale ahead of a stranded word, but after a change that makes no sense" {
+  with_server(() => {
+    lee = set_up_boston()
+    (seen, removal) = (fingerprint(lee), scenes.removal("k"))
+    expect is_stale(apply_previewed(lee, removal, seen))
+    own = preview(lee, removal).text_at("fingerprint")
+    expect apply_previewed(lee, removal, own).text_at("code") == "last_pronunciation"
+
+    expect apply_previewed(lee, merge("ɑ", "ɔ", "ə"), seen).text_at("code") == "third_sound"
+    expect apply_previewed(lee, into_ah(), seen).status() == 200
+    expect apply_previewed(lee, into_ah(), seen).text_at("code") == "unknown_sound"
+  })
+}
+
+test "the largest change that can be previewed can be sent with its fingerprint and revision" {
+  with_server(() => {
+    lee = set_up_boston()
+    largest = into_ah() + " ".repeat(65_536 - `{"change":}`.size - into_ah().size)
+    expect preview(lee, largest + " ").status() == 413
+    previewed = preview(lee, largest)
+    guards = "\"fingerprint\":{previewed.json_at("fingerprint")},\"revision\":6"
+    expect lee.post("/dialects/1/changes", "\{\"change\":{largest},{guards}}").status() == 200
+  })
+}
+
+test "of the words that race a previewed change, just one that makes a new pair can stop it" {
+  with_server(() => {
+    (lee, ann) = (set_up_boston(), scenes.add_linguist())
+    seen = fingerprint(lee)
+    (merged, homophone, bystander) = simulate(
+      only: [],
+      () => tasks.all(
+        () => apply_previewed(lee, into_ah(), seen).status(),
+        () => scenes.post_word(ann, "naught", "n ˈɔ t").status(),
+        () => scenes.post_word(ann, "nut", "n ˈə t").status(),
+      ),
+    )
+
+    expect bystander == 201 and (merged, homophone) is (200, 422) | (409, 201)
   })
 }

@@ -32,10 +32,12 @@ fn set_up_team(name: Str) -> Customer {
     """
   previewed = linguist.post("{path}/previews?after=0-0&limit=5", "\{\"change\":{split}}")
   expect previewed.status() == 200
-  _ = lead.post("{path}/sounds", `{"sounds":["e"]}`)
+  _ = lead.post("{path}/sounds", `{"sounds":["e","f"]}`)
+  expect scenes.apply(lead, scenes.removal("f"), dialect).status() == 200
   expect scenes.apply(lead, scenes.merge("c", "d", "d"), dialect).status() == 200
   revision = lead.get(path).int_at("revision")
-  splitting = "\{\"change\":{split},\"revision\":{revision}}"
+  seen = lead.post("{path}/previews", "\{\"change\":{split}}").json_at("fingerprint")
+  splitting = "\{\"change\":{split},\"revision\":{revision},\"fingerprint\":{seen}}"
   expect lead.post("{path}/changes", splitting).status() == 200
 
   Customer {

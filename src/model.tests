@@ -76,6 +76,14 @@ fn Model.new_pairs(self, change: Change) -> List<Text> {
   pairs
 }
 
+// What a fingerprint stands for, beside the dialect and the change.
+fn Model.paired_words(self, change: Change) -> List<(Int, List<Variant>)> {
+  names = @new_pairs(change).flat_map(pair => pair.split('=').map(name => Text(name)))
+  List
+    .filled_by(@words.size, at => (at, copy @words[at].variants))
+    .filter(((at, _)) => names.has("w{at}"))
+}
+
 fn Model.ids_where(self, wanted: fn(Word) -> Bool) -> List<Int> {
   var ids = List<Int>()
   for at, word in @words {
@@ -263,6 +271,43 @@ test "a late check counts just if its word's pronunciations haven't changed sinc
         expect checked.status() == 409
         expect checked.text_at("code") == "stale"
       }
+    }
+
+    model.expect_listed(lee)
+  })
+}
+
+type FewSteps = List<Step> where it.size <= 3
+
+// A lead previews a change, and sends it only after others have been at work.
+test "a fingerprint is stale just if the words in a pair have changed" (
+  words: [Variants; 4],
+  change: Change,
+  steps: FewSteps,
+) {
+  set_time_limit(120s)
+  with_server(() => {
+    lee = scenes.add_lead()
+    var model = set_up(lee, words)
+    previewed = scenes.preview(lee, change.json())
+    if change is :merge(kept, lost) and kept == lost {
+      expect scenes.apply_previewed(lee, change.json(), "none").text_at("code") == "same_sound"
+      return
+    }
+
+    (seen, reviewed) = (previewed.text_at("fingerprint"), model.paired_words(change))
+    for step in steps { model.take_step(lee, step) }
+
+    is_fresh = model.paired_words(change) == reviewed
+    latest = scenes.preview(lee, change.json())
+    expect (latest.text_at("fingerprint") == seen) == is_fresh
+
+    applied = scenes.apply_previewed(lee, change.json(), seen)
+    if is_fresh and latest.json_at("can_apply") == "true" {
+      expect applied.status() == 200 and model.new_pairs(change) == listed_pairs(previewed)
+      model.apply(change)
+    } else {
+      expect applied.status() == 409 and (applied.text_at("code") == "stale") == not is_fresh
     }
 
     model.expect_listed(lee)

@@ -95,6 +95,12 @@ fn preview(
   }
 }
 
+// Returns the fingerprint that a preview would have, as this transaction sees the dialect.
+pub fn fingerprint_now(edit tx: Tx, dialect_id: Id<Dialects>, change: Change) -> Text {
+  (_, entries) = survey(edit tx, dialect_id, change)
+  fingerprints.of(dialect_id, change, entries)
+}
+
 fn named(entries: [Entry], pair: Pair) -> WordPair {
   claim result.first.id == entries[pair.first].id and result.second.id == entries[pair.second].id
   claim result.pronunciation == pair.shared

@@ -126,6 +126,16 @@ pub fn apply(client: TestClient, change: Str, dialect: Int = 1) -> Reply {
   client.post("/dialects/{dialect}/changes", "\{\"change\":{change}}")
 }
 
+pub fn apply_previewed(
+  client: TestClient,
+  change: Str,
+  fingerprint: Str,
+  dialect: Int = 1,
+) -> Reply {
+  body = "\{\"change\":{change},\"fingerprint\":{json.quote(fingerprint)}}"
+  client.post("/dialects/{dialect}/changes", body)
+}
+
 pub fn preview(client: TestClient, change: Str, query: Str = "") -> Reply {
   client.post("/dialects/1/previews{query}", "\{\"change\":{change}}")
 }

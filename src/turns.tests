@@ -129,6 +129,27 @@ test "a write to a dialect that isn't there gets 404" {
   })
 }
 
+test "a change waits for another server's edit, and then compares its fingerprint" {
+  edit_elsewhere: Sql = """
+    with locked as (update dialect set revision = revision + 1 where id = 1)
+    insert into word (dialect_id, spelling, pronunciations) values (1, 'awe', array['ɔ'])
+    """
+  with_server(() => {
+    (lee, change) = (set_up(), scenes.merge("ɑ", "ɔ", "ɑ"))
+    add_words(lee, ["ah: ɑ"])
+    seen = scenes.preview(lee, change).text_at("fingerprint")
+    (_, applied) = tasks.all(
+      () => hold(edit_elsewhere, 2s),
+      () => {
+        wait(1s)
+        scenes.apply_previewed(lee, change, seen)
+      },
+    )
+
+    expect applied.text_at("code") == "stale"
+  })
+}
+
 // One server's own requests never meet at the dialect's lock, since they've taken turns by then.
 test "a write waits for another server's change, and then sees all of it" {
   (path, body, status) = each(

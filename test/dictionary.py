@@ -71,14 +71,17 @@ def alike(dictionary):
 def check_change(path, dictionary, change, rewrite):
     """Previews and applies the change, and returns the dictionary as it then is."""
     after = {word: list(dict.fromkeys(map(rewrite, said))) for word, said in dictionary.items()}
-    pairs, cursor = [], ""
+    pairs, fingerprints, cursor = [], set(), ""
     while cursor is not None:
         page = call("POST", f"{path}/previews?limit=10000&after={cursor}", {"change": change})
         pairs += [(pair["first"]["spelling"], pair["second"]["spelling"]) for pair in page["pairs"]]
+        fingerprints.add(page["fingerprint"])
         cursor = page.get("next")
     assert sorted(pairs) == sorted(alike(after) - alike(dictionary))
+    assert len(fingerprints) == 1
 
-    applied = call("POST", f"{path}/changes", {"change": change, "revision": page["revision"]})
+    guards = {"revision": page["revision"], "fingerprint": page["fingerprint"]}
+    applied = call("POST", f"{path}/changes", {"change": change, **guards})
     assert applied["counts"] == page["counts"]
     assert applied["counts"]["rewritten_words"] == sum(after[w] != dictionary[w] for w in after)
     assert {word["spelling"]: word["pronunciations"] for word in listed(f"{path}/words")} == after
@@ -157,11 +160,12 @@ def check_largest_values():
 
 
 def check_crowd():
-    """A merge that makes 25 million pairs still gives its first page."""
+    """A merge that makes 25 million pairs still gives its first page, and can be applied by its fingerprint."""
     path = add_dialect("Crowd", ["a", "b"], {f"{n}": ["ab"[n % 2]] for n in range(10_000)})
     change = {"type": "merge", "sounds": ["a", "b"], "into": "a"}
     page = call("POST", f"{path}/previews?limit=10000", {"change": change})
     assert len(page["pairs"]) == 10_000 and "next" in page
+    call("POST", f"{path}/changes", {"change": change, "fingerprint": page["fingerprint"]})
 
 
 def wait_until_up():
