@@ -159,35 +159,6 @@ spec fn lists_all_before(pairs: [Pair], entries: [Entry], cursor: Cursor?, end: 
   }
 }
 
-// Returns the entries that are in a pair on any page. It stops at each word's first partner, so it
-// doesn't go through all of the pairs.
-pub fn paired(entries: [Entry]) -> List<read Entry> {
-  arrivals = arrivals_of(entries)
-
-  // A search can be long, so words that have the same variants share one.
-  var answers = Map<[Shift], Bool>()
-  var found = List<read Entry>()
-  for entry in entries {
-    if answers.get_or_insert_by(entry.shifts, () => has_partner(entries, arrivals, entry)) {
-      found.push(entry)
-    }
-  }
-
-  found
-}
-
-fn has_partner(entries: [Entry], arrivals: Arrivals, entry: Entry) -> Bool {
-  for shift in entry.shifts {
-    origins = arrivals.get(shift.after else continue) else continue
-    for before, positions in origins {
-      if entry.had(before) { continue }
-      if positions.any(at => newly_shared(entry, entries[at]) is not none) { return true }
-    }
-  }
-
-  false
-}
-
 fn Entry.had(self, pronunciation: Str) -> Bool {
   @shifts.any(shift => shift.before == pronunciation)
 }
@@ -205,6 +176,52 @@ fn newly_shared(one: Entry, other: Entry) -> Text? {
   }
 
   none
+}
+
+// ## The words that are in a pair on any page
+
+pub fn paired(entries: [Entry]) -> List<read Entry> {
+  var positions = Set<Size>()
+  for _, alike in by_new_pronunciation(entries) {
+    positions.extend(with_a_stranger(entries, alike, alike))
+  }
+
+  var found = List<read Entry>()
+  for at, entry in entries {
+    if positions.has(at) { found.push(entry) }
+  }
+
+  found
+}
+
+// For each pronunciation, the positions of the words that would have it.
+fn by_new_pronunciation(entries: [Entry]) -> Map<Str, List<Size>> {
+  var groups = Map<Str, List<Size>>()
+  for at, entry in entries {
+    for shift in entry.shifts { groups.get_or_insert(shift.after else continue, []).push(at) }
+  }
+
+  groups
+}
+
+// Returns those of the `seekers` that share no pronunciation today with some one of the `others`.
+// It doesn't compare every two words. The first of the others will do for all the seekers but those
+// that share a pronunciation with it, and they go on together among the others that lack that one.
+// So it goes no deeper than a word has variants.
+fn with_a_stranger(entries: [Entry], seekers: [Size], others: [Size]) -> List<Size> {
+  claim terminates
+
+  first = entries[others.first() else return []]
+  var strangers = copy seekers, found = List<Size>()
+  for shift in first.shifts {
+    sharing = strangers.filter(at => entries[at].had(shift.before))
+    if sharing.is_empty() { continue }
+    strangers.retain(at => not entries[at].had(shift.before))
+    lacking = others.filter(at => not entries[at].had(shift.before))
+    found.append(with_a_stranger(entries, sharing, lacking))
+  }
+
+  found + strangers
 }
 
 // ## The index that saves comparing every two words

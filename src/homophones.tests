@@ -36,7 +36,8 @@ test "the words in a pair are found without going through a hundred million pair
   expect paired(crowd).size == 20_000
 
   // These already share "x", so each is in a pair with just one of the last two.
-  alike = List.filled(10_000, "x a>b"[..]) + List.filled(10_000, "x b"[..])
+  written = List.filled_by(20_000, n => "own{n} x {if n % 2 == 0 { "a>b" } else { "b" }}")
+  alike = written.map(word => word[..])
   expect paired(entries_of(alike)).is_empty()
   expect paired(entries_of(alike + ["a>b"[..], "b"[..]])).size == 20_002
 }

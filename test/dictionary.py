@@ -168,6 +168,16 @@ def check_crowd():
     call("POST", f"{path}/changes", {"change": change, "fingerprint": page["fingerprint"]})
 
 
+def check_crowd_that_is_already_alike():
+    """A fingerprint doesn't compare each two of 60,000 words that already share a variant."""
+    dictionary = {f"early {n}": ["ab"[n % 2] + " x"] for n in range(200)}
+    dictionary |= {f"{n}": ["ab"[n % 2], "x", " ".join(str(n))] for n in range(60_000)}
+    path = add_dialect("Alike", list("abx0123456789"), dictionary)
+    change = {"type": "merge", "sounds": ["a", "b"], "into": "a"}
+    page = call("POST", f"{path}/previews", {"change": change})
+    call("POST", f"{path}/changes", {"change": change, "fingerprint": page["fingerprint"]})
+
+
 def wait_until_up():
     for _ in range(600):
         try:
@@ -184,6 +194,7 @@ try:
     check_largest_requests()
     check_largest_values()
     check_crowd()
+    check_crowd_that_is_already_alike()
 finally:
     server.terminate()
     server.wait()
