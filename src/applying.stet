@@ -37,16 +37,22 @@ fn apply(lead: Lead, edit tx: Tx, dialect_id: Id<Dialects>, request: Request) ->
     change == request.change and plans.check_change(change: change) returned _
   }
 
-  // Each batch is planned and saved, up to the last.
-  claim before plans.plan(_, batch) { last Batches.next returned some(read) and read == batch }
-  claim before save(_, _, plan) { last plans.plan returned planned and planned == plan }
-  claim before Batches.next(_, _) {
-    plans.plan.calls.size == Batches.next.calls.size and save.calls.size == Batches.next.calls.size
+  // No word is saved unless the caller's fingerprint is the one that's found under that lock.
+  claim before previews.fingerprint_now(_, id, change) {
+    id == dialect_id
+      and change == request.change
+      and access.begin_edit(id: dialect_id) returned _
+      and not save called
   }
 
-  claim if succeeds {
-    last Batches.next returned none and save.calls.size == Batches.next.calls.size - 1
+  claim before save(_, _, _) {
+    if request.fingerprint is some(seen) {
+      last previews.fingerprint_now returned now and now == seen
+    }
   }
+
+  claim if request.fingerprint is none { previews.fingerprint_now never called }
+  claim if succeeds { rewrite_words(change: request.change) returned _ }
 
   editing = access.begin_edit(edit tx, dialect_id)
   if request.revision is some(seen) and seen != editing.revision - 1 {
@@ -60,7 +66,26 @@ fn apply(lead: Lead, edit tx: Tx, dialect_id: Id<Dialects>, request: Request) ->
     fail error.conflict("A preview of that change now has another fingerprint.", code: "stale")
   }
 
-  var counts = Tally {}, unread = Batches(dialect_id)
+  counts = rewrite_words(edit tx, editing, change)
+  dialects.save_sounds(lead, edit tx, editing, change.outputs())
+  removed = change.inputs().filter(symbol => change.removes(symbol))
+  tx.execute("delete from {editing.sounds(lead)} where symbol = any({removed}::text[])")
+  Applied { revision: editing.revision, counts }
+}
+
+fn rewrite_words(edit tx: Tx, editing: Editing, change: Change) -> Tally {
+  // Each batch is planned and saved, up to the last.
+  claim before plans.plan(_, batch) { last Batches.next returned some(read) and read == batch }
+  claim before save(_, _, plan) { last plans.plan returned planned and planned == plan }
+  claim before Batches.next(_, _) {
+    plans.plan.calls.size == Batches.next.calls.size and save.calls.size == Batches.next.calls.size
+  }
+
+  claim if succeeds {
+    last Batches.next returned none and save.calls.size == Batches.next.calls.size - 1
+  }
+
+  var counts = Tally {}, unread = Batches(editing.dialect_id)
   while unread.next(edit tx) is some(batch) {
     plan = plans.plan(change, batch)
     check_is_clear(plan)
@@ -68,10 +93,7 @@ fn apply(lead: Lead, edit tx: Tx, dialect_id: Id<Dialects>, request: Request) ->
     counts.add(plan.tally())
   }
 
-  dialects.save_sounds(lead, edit tx, editing, change.outputs())
-  removed = change.inputs().filter(symbol => change.removes(symbol))
-  tx.execute("delete from {editing.sounds(lead)} where symbol = any({removed}::text[])")
-  Applied { revision: editing.revision, counts }
+  counts
 }
 
 fn check_is_clear(plan: Plan) {

@@ -16,3 +16,11 @@ pub fn of(dialect_id: Id<Dialects>, change: Change, entries: [Entry]) -> Text {
   for entry in homophones.paired(entries) { hash.add(json.encode(entry)) }
   codec.hex(hash.digest())
 }
+
+// While the words that a fingerprint stands for stay the same, no pair appears that wasn't listed.
+pub proof fn no_pair_is_unreviewed(previewed: [Entry], now: [Entry], one: Entry, other: Entry) {
+  require homophones.paired(now) == homophones.paired(previewed)
+  require now.has(one), now.has(other), homophones.is_new_pair(one, other)
+
+  claim previewed.has(one) and previewed.has(other)
+}

@@ -180,44 +180,142 @@ fn newly_shared(one: Entry, other: Entry) -> Text? {
 
 // ## The words that are in a pair on any page
 
-pub fn paired(entries: [Entry]) -> List<read Entry> {
-  var positions = Set<Size>()
-  for _, alike in by_new_pronunciation(entries) {
-    positions.extend(with_a_stranger(entries, alike, alike))
-  }
+pub spec fn is_paired(entries: [Entry], entry: Entry) -> Bool {
+  any other in entries { is_new_pair(entry, other) }
+}
 
+pub fn paired(entries: [Entry]) -> List<read Entry> {
+  claim result == entries.filter(entry => is_paired(entries, entry))
+
+  positions = paired_positions(entries)
   var found = List<read Entry>()
   for at, entry in entries {
+    invariant found == entries[..at].filter(earlier => is_paired(entries, earlier))
+
     if positions.has(at) { found.push(entry) }
   }
 
   found
 }
 
+fn paired_positions(entries: [Entry]) -> Set<Size> {
+  claim every at, entry in entries { result.has(at) == is_paired(entries, entry) }
+
+  groups = by_new_pronunciation(entries)
+  var positions = Set<Size>()
+  for _, alike in groups {
+    invariant every at, entry in entries {
+      if positions.has(at) { is_paired(entries, entry) }
+    }
+
+    invariant every done: Text {
+      if groups.get(done) is some(group) and not _rest.has(done) {
+        every at in group {
+          if has_stranger(entries, at, group) { positions.has(at) }
+        }
+      }
+    }
+
+    positions.extend(with_a_stranger(entries, alike, alike))
+  }
+
+  // Two words that would be a new pair are in one group, and are strangers there.
+  prove every at, entry in entries {
+    every there, other in entries {
+      every shift in entry.shifts {
+        if shift.after is some(after) and other.will_have(after) and is_new_pair(entry, other) {
+          is_listed(groups, after, at) and is_listed(groups, after, there) and positions.has(at)
+        }
+      }
+    }
+  }
+
+  positions
+}
+
+spec fn is_listed(groups: Map<Str, List<Size>>, after: Text, at: Size) -> Bool {
+  groups.get(after) is some(group) and group.has(at)
+}
+
 // For each pronunciation, the positions of the words that would have it.
 fn by_new_pronunciation(entries: [Entry]) -> Map<Str, List<Size>> {
+  claim every after: Text {
+    every at: Size {
+      is_listed(result, after, at) == (at < entries.size and entries[at].will_have(after))
+    }
+  }
+
   var groups = Map<Str, List<Size>>()
   for at, entry in entries {
-    for shift in entry.shifts { groups.get_or_insert(shift.after else continue, []).push(at) }
+    invariant every after: Text {
+      every other: Size {
+        is_listed(groups, after, other) == (other < at and entries[other].will_have(after))
+      }
+    }
+
+    for done, shift in entry.shifts {
+      invariant every after: Text {
+        every other: Size {
+          is_listed(groups, after, other)
+            == if other == at {
+              any earlier in 0..done { entry.shifts[earlier].after == after }
+            } else {
+              other < at and entries[other].will_have(after)
+            }
+        }
+      }
+
+      groups.get_or_insert(shift.after else continue, []).push(at)
+    }
   }
 
   groups
 }
 
-// Returns those of the `seekers` that share no pronunciation today with some one of the `others`.
-// It doesn't compare every two words. The first of the others will do for all the seekers but those
-// that share a pronunciation with it, and they go on together among the others that lack that one.
-// So it goes no deeper than a word has variants.
+// Whether the word at `at` shares no pronunciation today with some one of the others.
+spec fn has_stranger(entries: [Entry], at: Size, others: [Size]) -> Bool {
+  any other in others {
+    every theirs in entries[other].shifts { not entries[at].had(theirs.before) }
+  }
+}
+
+// Returns the `seekers` that have a stranger among the `others`, without comparing every two. The
+// first of the others will do for all but the seekers that share a pronunciation with it, and those
+// go on together among the others that lack that one.
 fn with_a_stranger(entries: [Entry], seekers: [Size], others: [Size]) -> List<Size> {
+  proved require every at in seekers { at < entries.size }
+  proved require every at in others { at < entries.size }
+
   claim terminates
+  claim every at: Size {
+    result.has(at) == (seekers.has(at) and has_stranger(entries, at, others))
+  }
+
+  decreases others.size
 
   first = entries[others.first() else return []]
   var strangers = copy seekers, found = List<Size>()
-  for shift in first.shifts {
+  for done, shift in first.shifts {
+    invariant every at: Size {
+      strangers.has(at)
+        == (seekers.has(at)
+          and every earlier in 0..done { not entries[at].had(first.shifts[earlier].before) })
+    }
+
+    invariant every at: Size {
+      found.has(at)
+        == (seekers.has(at) and not strangers.has(at) and has_stranger(entries, at, others))
+    }
+
     sharing = strangers.filter(at => entries[at].had(shift.before))
     if sharing.is_empty() { continue }
     strangers.retain(at => not entries[at].had(shift.before))
-    lacking = others.filter(at => not entries[at].had(shift.before))
+    lacking = others[1..].filter(at => not entries[at].had(shift.before))
+    prove every at in sharing {
+      has_stranger(entries, at, lacking) == has_stranger(entries, at, others)
+    }
+
+    // allow(deep-input): each level is for another of a seeker's variants, and a word has 20 at most.
     found.append(with_a_stranger(entries, sharing, lacking))
   }
 

@@ -75,17 +75,24 @@ fn preview(
       page = homophones.page(found.1, paging.after, paging.limit)
       result == Preview {
         ..found.0,
-        fingerprint: fingerprints.of(dialect_id, request.change, found.1),
+        fingerprint: result.fingerprint,
         pairs: page.pairs.map(pair => named(found.1, pair)),
         next: page.next,
       }
     }
   }
 
+  claim if succeeds {
+    any survey(_, _, _) returned found {
+      result.fingerprint == fingerprints.of(dialect_id, request.change, found.1)
+    }
+  }
+
   (surveyed, entries) = db.snapshot(tx => survey(edit tx, dialect_id, request.change))
+  fingerprint = call.compute(() => fingerprints.of(dialect_id, request.change, entries))
+  prove fingerprint == fingerprints.of(dialect_id, request.change, entries)
   page = call.compute(() => homophones.page(entries, paging.after, paging.limit))
   prove page == homophones.page(entries, paging.after, paging.limit)
-  fingerprint = call.compute(() => fingerprints.of(dialect_id, request.change, entries))
   prove any survey(_, _, _) returned found { found.0 == surveyed and found.1 == entries }
   Preview {
     ..surveyed,
@@ -97,6 +104,11 @@ fn preview(
 
 // Returns the fingerprint that a preview would have, as this transaction sees the dialect.
 pub fn fingerprint_now(edit tx: Tx, dialect_id: Id<Dialects>, change: Change) -> Text {
+  claim before survey(_, id, surveyed) { id == dialect_id and surveyed == change }
+  claim if succeeds {
+    any survey(_, _, _) returned found { result == fingerprints.of(dialect_id, change, found.1) }
+  }
+
   (_, entries) = survey(edit tx, dialect_id, change)
   fingerprints.of(dialect_id, change, entries)
 }

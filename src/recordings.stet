@@ -75,6 +75,15 @@ fn check_recording(
   id: Id<Recordings>,
   heard: Heard,
 ) -> Recording {
+  // A check only passes if its word, as it's read under the dialect's lock, is the one that was
+  // seen.
+  claim before words.find(_, _, _) { access.begin_edit(id: dialect_id) returned _ }
+  claim if succeeds {
+    last words.find(id: result.word_id) returned word
+      and word.version == heard.version
+      and word.pronunciations.has(heard.pronunciation)
+  }
+
   editing = access.begin_edit(edit tx, dialect_id)
   before = error.found(tx.find<Recording>(editing.recordings(), id))
   word = words.find(edit tx, dialect_id, before.word_id)
