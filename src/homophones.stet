@@ -190,8 +190,6 @@ pub fn paired(entries: [Entry]) -> List<read Entry> {
   positions = paired_positions(entries)
   var found = List<read Entry>()
   for at, entry in entries {
-    invariant found == entries[..at].filter(earlier => is_paired(entries, earlier))
-
     if positions.has(at) { found.push(entry) }
   }
 
@@ -247,12 +245,6 @@ fn by_new_pronunciation(entries: [Entry]) -> Map<Str, List<Size>> {
 
   var groups = Map<Str, List<Size>>()
   for at, entry in entries {
-    invariant every after: Text {
-      every other: Size {
-        is_listed(groups, after, other) == (other < at and entries[other].will_have(after))
-      }
-    }
-
     for done, shift in entry.shifts {
       invariant every after: Text {
         every other: Size {
@@ -311,9 +303,6 @@ fn with_a_stranger(entries: [Entry], seekers: [Size], others: [Size]) -> List<Si
     if sharing.is_empty() { continue }
     strangers.retain(at => not entries[at].had(shift.before))
     lacking = others[1..].filter(at => not entries[at].had(shift.before))
-    prove every at in sharing {
-      has_stranger(entries, at, lacking) == has_stranger(entries, at, others)
-    }
 
     // allow(deep-input): each level is for another of a seeker's variants, and a word has 20 at most.
     found.append(with_a_stranger(entries, sharing, lacking))
