@@ -32,6 +32,7 @@ const max_name_chars = 100
 
 // A new dialect's name. One that's already saved is read as plain text.
 pub type Name { pub readonly text: Text }
+  claim 1 <= @text.char_count() <= max_name_chars and not names.hides_a_character(@text)
 
 pub Name is Shown {
   fn text(self) -> Text { @text }
