@@ -52,7 +52,11 @@ fn apply(lead: Lead, edit tx: Tx, dialect_id: Id<Dialects>, request: Request) ->
   }
 
   claim if request.fingerprint is none { previews.fingerprint_now never called }
+
+  // Words are saved by one pass over the batches, and in no other way.
   claim if succeeds { rewrite_words(change: request.change) returned _ }
+  claim rewrite_words.calls.size <= 1
+  claim never uses save except [rewrite_words]
 
   editing = access.begin_edit(edit tx, dialect_id)
   if request.revision is some(seen) and seen != editing.revision - 1 {
