@@ -4,6 +4,8 @@
 - **Does an old name stop a new one that looks like it?** Here it doesn't. Beside a "Boston " that was
   saved before names were trimmed, "Boston" can still be added, and so can "cot" beside an old one
   with a byte order mark.
+- **Can a new recording be late, as a check can?** Here it can, since adding one needs no version. One
+  that was made before a merge and added after it has no mark, if its variant is still there.
 
 ## Rules that must always hold
 1. Every pronunciation uses only symbols in its own dialect's inventory.
