@@ -277,18 +277,20 @@ test "a late check counts just if its word's pronunciations haven't changed sinc
   })
 }
 
-type FewSteps = List<Step> where it.size <= 3
+// Every merge makes a pair of two of these.
+const one_sound_words: List<Variants> = [[[:a]], [[:b]], [[:c]]]
 
 // A lead previews a change, and sends it only after others have been at work.
 test "a fingerprint is stale just if the words in a pair have changed" (
-  words: [Variants; 4],
-  change: Change,
-  steps: FewSteps,
+  words: [Variants; 2],
+  drawn: Change,
+  steps: Steps,
 ) {
   set_time_limit(120s)
+  change = each(drawn, Change.merge(:a, :b))  // Most drawn changes make no pair.
   with_server(() => {
     lee = scenes.add_lead()
-    var model = set_up(lee, words)
+    var model = set_up(lee, one_sound_words + words)
     previewed = scenes.preview(lee, change.json())
     if change is :merge(kept, lost) and kept == lost {
       expect scenes.apply_previewed(lee, change.json(), "none").text_at("code") == "same_sound"
@@ -296,11 +298,13 @@ test "a fingerprint is stale just if the words in a pair have changed" (
     }
 
     (seen, reviewed) = (previewed.text_at("fingerprint"), model.paired_words(change))
-    for step in steps { model.take_step(lee, step) }
-
-    is_fresh = model.paired_words(change) == reviewed
-    latest = scenes.preview(lee, change.json())
-    expect (latest.text_at("fingerprint") == seen) == is_fresh
+    var latest = copy previewed, is_fresh = true
+    for step in steps {
+      model.take_step(lee, step)
+      latest = scenes.preview(lee, change.json())
+      is_fresh = model.paired_words(change) == reviewed
+      expect (latest.text_at("fingerprint") == seen) == is_fresh
+    }
 
     applied = scenes.apply_previewed(lee, change.json(), seen)
     if is_fresh and latest.json_at("can_apply") == "true" {
