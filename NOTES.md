@@ -1,27 +1,28 @@
 # Notes
 
 ## Open questions about the spec
-- **Does an old name stop a new one that looks like it?** Here it doesn't. Beside a "Boston " that was
-  saved before names were trimmed, "Boston" can still be added, and so can "cot" beside an old one
-  with a byte order mark.
-- **Can a new recording be late, as a check can?** Here it can, since adding one needs no version. One
-  that was made before a merge and added after it has no mark, if its variant is still there.
+None.
 
 ## Rules that must always hold
 1. Every pronunciation uses only symbols in its own dialect's inventory.
 2. No word loses its last pronunciation.
 3. A locked entry never changes, and a sound that it uses is never removed.
-4. A split is judged against the original sequence, so the order of rewriting never matters.
+4. A split or a replace is judged against the original sequence, so the order of rewriting never
+   matters. The order of a replace's rules never changes a pronunciation, or which words are in the
+   way.
 5. A recording never passes as checked against a pronunciation that has changed since the checker saw
    it.
 6. A preview tells the truth: it changes nothing, and misses no pair of words that would come to
-   sound alike and no locked entry in the way.
+   sound alike and no word that's in the way.
 7. Only a lead copies a dialect or changes its inventory, and a change happens whole or not at all,
    in that dialect alone.
 8. Requests that wait for one dialect don't hold up reads, or work on another.
 9. A change that's sent with a fingerprint makes no two words sound alike that its preview didn't
    list.
 10. A refused request changes nothing.
+11. A replace never guesses: each variant that it keeps has the same stress marks in the same order,
+    and every sound outside the stretches that fit.
+12. A dialect's new name is never blank.
 
 ## Other rules
 - Two words are indistinguishable when they share a pronunciation, stress included. A preview lists
@@ -30,6 +31,10 @@
   none.
 - A split is refused if two of its rules could disagree about one place, so that their order can't
   matter.
+- Two of a replace's rules give a stretch the same result if they write the same sounds with the same
+  stress. So their `stress_at` may differ where the stretch is unstressed.
+- A replace's rule fits, and can overlap another, even where it would write what's already there.
+- A word with an unclear pronunciation is never `stranded`, whatever becomes of its other variants.
 - A locked entry in the way stops the whole change, even a split that keeps the old sound.
 - A recording needs another check if its variant was rewritten, dropped or folded with another. Those
   of the word's other variants don't.
@@ -38,16 +43,22 @@
   for a spelling, so the readings of "lead" are variants of one word.
 - A name's length is counted once it's trimmed and in NFC. `?spelling=` takes the characters that a
   new spelling can't have, so it still finds an old word that has one.
+- An old name doesn't stop a new one that looks like it. Beside a "Boston " that was saved before
+  names were trimmed, "Boston" can still be added, and so can "cot" beside an old one with a byte
+  order mark.
+- A dialect's name is blank if it has only spaces and the joiners U+200C and U+200D.
 - Any sound may be stressed, since the service doesn't know vowels from consonants.
 - Variants keep their order, and identical ones fold into the first, even when a word is added.
 - A merge can't take the symbol of a third sound. A split may, which is a conditioned merger.
-- A split's neighbors have to be in the inventory as it is before the split.
+- A rule's neighbors, and a replace's `from`, have to be in the inventory as it is before the change.
 - A neighbor that lists `#` fits the edge of the word, whatever `stress` it also asks for.
 - A locked word that a change would leave as it is isn't in its way.
 - Locking a word that's already locked keeps the first lock. A copy keeps each lock and its holder.
 - A locked word can't be deleted, nor can one that has recordings. A locked word can get recordings.
 - A recording whose variant is dropped or deleted stays with its word, linked to no variant, until a
   check names one. A copy links to the same audio as its original, and keeps its marks.
+- A new recording needs no version, so it can be late. One that was made before a change and added
+  after it has no mark, if its variant is still there.
 - A preview's pairs treat locked words as if they were unlocked. Its counts and examples leave out
   the words that are in the way.
 - Each page of a preview is worked out afresh. Pages with the same `fingerprint` agree about the
