@@ -101,6 +101,8 @@ pub fn hold_still(edit tx: Tx, id: Id<Dialects>) {
 
 // Adds an empty dialect, which nobody else sees until the commit.
 pub fn begin_dialect(_: Lead, edit tx: Tx, name: Str) -> Editing {
+  proved require not name.is_blank()
+
   added = tx.execute_one<Revised>(
     "insert into {Dialects.rows()} (name) values ({name}) on conflict (name) do nothing returning *"
   ) else fail error.conflict("Another dialect has that name.", code: "name_taken")

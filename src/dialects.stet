@@ -33,6 +33,7 @@ const max_name_chars = 100
 // A new dialect's name. One that's already saved is read as plain text.
 pub type Name { pub readonly text: Text }
   claim 1 <= @text.char_count() <= max_name_chars and not names.hides_a_character(@text)
+  claim not @text.is_blank()
 
 pub Name is Shown {
   fn text(self) -> Text { @text }
@@ -43,7 +44,7 @@ pub Name is FromText {
 
   fn read(text: Str) -> Name? {
     tidied = try names.tidy(text, max_name_chars)
-    if names.hides_a_character(tidied) { none } else { Name { text: tidied } }
+    if tidied.is_blank() or names.hides_a_character(tidied) { none } else { Name { text: tidied } }
   }
 }
 

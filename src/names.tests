@@ -35,7 +35,10 @@ table Piece   | sent: Str  | kept: Str  | is_space: Bool | is_hidden: Bool {
 }
 
 // Returns none if the name has to be refused.
-fn saved_as(pieces: [Piece]) -> Text? {
+fn saved_as(route: Route, pieces: [Piece]) -> Text? {
+  is_blank = pieces.all(piece => piece.is_space or piece is :joiner | :non_joiner)
+  if is_blank and route is :dialect | :copied { return none }
+
   first = try pieces.find_where(piece => not piece.is_space)
   trimmed = pieces[first..(try pieces.find_last_where(piece => not piece.is_space)) + 1]
   if trimmed.any(piece => piece.is_hidden) { return none }
@@ -81,7 +84,7 @@ fn expect_saved(route: Route, name: Str, expected: Text?) {
 }
 
 fn expect_pieces_saved(route: Route, pieces: [Piece]) {
-  expect_saved(route, pieces.map(piece => piece.sent).join(""), saved_as(pieces))
+  expect_saved(route, pieces.map(piece => piece.sent).join(""), saved_as(route, pieces))
 }
 
 type Pieces = List<Piece> where it.size <= 4
@@ -107,6 +110,11 @@ test "a name may have its script's joiners, but not only a hidden character" {
     ("می\u{200c}خواهم", "می\u{200c}خواهم"),
   )
   expect_saved(each(Route.all), name, saved)
+}
+
+test "a dialect's name can't be only joiners and spaces" {
+  name = each("", " ", "\u{200c}", "\u{200d}", "\u{200d} \u{200c}")
+  expect_saved(each(Route.dialect, Route.copied), name, none)
 }
 
 test "a name's length is counted once it's trimmed and composed" {
