@@ -4,7 +4,7 @@ import json { Json }
 import unicode
 
 const max_symbol_chars = 16
-const max_phones = 100
+pub const max_phones = 100
 
 pub table Stress | mark: Str {
   unstressed     | ""

@@ -47,7 +47,7 @@ pub spec fn Rule.covers(self, left: Phone?, stress: Stress, right: Phone?) -> Bo
     and @right.describes(right)
 }
 
-spec fn Neighbor.describes(self, neighbor: Phone?) -> Bool {
+pub spec fn Neighbor.describes(self, neighbor: Phone?) -> Bool {
   match neighbor {
     none => if @sounds is some(listed) { listed.has(:edge) } else { @stress is none }
     some(phone) => (if @sounds is some(listed) { listed.has(:sound(phone.symbol)) })
@@ -55,7 +55,7 @@ spec fn Neighbor.describes(self, neighbor: Phone?) -> Bool {
   }
 }
 
-fn allows_stress(wanted: Stresses?, stress: Stress) -> Bool {
+pub fn allows_stress(wanted: Stresses?, stress: Stress) -> Bool {
   listed = wanted else return true
   listed.has(stress)
 }
@@ -71,7 +71,7 @@ fn Neighbor.allows_symbol(self, symbol: Symbol) -> Bool {
   listed.any(beside => beside is :sound(named) and named == symbol)
 }
 
-fn Neighbor.fits(self, sequence: [Phone], at: Int) -> Bool {
+pub fn Neighbor.fits(self, sequence: [Phone], at: Int) -> Bool {
   phone = sequence.get(at) else return @allows_edge()
   @allows_symbol(phone.symbol) and allows_stress(@stress, phone.stress)
 }
@@ -138,7 +138,7 @@ pub fn Split.neighbors(self) -> List<Symbol> {
   @rules.flat_map(rule => rule.left.symbols() + rule.right.symbols())
 }
 
-fn Neighbor.symbols(self) -> List<Symbol> {
+pub fn Neighbor.symbols(self) -> List<Symbol> {
   listed = @sounds else return []
   listed.filter_map(beside => if beside is :sound(symbol) { symbol } else { none })
 }
