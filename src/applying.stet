@@ -58,6 +58,7 @@ fn apply(lead: Lead, edit tx: Tx, dialect_id: Id<Dialects>, request: Request) ->
   claim rewrite_words.calls.size <= 1
   claim never uses save except [rewrite_words]
 
+  plans.check_form(request.change)
   editing = access.begin_edit(edit tx, dialect_id)
   if request.revision is some(seen) and seen != editing.revision - 1 {
     fail error.conflict("The dialect has changed since that revision.", code: "stale")
@@ -102,6 +103,13 @@ fn rewrite_words(edit tx: Tx, editing: Editing, change: Change) -> Tally {
 
 fn check_is_clear(plan: Plan) {
   claim succeeds == plan.is_clear()
+
+  if plan.unclear.first() is some(unclear) {
+    fail error.conflict(
+      "Word {unclear.word.id.value} has a pronunciation that the rules don't settle.",
+      code: "unclear",
+    )
+  }
 
   if plan.locked.first() is some(word) {
     fail error.conflict("Word {word.id.value} is locked, and would change.", code: "locked")

@@ -2,9 +2,10 @@
 // reads or saves data.
 import json { Json }
 import ./phones { Phone, Pronunciation, Symbol }
+import ./replacements { Reason, Replacement }
 import ./splits { Split }
 
-pub type Change = merge(Merge) | split(Split) | remove(Removal)
+pub type Change = merge(Merge) | split(Split) | remove(Removal) | replace(Replacement)
 pub Change is Json { tag = :member("type") }
 
 // Two sounds become one, which takes the symbol of either, or a new one.
@@ -19,6 +20,7 @@ pub fn Change.inputs(self) -> List<Symbol> {
     :merge(merge) => copy merge.sounds[..]
     :split(split) => [split.sound]
     :remove(removal) => [removal.sound]
+    :replace(_) => []
   }
 }
 
@@ -30,6 +32,7 @@ pub fn Change.outputs(self) -> List<Symbol> {
       :split(split) => symbol == (split.otherwise else split.sound)
         or any rule in split.rules { rule.into == symbol }
       :remove(_) => false
+      :replace(replacement) => any rule in replacement.rules { rule.into.has(symbol) }
     }
   }
 
@@ -37,6 +40,7 @@ pub fn Change.outputs(self) -> List<Symbol> {
     :merge(merge) => [merge.into]
     :split(split) => split.outputs()
     :remove(_) => []
+    :replace(replacement) => replacement.outputs()
   }
 }
 
@@ -47,6 +51,7 @@ pub fn Change.removes(self, symbol: Symbol) -> Bool {
       and (split.otherwise is some(rest) and rest != symbol)
       and every rule in split.rules { rule.into != symbol }
     :remove(removal) => symbol == removal.sound
+    :replace(_) => false
   }
 
   @inputs().has(symbol) and not @outputs().has(symbol)
@@ -66,6 +71,11 @@ pub spec fn Change.makes_sense(self, inventory: [Symbol]) -> Bool {
         rule.left.is_within(inventory) and rule.right.is_within(inventory)
       }
     :remove(removal) => inventory.has(removal.sound)
+    :replace(replacement) => every rule in replacement.rules {
+      (every symbol in rule.from { inventory.has(symbol) })
+        and rule.left.is_within(inventory)
+        and rule.right.is_within(inventory)
+    }
   }
 }
 
@@ -73,15 +83,16 @@ pub spec fn Change.makes_sense(self, inventory: [Symbol]) -> Bool {
 pub fn Change.problem(self, inventory: [Symbol]) -> Problem? {
   claim (result is none) == @makes_sense(inventory)
 
-  if @inputs().first_where(symbol => not inventory.has(symbol)) is some(symbol) {
-    return :unknown_sound(symbol)
-  }
-
-  match self {
+  unknown_among(@inputs(), inventory) else match self {
     :merge(merge) => merge.problem(inventory)
     :split(split) => split_problem(split, inventory)
     :remove(_) => none
+    :replace(replacement) => unknown_among(replacement.sought(), inventory)
   }
+}
+
+fn unknown_among(symbols: [Symbol], inventory: [Symbol]) -> Problem? {
+  :unknown_sound(try symbols.first_where(symbol => not inventory.has(symbol)))
 }
 
 fn Merge.problem(self, inventory: [Symbol]) -> Problem? {
@@ -90,22 +101,29 @@ fn Merge.problem(self, inventory: [Symbol]) -> Problem? {
 }
 
 fn split_problem(split: Split, inventory: [Symbol]) -> Problem? {
-  if split.neighbors().first_where(symbol => not inventory.has(symbol)) is some(symbol) {
-    return :unknown_sound(symbol)
-  }
-
+  if unknown_among(split.neighbors(), inventory) is some(problem) { return problem }
   (first, second) = try split.conflict()
   :rules_conflict(first, second)
 }
 
-// Returns none if the change drops this pronunciation.
+// Returns none if the change drops this pronunciation. One that's unclear is left as it is.
 pub fn Change.rewrite(self, before: Pronunciation) -> Pronunciation? {
-  claim (result is none) == (self is :remove(removal) and before.uses(removal.sound))
+  claim (result is none) == match self {
+    :merge(_) | :split(_) => false
+    :remove(removal) => before.uses(removal.sound)
+    :replace(replacement) =>
+      replacement.rewrite(before) is :settled(left) and left.phones.is_empty()
+  }
+
   claim if result is some(after) {
     match self {
       :merge(merge) => after == merge.rewrite(before)
       :split(split) => after == split.rewrite(before)
       :remove(_) => after == before
+      :replace(replacement) => match replacement.rewrite(before) {
+        :settled(settled) => after == settled
+        :unclear(_) => after == before
+      }
     }
   }
 
@@ -120,6 +138,10 @@ pub fn Change.rewrite(self, before: Pronunciation) -> Pronunciation? {
     :merge(merge) => merge.rewrite(before)
     :split(split) => split.rewrite(before)
     :remove(removal) => if before.uses(removal.sound) { none } else { before }
+    :replace(replacement) => match take replacement.rewrite(before) {
+      :settled(after) => if after.phones.is_empty() { none } else { after }
+      :unclear(_) => before
+    }
   }
 }
 
@@ -141,12 +163,41 @@ fn Merge.rewrite(self, before: Pronunciation) -> Pronunciation {
   }
 }
 
-// A word is in the change's way if it's `locked`, or `stranded` with no pronunciation left.
-pub type Outcome = untouched | rewritten(List<Pronunciation>) | locked | stranded
+pub data Doubt { pronunciation: Pronunciation, reason: Reason }
+
+pub spec fn Change.is_unclear(self, variant: Pronunciation) -> Bool {
+  self is :replace(replacement) and replacement.rewrite(variant) is :unclear(_)
+}
+
+// Returns the first of a word's variants that the change can't settle.
+pub fn Change.doubt(self, variants: [Pronunciation]) -> Doubt? {
+  claim (result is not none) == any variant in variants { @is_unclear(variant) }
+  claim if result is some(doubt) {
+    variants.first_where(variant => @is_unclear(variant)) == doubt.pronunciation
+      and self is :replace(replacement)
+      and replacement.rewrite(doubt.pronunciation) == :unclear(doubt.reason)
+  }
+
+  :replace(replacement) = self else return none
+  for variant in variants {
+    if replacement.rewrite(variant) is :unclear(reason) {
+      return Doubt { pronunciation: variant, reason }
+    }
+  }
+
+  none
+}
+
+// A word is in the change's way if it's `locked`, `stranded` with no pronunciation left, or
+// `unclear`, as a locked word can be too.
+pub type Outcome = untouched | rewritten(List<Pronunciation>) | locked | stranded | unclear(Doubt)
 
 pub fn Change.outcome(self, variants: [Pronunciation], is_locked: Bool) -> Outcome {
-  claim (result is :untouched) == every variant in variants { @rewrite(variant) == variant }
-  claim (result is :locked) == (is_locked and result is not :untouched)
+  claim (result is :unclear(_)) == any variant in variants { @is_unclear(variant) }
+  claim if result is :unclear(doubt) { @doubt(variants) == doubt }
+  claim (result is :untouched)
+    == every variant in variants { @rewrite(variant) == variant and not @is_unclear(variant) }
+  claim (result is :locked) == (is_locked and result is not :untouched | :unclear(_))
   claim if result is :stranded {
     every variant in variants { @rewrite(variant) is none }
   }
@@ -170,6 +221,7 @@ pub fn Change.outcome(self, variants: [Pronunciation], is_locked: Bool) -> Outco
     after == phones.without_repeats(variants.filter_map(variant => @rewrite(variant)))
   }
 
+  if @doubt(variants) is some(doubt) { return :unclear(doubt) }
   if variants.all(variant => @rewrite(variant) == variant) { return :untouched }
   if is_locked { return :locked }
   after = phones.fold(variants.filter_map(variant => @rewrite(variant)))
@@ -204,7 +256,7 @@ pub proof fn stays_in_inventory(
   claim match change.outcome(variants, is_locked) {
     :untouched => every variant in variants { is_within(variant, inventory, change) }
     :rewritten(after) => every variant in after { is_within(variant, inventory, change) }
-    :locked | :stranded => true
+    :locked | :stranded | :unclear(_) => true
   }
 }
 
@@ -253,6 +305,7 @@ pub proof fn unrelated_recording_is_not_marked(
   variants: [Pronunciation],
   linked: Pronunciation,
 ) {
+  require change is not :replace(_)  // Dropping a sound can fold another variant into any.
   require every phone in linked.phones {
     not change.inputs().has(phone.symbol) and not change.outputs().has(phone.symbol)
   }

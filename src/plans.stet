@@ -5,12 +5,23 @@ import server/db { Tx }
 import server/row_ids { Id }
 import ./access { Dialects }
 import ./batches { Batch }
-import ./changes { Change, Outcome }
+import ./changes { Change, Doubt, Outcome }
 import ./dialects
 import ./errors
 import ./phones { Pronunciation, Symbol }
 import ./recordings { Recording }
 import ./words { Word }
+
+// Fails with 400 for the one fault of form that isn't found as a change is read. A `where` on a
+// rule would give the whole rule as the `field`.
+pub fn check_form(change: Change) {
+  :replace(replacement) = change else return
+  at = replacement.misplaced_stress() else return
+  fail error.with_field(
+    error.bad_request("must be a position in `into`, from 0"),
+    "change.rules[{at}].stress_at",
+  )
+}
 
 // Fails unless the change makes sense for the dialect's inventory.
 pub fn check_change(edit tx: Tx, dialect_id: Id<Dialects>, change: Change) {
@@ -47,15 +58,20 @@ pub fn Tally.add(edit self, more: Tally) {
 
 pub data Rewrite { word: Word, after: List<Pronunciation>, dropped: Int }
 
+pub data Unclear { word: Word, doubt: Doubt }
+
 pub data Plan {
   rewrites: List<Rewrite> = [],
   marked: List<Recording> = [],  // As they're to be saved.
   locked: List<Word> = [],
   stranded: List<Word> = [],
+  unclear: List<Unclear> = [],
 }
 
 // Whether no word is in the change's way.
-pub spec fn Plan.is_clear(self) -> Bool { @locked.is_empty() and @stranded.is_empty() }
+pub spec fn Plan.is_clear(self) -> Bool {
+  @locked.is_empty() and @stranded.is_empty() and @unclear.is_empty()
+}
 
 pub spec fn outcome_for(change: Change, word: Word) -> Outcome {
   change.outcome(word.pronunciations, is_locked: word.locked_by is not none)
@@ -84,8 +100,16 @@ spec fn Plan.has_no_other_mark(self, change: Change, recordings: [Recording]) ->
 
 pub fn plan(change: Change, batch: Batch) -> Plan {
   // Each word that's in the way is reported, and no other.
-  claim result.locked == batch.words.filter(word => outcome_for(change, word) is :locked)
+  claim result.locked == batch.words.filter(word => {
+    word.locked_by is not none and outcome_for(change, word) is not :untouched
+  })
+
   claim result.stranded == batch.words.filter(word => outcome_for(change, word) is :stranded)
+  claim result.unclear.map(unclear => unclear.word)
+    == batch.words.filter(word => outcome_for(change, word) is :unclear(_))
+  claim every unclear in result.unclear {
+    outcome_for(change, unclear.word) is :unclear(doubt) and doubt == unclear.doubt
+  }
 
   // Each of the others is rewritten if it would change.
   claim result.rewrites.map(rewrite => rewrite.word)
@@ -108,6 +132,10 @@ pub fn plan(change: Change, batch: Batch) -> Plan {
       :untouched => {}
       :locked => planned.locked.push(word)
       :stranded => planned.stranded.push(word)
+      :unclear(doubt) => {
+        planned.unclear.push(Unclear { word, doubt })
+        if word.locked_by is not none { planned.locked.push(word) }
+      }
       :rewritten(after) => {
         dropped = word.pronunciations.count(variant => change.rewrite(variant) is none)
         planned.rewrites.push(Rewrite { word, after, dropped })
@@ -192,5 +220,6 @@ pub proof fn marks_each_stale_recording(
   planned = plan(change, batch)
   claim planned.locked.has(word)
     or planned.stranded.has(word)
+    or (any unclear in planned.unclear { unclear.word == word })
     or any saved in planned.marked { saved.id == recording.id and saved.needs_check }
 }

@@ -11,7 +11,8 @@ import ./dialects
 import ./fingerprints
 import ./homophones { Cursor, Entry, PageSize, Pair, Shift }
 import ./phones { Pronunciation }
-import ./plans { Rewrite, Tally }
+import ./plans { Rewrite, Tally, Unclear }
+import ./replacements { Reason }
 import ./turns
 import ./words { Word }
 
@@ -29,6 +30,7 @@ data Paging is http.Query { after: Cursor? = none, limit: PageSize = 1000 }
 
 data WordName { id: Int, spelling: Text }
 data LockedWord { id: Int, spelling: Text, locked_by: Int? }
+data UnclearWord { id: Int, spelling: Text, pronunciation: Pronunciation, reason: Reason }
 data Example { id: Int, spelling: Text, before: List<Pronunciation>, after: List<Pronunciation> }
 data WordPair { first: WordName, second: WordName, pronunciation: Text }
 
@@ -40,6 +42,7 @@ data Preview is Json {
   examples: List<Example> = [],
   locked: List<LockedWord> = [],
   stranded: List<WordName> = [],
+  unclear: List<UnclearWord> = [],
   pairs: List<WordPair> = [],
   next: Cursor? = none,
 }
@@ -59,6 +62,7 @@ fn preview_in_turn(
     any preview(_, _, _, _) returned found { result == found }
   }
 
+  plans.check_form(request.change)
   turns.among_previews(dialect_id, () => preview(call, dialect_id, request, paging))
 }
 
@@ -133,6 +137,10 @@ spec fn accounts_for(surveyed: Preview, entries: [Entry], change: Change, batch:
     entries.has(entry_of(change, word)) and match plans.outcome_for(change, word) {
       :locked => any listed in surveyed.locked { listed.id == word.id.value }
       :stranded => any listed in surveyed.stranded { listed.id == word.id.value }
+      :unclear(_) => (any listed in surveyed.unclear { listed.id == word.id.value })
+        and if word.locked_by is not none {
+          any listed in surveyed.locked { listed.id == word.id.value }
+        }
       :untouched | :rewritten(_) => true
     }
   }
@@ -159,7 +167,10 @@ fn survey(edit tx: Tx, dialect_id: Id<Dialects>, change: Change) -> (Preview, Li
   }
 
   claim if succeeds {
-    result.0.can_apply == (result.0.locked.is_empty() and result.0.stranded.is_empty())
+    result.0.can_apply
+      == (result.0.locked.is_empty()
+        and result.0.stranded.is_empty()
+        and result.0.unclear.is_empty())
   }
 
   var surveyed = Preview { revision: dialects.find(edit tx, dialect_id).revision }
@@ -191,7 +202,8 @@ fn Preview.add(edit self, plan: plans.Plan) {
     == (old @locked).map(word => word.id) + plan.locked.map(word => word.id.value)
   claim @stranded.map(word => word.id)
     == (old @stranded).map(word => word.id) + plan.stranded.map(word => word.id.value)
-  claim @can_apply == (@locked.is_empty() and @stranded.is_empty())
+  claim @unclear == old @unclear + plan.unclear.map(unclear => unclear_word(unclear))
+  claim @can_apply == (@locked.is_empty() and @stranded.is_empty() and @unclear.is_empty())
 
   @counts.add(plan.tally())
   @examples.append(plan.rewrites.first_items(max_examples - @examples.size).map(example_of))
@@ -207,7 +219,17 @@ fn Preview.add(edit self, plan: plans.Plan) {
     @stranded.push(WordName { id: word.id.value, spelling: "{word.spelling}" })
   }
 
-  @can_apply = @locked.is_empty() and @stranded.is_empty()
+  @unclear.append(plan.unclear.map(unclear => unclear_word(unclear)))
+  @can_apply = @locked.is_empty() and @stranded.is_empty() and @unclear.is_empty()
+}
+
+fn unclear_word(unclear: Unclear) -> UnclearWord {
+  UnclearWord {
+    id: unclear.word.id.value,
+    spelling: "{unclear.word.spelling}",
+    pronunciation: unclear.doubt.pronunciation,
+    reason: unclear.doubt.reason,
+  }
 }
 
 fn example_of(rewrite: Rewrite) -> Example {
@@ -220,19 +242,30 @@ fn example_of(rewrite: Rewrite) -> Example {
   }
 }
 
-// A locked word is rewritten here too, since it would be once its lock was out of the way.
+// A locked word is rewritten here too, since it would be once its lock was out of the way. An
+// unclear word keeps all of its pronunciations.
 fn entry_of(change: Change, word: Word) -> Entry {
   claim result.id == word.id.value and result.shifts.size == word.pronunciations.size
   claim every at, variant in word.pronunciations {
     result.shifts[at].before == variant.text()
-      and result.shifts[at].after == change.rewrite(variant).map(after => after.text())
+      and result.shifts[at].after == said_after(change, word, variant).map(after => after.text())
   }
 
-  shifts = word.pronunciations.map(variant => {
-    Shift { before: "{variant}", after: change.rewrite(variant).map(after => "{after}") }
+  is_unclear = change.doubt(word.pronunciations) is not none
+  shifts = word.pronunciations.map(variant => Shift {
+    before: "{variant}",
+    after: if is_unclear { "{variant}" } else { change.rewrite(variant).map(after => "{after}") },
   })
 
   Entry { id: word.id.value, spelling: "{word.spelling}", shifts }
+}
+
+spec fn said_after(change: Change, word: Word, variant: Pronunciation) -> Pronunciation? {
+  if any other in word.pronunciations { change.is_unclear(other) } {
+    variant
+  } else {
+    change.rewrite(variant)
+  }
 }
 
 // Two words that would come to be said alike are a new pair, even if they're locked.
@@ -244,7 +277,8 @@ pub proof fn homophones_are_a_new_pair(
   theirs: Pronunciation,
 ) {
   require one.pronunciations.has(ours), other.pronunciations.has(theirs)
-  require change.rewrite(ours) is not none, change.rewrite(ours) == change.rewrite(theirs)
+  require said_after(change, one, ours) is not none
+  require said_after(change, one, ours) == said_after(change, other, theirs)
   require every variant in one.pronunciations {
     every another in other.pronunciations { variant.text() != another.text() }
   }

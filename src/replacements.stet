@@ -27,6 +27,18 @@ pub Reason is Json
 // What's `settled` may have no sounds left.
 pub type Verdict = settled(Pronunciation) | unclear(Reason)
 
+pub fn Replacement.outputs(self) -> List<Symbol> { @rules.flat_map(rule => copy rule.into) }
+
+// The sounds that its rules look for, in a stretch or on either side.
+pub fn Replacement.sought(self) -> List<Symbol> {
+  @rules.flat_map(rule => rule.from + rule.left.symbols() + rule.right.symbols())
+}
+
+// Returns the position of the first rule whose `stress_at` is outside its `into`.
+pub fn Replacement.misplaced_stress(self) -> Int? {
+  @rules.find_where(rule => rule.stress_at is not none and rule.stress_position() is none)
+}
+
 fn stress_of(stretch: [Phone]) -> Stress {
   var found = Stress.unstressed
   for phone in stretch {

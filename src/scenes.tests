@@ -156,3 +156,5 @@ pub fn listed_sounds(client: TestClient, dialect: Int = 1) -> Text {
 pub fn removal(sound: Str) -> Text {
   json.object().put("type", "remove").put("sound", sound).finish()
 }
+
+pub fn replacing(rules: [Text]) -> Text { "\{\"type\":\"replace\",\"rules\":[{rules.join(",")}]}" }
