@@ -4,6 +4,7 @@ import keys
 import server/db { Db }
 import server/scenarios { TestClient }
 import server/test_db
+import ./replacements { rule }
 import ./scenes { listed_pairs, listed_recordings, listed_sounds, merge, with_server }
 
 with scenarios
@@ -54,6 +55,20 @@ test "a preview has the pairs, and the words in the way, from every batch" {
     many = scenes.preview(lee, merge("n", "ɑ", "ɑ"))
     expect many.int_at("counts.rewritten_words") == last_word - boundary_words.size
     expect many.int_at("examples.size") == 20
+  })
+}
+
+test "a replace's counts and unclear words are from every batch, and the last undoes the rest" {
+  with_server(() => {
+    lee = set_up()
+    previewed =
+      scenes.preview(lee, scenes.replacing([rule("ɔ", "n"), rule("ɔ", ""), rule("n", "")]))
+    expect ids_in(previewed.json_at("unclear")) == boundary_words[..3]
+    expect previewed.json_at("words_per_rule") == "[3,3,{last_word - boundary_words.size}]"
+
+    late = scenes.replacing([rule("ɔ", "ɒ"), rule("ɑ", "n"), rule("ɑ", "")])
+    expect scenes.apply(lee, late).text_at("code") == "unclear"
+    expect listed_recordings(lee) == ["ɔ", "ɔ", "ɔ", "ɑ"] and listed_sounds(lee) == "n ɑ ɔ"
   })
 }
 

@@ -39,6 +39,7 @@ data Preview is Json {
   fingerprint: Text = "",
   can_apply: Bool = true,
   counts: Tally = Tally {},
+  words_per_rule: List<Int>? = none,  // Only a replace has it.
   examples: List<Example> = [],
   locked: List<LockedWord> = [],
   stranded: List<WordName> = [],
@@ -175,6 +176,9 @@ fn survey(edit tx: Tx, dialect_id: Id<Dialects>, change: Change) -> (Preview, Li
 
   var surveyed = Preview { revision: dialects.find(edit tx, dialect_id).revision }
   plans.check_change(edit tx, dialect_id, change)
+  if change is :replace(replacement) {
+    surveyed.words_per_rule = List.filled(replacement.rules.size, 0)
+  }
 
   var entries = List<Entry>(), unread = Batches(dialect_id)
   while unread.next(edit tx) is some(batch) {
@@ -193,8 +197,16 @@ fn add_batch(edit surveyed: Preview, edit entries: List<Entry>, change: Change, 
     }
   }
 
+  if change is :replace(replacement) and edit surveyed.words_per_rule is some(counts) {
+    for at, rule in replacement.rules { counts[at] += words_fitting(rule, batch.words) }
+  }
+
   surveyed.add(plans.plan(change, batch))
   entries.append(batch.words.map(word => entry_of(change, word)))
+}
+
+fn words_fitting(rule: replacements.Rule, words: [Word]) -> Size {
+  words.count(word => word.pronunciations.any(variant => rule.fits_in(variant)))
 }
 
 fn Preview.add(edit self, plan: plans.Plan) {

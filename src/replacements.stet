@@ -61,6 +61,14 @@ fn Rule.fits(self, sequence: [Phone], at: Size) -> Bool {
     and @right.fits(sequence, end)
 }
 
+pub fn Rule.fits_in(self, variant: Pronunciation) -> Bool {
+  for at in 0..variant.phones.size {
+    if @fits(variant.phones, at) { return true }
+  }
+
+  false
+}
+
 // The position in `into` that takes the stretch's stress, if there's one.
 fn Rule.stress_position(self) -> Int? {
   at = @stress_at else 0

@@ -69,6 +69,7 @@ test "r is dropped after a vowel, even by a rule that's listed twice" {
     previewed = preview(lee, replacing(rules))
     expect listed_pairs(previewed) == ["father=farther", "caught=court"]
     expect previewed.int_at("counts.rewritten_words") == 6
+    expect previewed.json_at("words_per_rule") == json.encode([5, 1, 0, 5][..rules.size])
     expect apply(lee, replacing(rules)).json_at("counts") == previewed.json_at("counts")
     expect listed_words(lee) == [
       "car: k ˈɑ",
@@ -147,6 +148,7 @@ test "a word in which two stretches overlap is in the way, and is listed as lock
     expect previewed.json_at("unclear")
       == `[{"id":1,"spelling":"car","pronunciation":"k ˈɑ r","reason":"overlap"}]`
     expect previewed.int_at("counts.rewritten_words") == 4
+    expect previewed.json_at("words_per_rule") == "[2,5]"
     expect spellings_in(previewed, "examples") == ["father", "farther", "near", "nearer"]
     expect previewed.json_at("can_apply") == "false" and previewed.json_at("locked") == "[]"
     expect refusal(apply(lee, change)) == "409 unclear"
@@ -211,7 +213,9 @@ test "a lock or a stale fingerprint stops a replace" {
   with_server(() => {
     (lee, change) = (set_up(), replacing(r_rules()))
     for word in [1, 4] { scenes.lock(lee, word) }
-    expect spellings_in(preview(lee, change), "locked") == ["car"]
+    blocked = preview(lee, change)
+    expect spellings_in(blocked, "locked") == ["car"]
+    expect blocked.json_at("words_per_rule") == "[5,1,0]"
     expect refusal(apply(lee, change)) == "409 locked"
 
     expect lee.delete("/dialects/1/words/1/lock").status() == 200
@@ -268,5 +272,26 @@ test "a rule may only look for sounds that the inventory has, and only a lead ap
 
     expect preview(ann, replacing(r_rules())).status() == 200
     expect apply(ann, replacing(r_rules())).status() == 403
+  })
+}
+
+test "a rule counts a word once, and counts none in an empty dialect" {
+  with_server(() => {
+    (lee, change) = (scenes.add_lead(), replacing([rule("t", "t"), rule("k", "t")]))
+    scenes.add_dialect(lee, "Boston", "k t")
+    expect preview(lee, change).json_at("words_per_rule") == "[0,0]"
+    add_words(lee, ["tut: t t, t"])
+    expect preview(lee, change).json_at("words_per_rule") == "[1,0]"
+  })
+}
+
+test "the other types of change have no unclear words, and no counts for their rules" {
+  with_server(() => {
+    lee = set_up()
+    split = `{"type":"split","sound":"t","rules":[{"into":"k"}]}`
+    for change in [scenes.merge("ɑ", "ɔ", "ɑ"), scenes.removal("j"), Text(split)] {
+      previewed = preview(lee, change)
+      expect previewed.json_at("unclear") == "[]" and not previewed.contains("words_per_rule")
+    }
   })
 }
