@@ -139,10 +139,14 @@ pub fn Change.rewrite(self, before: Pronunciation) -> Pronunciation? {
     :split(split) => split.rewrite(before)
     :remove(removal) => if before.uses(removal.sound) { none } else { before }
     :replace(replacement) => match take replacement.rewrite(before) {
-      :settled(after) => if after.phones.is_empty() { none } else { after }
+      :settled(after) => unless_silent(after)
       :unclear(_) => before
     }
   }
+}
+
+fn unless_silent(take variant: Pronunciation) -> Pronunciation? {
+  if variant.phones.is_empty() { none } else { variant }
 }
 
 fn Merge.rewrite(self, before: Pronunciation) -> Pronunciation {
@@ -169,23 +173,29 @@ pub spec fn Change.is_unclear(self, variant: Pronunciation) -> Bool {
   self is :replace(replacement) and replacement.rewrite(variant) is :unclear(_)
 }
 
-// Returns the first of a word's variants that the change can't settle.
-pub fn Change.doubt(self, variants: [Pronunciation]) -> Doubt? {
-  claim (result is not none) == any variant in variants { @is_unclear(variant) }
-  claim if result is some(doubt) {
-    variants.first_where(variant => @is_unclear(variant)) == doubt.pronunciation
+// What becomes of each of a word's variants, or else the first that the change can't settle.
+pub type Fates = settled(List<Pronunciation?>) | unclear(Doubt)
+
+// It tries a replace's rules on each variant only once, since that's most of a preview's work.
+pub fn Change.fates(self, variants: [Pronunciation]) -> Fates {
+  claim (result is :unclear(_)) == any variant in variants { @is_unclear(variant) }
+  claim match result {
+    :settled(fates) => fates == variants.map(variant => @rewrite(variant))
+    :unclear(doubt) => variants.first_where(variant => @is_unclear(variant)) == doubt.pronunciation
       and self is :replace(replacement)
       and replacement.rewrite(doubt.pronunciation) == :unclear(doubt.reason)
   }
 
-  :replace(replacement) = self else return none
+  :replace(replacement) = self else return :settled(variants.map(variant => @rewrite(variant)))
+  var fates = List<Pronunciation?>()
   for variant in variants {
-    if replacement.rewrite(variant) is :unclear(reason) {
-      return Doubt { pronunciation: variant, reason }
+    match take replacement.rewrite(variant) {
+      :settled(after) => fates.push(unless_silent(after))
+      :unclear(reason) => return :unclear(Doubt { pronunciation: variant, reason })
     }
   }
 
-  none
+  :settled(fates)
 }
 
 // A word is in the change's way if it's `locked`, `stranded` with no pronunciation left, or
@@ -194,7 +204,7 @@ pub type Outcome = untouched | rewritten(List<Pronunciation>) | locked | strande
 
 pub fn Change.outcome(self, variants: [Pronunciation], is_locked: Bool) -> Outcome {
   claim (result is :unclear(_)) == any variant in variants { @is_unclear(variant) }
-  claim if result is :unclear(doubt) { @doubt(variants) == doubt }
+  claim if result is :unclear(doubt) { @fates(variants) == :unclear(doubt) }
   claim (result is :untouched)
     == every variant in variants { @rewrite(variant) == variant and not @is_unclear(variant) }
   claim (result is :locked) == (is_locked and result is not :untouched | :unclear(_))
@@ -221,11 +231,23 @@ pub fn Change.outcome(self, variants: [Pronunciation], is_locked: Bool) -> Outco
     after == phones.without_repeats(variants.filter_map(variant => @rewrite(variant)))
   }
 
-  if @doubt(variants) is some(doubt) { return :unclear(doubt) }
-  if variants.all(variant => @rewrite(variant) == variant) { return :untouched }
+  fates = match take @fates(variants) {
+    :settled(settled) => settled
+    :unclear(doubt) => return :unclear(doubt)
+  }
+
+  if are_unchanged(variants, fates) { return :untouched }
   if is_locked { return :locked }
-  after = phones.fold(variants.filter_map(variant => @rewrite(variant)))
+  after = phones.fold(fates.filter_map(fate => copy fate))
   if after.is_empty() { :stranded } else { :rewritten(after) }
+}
+
+fn are_unchanged(variants: [Pronunciation], fates: [Pronunciation?]) -> Bool {
+  for at, variant in variants {
+    if fates[at] != variant { return false }
+  }
+
+  true
 }
 
 // Whether the recordings of `linked`, which is one of a word's variants, need another check. They

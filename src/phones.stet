@@ -38,6 +38,13 @@ pub Symbol is FromText {
   fn read_saved(text: Str) -> Symbol? { Symbol { text } }
 }
 
+// Like `==`, but quicker in a search. That begins with the sizes, whose test is hard to predict.
+pub inline fn Symbol.matches(self, other: Symbol) -> Bool {
+  claim result == (self == other)
+
+  @text.bytes.last() == other.text.bytes.last() and self == other
+}
+
 fn is_symbol_char(c: Char) -> Bool {
   unicode.is_printable(c) and not unicode.is_default_ignorable(c) and c is not ' ' | 'ˈ' | 'ˌ'
 }

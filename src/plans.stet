@@ -137,7 +137,7 @@ pub fn plan(change: Change, batch: Batch) -> Plan {
         if word.locked_by is not none { planned.locked.push(word) }
       }
       :rewritten(after) => {
-        dropped = word.pronunciations.count(variant => change.rewrite(variant) is none)
+        dropped = dropped_from(change, word, after)
         planned.rewrites.push(Rewrite { word, after, dropped })
         linked = recordings_by_word.get(word.id) else continue
         prove every recording in batch.recordings {
@@ -154,6 +154,11 @@ pub fn plan(change: Change, batch: Batch) -> Plan {
   }
 
   planned
+}
+
+fn dropped_from(change: Change, word: Word, after: [Pronunciation]) -> Int {
+  if after.size == word.pronunciations.size { return 0 }  // This saves rewriting most words again.
+  word.pronunciations.count(variant => change.rewrite(variant) is none)
 }
 
 // Returns the recording as the change leaves it, or none if it's left alone.

@@ -12,7 +12,7 @@ import ./fingerprints
 import ./homophones { Cursor, Entry, PageSize, Pair, Shift }
 import ./phones { Pronunciation }
 import ./plans { Rewrite, Tally, Unclear }
-import ./replacements { Reason }
+import ./replacements { Reason, Replacement }
 import ./turns
 import ./words { Word }
 
@@ -198,15 +198,17 @@ fn add_batch(edit surveyed: Preview, edit entries: List<Entry>, change: Change, 
   }
 
   if change is :replace(replacement) and edit surveyed.words_per_rule is some(counts) {
-    for at, rule in replacement.rules { counts[at] += words_fitting(rule, batch.words) }
+    count_words(edit counts, replacement, batch.words)
   }
 
   surveyed.add(plans.plan(change, batch))
   entries.append(batch.words.map(word => entry_of(change, word)))
 }
 
-fn words_fitting(rule: replacements.Rule, words: [Word]) -> Size {
-  words.count(word => word.pronunciations.any(variant => rule.fits_in(variant)))
+fn count_words(edit per_rule: List<Int>, replacement: Replacement, words: [Word]) {
+  for word in words {
+    for at, fits in replacement.rules_fitting(word.pronunciations) { per_rule[at] += Int(fits) }
+  }
 }
 
 fn Preview.add(edit self, plan: plans.Plan) {
@@ -263,10 +265,14 @@ fn entry_of(change: Change, word: Word) -> Entry {
       and result.shifts[at].after == said_after(change, word, variant).map(after => after.text())
   }
 
-  is_unclear = change.doubt(word.pronunciations) is not none
-  shifts = word.pronunciations.map(variant => Shift {
-    before: "{variant}",
-    after: if is_unclear { "{variant}" } else { change.rewrite(variant).map(after => "{after}") },
+  variants = word.pronunciations
+  fates = change.fates(variants)
+  shifts = List.filled_by(variants.size, at => Shift {
+    before: "{variants[at]}",
+    after: match fates {
+      :settled(settled) => settled[at].map(after => "{after}")
+      :unclear(_) => "{variants[at]}"
+    },
   })
 
   Entry { id: word.id.value, spelling: "{word.spelling}", shifts }

@@ -50,23 +50,18 @@ fn stress_of(stretch: [Phone]) -> Stress {
 
 // Whether it fits the stretch that starts at `at`.
 fn Rule.fits(self, sequence: [Phone], at: Size) -> Bool {
+  require at < sequence.size
+
+  if not sequence[at].symbol.matches(@from[0]) { return false }  // This rules out most places.
   end = at + @from.size
   if end > sequence.size { return false }
-  for offset, symbol in @from {
-    if sequence[at + offset].symbol != symbol { return false }
+  for offset in 1..@from.size {
+    if sequence[at + offset].symbol != @from[offset] { return false }
   }
 
   splits.allows_stress(@stress, stress_of(sequence[at..end]))
     and @left.fits(sequence, at - 1)
     and @right.fits(sequence, end)
-}
-
-pub fn Rule.fits_in(self, variant: Pronunciation) -> Bool {
-  for at in 0..variant.phones.size {
-    if @fits(variant.phones, at) { return true }
-  }
-
-  false
 }
 
 // The position in `into` that takes the stretch's stress, if there's one.
@@ -123,4 +118,19 @@ pub fn Replacement.rewrite(self, before: Pronunciation) -> Verdict {
   } else {
     :settled(Pronunciation { phones: after })
   }
+}
+
+// Returns, for each rule, whether it fits anywhere in a word. It's quicker to try every rule at one
+// place than one rule at every place.
+pub fn Replacement.rules_fitting(self, variants: [Pronunciation]) -> List<Bool> {
+  var found = List.filled(@rules.size, false)
+  for variant in variants {
+    for at in 0..variant.phones.size {
+      for index, rule in @rules {
+        if rule.fits(variant.phones, at) { found[index] = true }
+      }
+    }
+  }
+
+  found
 }

@@ -68,7 +68,7 @@ fn Neighbor.allows_edge(self) -> Bool {
 
 fn Neighbor.allows_symbol(self, symbol: Symbol) -> Bool {
   listed = @sounds else return true
-  listed.any(beside => beside is :sound(named) and named == symbol)
+  listed.any(beside => beside is :sound(named) and named.matches(symbol))
 }
 
 pub fn Neighbor.fits(self, sequence: [Phone], at: Int) -> Bool {
