@@ -4,6 +4,7 @@ import server/access_test { Customer }
 import server/request_search
 import server/scenarios
 import server/test_db
+import ./replacements { rule }
 import ./scenes { with_server }
 
 with scenarios
@@ -35,6 +36,9 @@ fn set_up_team(name: Str) -> Customer {
   _ = lead.post("{path}/sounds", `{"sounds":["e","f"]}`)
   expect scenes.apply(lead, scenes.removal("f"), dialect).status() == 200
   expect scenes.apply(lead, scenes.merge("c", "d", "d"), dialect).status() == 200
+  replace = scenes.replacing([rule("b b", "b d", `"left":{"sounds":["d"]},"stress_at":1`)])
+  expect linguist.post("{path}/previews", "\{\"change\":{replace}}").status() == 200
+  expect scenes.apply(lead, replace, dialect).status() == 200
   revision = lead.get(path).int_at("revision")
   seen = lead.post("{path}/previews", "\{\"change\":{split}}").json_at("fingerprint")
   splitting = "\{\"change\":{split},\"revision\":{revision},\"fingerprint\":{seen}}"

@@ -3,6 +3,7 @@
 import json
 import keys
 import server/scenarios { Reply, TestClient }
+import ./replacements
 import ./scenes { listed_pairs, listed_recordings, listed_sounds, listed_words, with_server }
 
 with scenarios
@@ -12,6 +13,11 @@ with keys.Keys, KeyChecks = scenes.server_keys()
 type Letter = a | b | c
 type Variant = List<Letter>
 
+type Source = List<Letter> where 1 <= it.size <= 2
+type Target = List<Letter> where it.size <= 2
+data Rule { from: Source, into: Target, left: Letter? }
+type Rules = List<Rule> where 1 <= it.size <= 3
+
 // `after` turns its sound into `into` where it follows `left`, and `before` where it precedes
 // `right`.
 type Change =
@@ -19,6 +25,7 @@ type Change =
   | split_after(sound: Letter, left: Letter, into: Letter)
   | split_before(sound: Letter, right: Letter, into: Letter)
   | remove(sound: Letter)
+  | replace(rules: Rules)
 
 fn Change.json(self) -> Text {
   match self {
@@ -26,7 +33,13 @@ fn Change.json(self) -> Text {
     :split_after(sound, left, into) => split_json(sound, "left", left, into)
     :split_before(sound, right, into) => split_json(sound, "right", right, into)
     :remove(sound) => scenes.removal(sound.name)
+    :replace(rules) => scenes.replacing(rules.map(rule => rule.json()))
   }
+}
+
+fn Rule.json(self) -> Text {
+  condition = @left.map(left => "\"left\":\{\"sounds\":[\"{left.name}\"]}") else ""
+  replacements.rule(written(@from), written(@into), condition)
 }
 
 fn split_json(sound: Letter, side: Str, neighbor: Letter, into: Letter) -> Text {
@@ -34,7 +47,38 @@ fn split_json(sound: Letter, side: Str, neighbor: Letter, into: Letter) -> Text 
   "\{\"type\":\"split\",\"sound\":\"{sound.name}\",\"rules\":[{rule}]}"
 }
 
+data Stretch { start: Int, end: Int, into: Variant }
+
+// Returns none if the variant is unclear. Letters have no stress to lose.
+fn replaced(rules: [Rule], was: Variant) -> Variant? {
+  var stretches = List<Stretch>()
+  for start in 0..was.size {
+    for rule in rules {
+      if rule.from == was[start..].first_items(rule.from.size)
+          and (rule.left is none or rule.left == was.get(start - 1)) {
+        stretches.push_unique(Stretch { start, end: start + rule.from.size, into: rule.into })
+      }
+    }
+  }
+
+  for at in 0..was.size {
+    if stretches.count(stretch => stretch.start <= at < stretch.end) > 1 { return none }
+  }
+
+  var now = copy was
+  for stretch in reverse stretches {
+    now = now[..stretch.start] + stretch.into + now[stretch.end..]
+  }
+
+  if now.size > 100 { none } else { now }
+}
+
 fn Change.rewrite(self, was: Variant) -> Variant? {
+  if self is :replace(rules) {
+    now = replaced(rules, was) else panic("an unclear word isn't rewritten")
+    return if now.is_empty() { none } else { now }
+  }
+
   if self is :remove(sound) and was.has(sound) { return none }
   List.filled_by(was.size, at => match self {
     :merge(kept, lost) if was[at] == lost => kept
@@ -57,7 +101,12 @@ fn Word.set_variants(edit self, take variants: List<Variant>) {
   @variants = variants
 }
 
+fn Word.is_unclear(self, change: Change) -> Bool {
+  change is :replace(rules) and @variants.any(variant => replaced(rules, variant) is none)
+}
+
 fn Word.after(self, change: Change) -> List<Variant> {
+  if @is_unclear(change) { return @variants }
   var kept = List<Variant>()
   for variant in @variants { kept.push_unique(change.rewrite(variant) else continue) }
   kept
@@ -130,11 +179,15 @@ fn Model.try_change(edit self, lee: TestClient, change: Change) {
     return
   }
 
-  locked = @ids_where(word => word.is_locked and word.after(change) != word.variants)
+  locked = @ids_where(
+    word => word.is_locked and (word.is_unclear(change) or word.after(change) != word.variants)
+  )
   stranded = @ids_where(word => not word.is_locked and word.after(change).is_empty())
   expect ids_in(previewed, "locked") == locked and ids_in(previewed, "stranded") == stranded
+  unclear = @ids_where(word => word.is_unclear(change))
+  expect ids_in(previewed, "unclear") == unclear
   expect listed_pairs(previewed) == @new_pairs(change)
-  if not locked.is_empty() or not stranded.is_empty() {
+  if not (locked + stranded + unclear).is_empty() {
     expect previewed.json_at("can_apply") == "false" and applied.status() == 409
     expect listed_sounds(lee) == "a b c"
     return

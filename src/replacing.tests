@@ -1,6 +1,7 @@
 // A replace, through the routes that preview and apply it.
 import json
 import keys
+import tasks
 import server/scenarios { Reply, TestClient }
 import ./replacements { rule }
 import ./scenes {
@@ -225,6 +226,23 @@ test "a lock or a stale fingerprint stops a replace" {
     fresh = preview(lee, change)
     expect listed_pairs(fresh) == ["father=farther", "cot=cart", "caught=court"]
     expect scenes.apply_previewed(lee, change, fresh.text_at("fingerprint")).status() == 200
+  })
+}
+
+test "an unclear word that's added during a replace either stops it, or is left as it was sent" {
+  with_server(() => {
+    (lee, ann) = (set_up(), scenes.add_linguist())
+    (replaced, added) = simulate(
+      only: [],
+      () => tasks.all(
+        () => apply(lee, replacing([rule("r", "")])).status(),
+        () => scenes.post_word(ann, "err", "ˈr").status(),
+      ),
+    )
+
+    words = listed_words(lee)
+    expect added == 201 and words[9] == "err: ˈr"
+    expect (replaced, words[0][..]) is (200, "car: k ˈɑ") | (409, "car: k ˈɑ r")
   })
 }
 

@@ -70,7 +70,7 @@ def alike(dictionary):
 
 def check_change(path, dictionary, change, rewrite):
     """Previews and applies the change, and returns the dictionary as it then is."""
-    after = {word: list(dict.fromkeys(map(rewrite, said))) for word, said in dictionary.items()}
+    after = {word: list(dict.fromkeys(filter(None, map(rewrite, said)))) for word, said in dictionary.items()}
     pairs, fingerprints, cursor = [], set(), ""
     while cursor is not None:
         page = call("POST", f"{path}/previews?limit=10000&after={cursor}", {"change": change})
@@ -85,7 +85,8 @@ def check_change(path, dictionary, change, rewrite):
     assert applied["counts"] == page["counts"]
     assert applied["counts"]["rewritten_words"] == sum(after[w] != dictionary[w] for w in after)
     assert {word["spelling"]: word["pronunciations"] for word in listed(f"{path}/words")} == after
-    print(f"{change['type']}: {len(pairs)} pairs, {applied['counts']}", flush=True)
+    if len(dictionary) > 10:
+        print(f"{change['type']}: {len(pairs)} pairs, {applied['counts']}", flush=True)
     return after
 
 
@@ -95,6 +96,84 @@ def flap(variant):
         "d" if sound == "t" and left.lstrip("ˈ") in VOWELS and right in VOWELS else sound
         for left, sound, right in zip(padded, padded[1:], padded[2:])
     )
+
+
+STRESSES = {"ˈ": "primary", "ˌ": "secondary", "": "unstressed"}  # The strongest is first.
+
+
+def stretches(rule, variant):
+    """Each place where a replace's rule fits, as its start, its end, its result and its stress marks."""
+    symbols = [sound.lstrip("ˈˌ") for sound in variant.split()]
+    marks = [sound[0] if sound[0] in "ˈˌ" else "" for sound in variant.split()]
+
+    def is_beside(wanted, at):
+        if not 0 <= at < len(symbols):
+            return "#" in wanted.get("sounds", []) or not wanted
+        has_stress = "stress" not in wanted or STRESSES[marks[at]] in wanted["stress"]
+        return has_stress and symbols[at] in wanted.get("sounds", symbols)
+
+    for start in range(len(symbols)):
+        end = start + len(rule["from"])
+        if symbols[start:end] != rule["from"]:
+            continue
+        mark = next(mark for mark in STRESSES if mark in marks[start:end])
+        has_stress = STRESSES[mark] in rule.get("stress", STRESSES.values())
+        if has_stress and is_beside(rule.get("left", {}), start - 1) and is_beside(rule.get("right", {}), end):
+            result = tuple(mark * (at == rule.get("stress_at", 0)) + s for at, s in enumerate(rule["into"]))
+            yield start, end, result, "".join(marks[start:end])
+
+
+def replaced(rules, variant):
+    """Returns what the rules make of the variant, and the reason if it's unclear."""
+    found = sorted({stretch for rule in rules for stretch in stretches(rule, variant)})
+    if any(one[1] > other[0] for one, other in itertools.combinations(found, 2)):
+        return variant, "overlap"
+    if any(len(marks) > 1 or (marks and not result) for _, _, result, marks in found):
+        return variant, "stress"
+    sounds = variant.split()
+    for start, end, result, _ in reversed(found):
+        sounds[start:end] = result
+    return (variant, "too_long") if len(sounds) > 100 else (" ".join(sounds), None)
+
+
+def check_replace(path, dictionary, rules):
+    """Previews the rules, and applies them if no word is in the way. Returns the unclear words' reasons."""
+    change, unclear = {"type": "replace", "rules": rules}, []
+    for word, said in dictionary.items():
+        unclear += [(word, variant, reason) for variant in said if (reason := replaced(rules, variant)[1])][:1]
+    page = call("POST", f"{path}/previews", {"change": change})
+    assert [(word["spelling"], word["pronunciation"], word["reason"]) for word in page["unclear"]] == unclear
+    assert page["words_per_rule"] == [
+        sum(any(any(stretches(rule, variant)) for variant in said) for said in dictionary.values()) for rule in rules
+    ]
+    if unclear or page["stranded"]:
+        call("POST", f"{path}/changes", {"change": change}, 409)
+    else:
+        dictionary |= check_change(path, dictionary, change, lambda variant: replaced(rules, variant)[0])
+    return {reason for _, _, reason in unclear}
+
+
+def check_drawn_replaces():
+    """With three sounds and every stress, rules often fit, overlap and meet a stress mark."""
+    rng, sounds, reasons = random.Random(3), ["a", "b", "c"], set()
+    some = lambda items: rng.sample(items, rng.randint(1, len(items)))
+    maybe = lambda **members: {name: value for name, value in members.items() if rng.random() < 0.3}
+    stress = lambda: some(list(STRESSES.values()))
+    beside = lambda: maybe(sounds=some(sounds + ["#"]), stress=stress())
+    said = lambda size: " ".join(rng.choice(["", "", "", "ˈ", "ˌ"]) + rng.choice(sounds) for _ in range(size))
+
+    def rule():
+        into = rng.choices(sounds, k=rng.randint(0, 4))
+        place = maybe(stress_at=rng.randrange(len(into))) if into else {}
+        conditions = maybe(left=beside(), right=beside(), stress=stress())
+        return {"from": rng.choices(sounds, k=rng.choice([1, 1, 2, 2, 3, 4])), "into": into, **place, **conditions}
+
+    for n in range(200):
+        sizes = lambda: rng.choices([1, 2, 3, 5, 8, 90], [9, 9, 9, 9, 9, 1], k=2)
+        dictionary = {f"{word}": list(dict.fromkeys(map(said, sizes()))) for word in range(8)}
+        path = add_dialect(f"Drawn {n}", sounds, dictionary)
+        reasons |= check_replace(path, dictionary, [rule() for _ in range(rng.randint(1, 3))])
+    assert reasons == {"overlap", "stress", "too_long"}
 
 
 def check_dictionary():
@@ -114,7 +193,15 @@ def check_dictionary():
 
     VOWELS[:] = [vowel for vowel in VOWELS if vowel not in "ɑɔ"] + ["ɒ"]
     rule = {"into": "d", "left": {"sounds": VOWELS}, "right": {"sounds": VOWELS, "stress": ["unstressed"]}}
-    check_change(path, merged, {"type": "split", "sound": "t", "rules": [rule]}, flap)
+    flapped = check_change(path, merged, {"type": "split", "sound": "t", "rules": [rule]}, flap)
+
+    rules = [
+        {"from": ["ɹ"], "into": [], "left": {"sounds": VOWELS}, "right": {"sounds": ["#"]}},
+        {"from": ["w", "u"], "into": ["uː"]},
+        {"from": ["u"], "into": ["j", "u"], "stress_at": 1, "left": {"sounds": ["t", "n"]}},
+    ]
+    assert check_replace(path, flapped, rules + [{"from": ["u"], "into": []}]) == {"overlap", "stress"}
+    assert not check_replace(path, flapped, rules)
 
 
 def check_largest_requests():
@@ -135,6 +222,13 @@ def check_largest_requests():
         )
 
     check_change(path, dictionary, {"type": "split", "sound": sounds[0], "rules": rules}, split)
+
+    # Each of the most and longest rules fits all along each variant.
+    body = lambda n: [sounds[n + 1]] + [sounds[0]] * 3
+    dictionary = {f"{word}": [" ".join(body(n) * 25) for n in range(20)] for word in range(60)}
+    path = add_dialect("Largest replace", sounds, dictionary)
+    rules = [{"from": body(n % 20), "into": body(n % 20)[::-1]} for n in range(100)]
+    check_change(path, dictionary, {"type": "replace", "rules": rules}, lambda v: " ".join(v.split()[::-1]))
 
 
 def check_largest_values():
@@ -191,6 +285,7 @@ server = subprocess.Popen([os.environ["PROGRAM"]], env={**os.environ, "ADMIN_TOK
 try:
     wait_until_up()
     check_dictionary()
+    check_drawn_replaces()
     check_largest_requests()
     check_largest_values()
     check_crowd()
