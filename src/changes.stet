@@ -238,6 +238,7 @@ pub fn Change.outcome(self, variants: [Pronunciation], is_locked: Bool) -> Outco
 
   if are_unchanged(variants, fates) { return :untouched }
   if is_locked { return :locked }
+  prove fates.filter_map(fate => copy fate) == variants.filter_map(variant => @rewrite(variant))
   after = phones.fold(fates.filter_map(fate => copy fate))
   if after.is_empty() { :stranded } else { :rewritten(after) }
 }
@@ -333,4 +334,69 @@ pub proof fn unrelated_recording_is_not_marked(
   }
 
   claim not change.marks(variants, linked)
+}
+
+// Nor for a replace that fits nowhere in the recording's word.
+pub proof fn unfitted_recording_is_not_marked(
+  replacement: Replacement,
+  variants: [Pronunciation],
+  linked: Pronunciation,
+) {
+  require variants.has(linked)
+  require every variant in variants {
+    1 <= variant.phones.size <= 100 and replacement.fits_nowhere(variant)
+  }
+
+  claim not Change.replace(replacement).marks(variants, linked)
+
+  prove every variant in variants {
+    if replacement.rewrite(variant) returns verdict { verdict == :settled(variant) }
+  } by {
+    replacements.unfitted_is_unchanged(replacement, variant)
+  }
+}
+
+// The order of a replace's rules changes neither what a word becomes, nor whether it's in the way.
+pub proof fn order_of_rules_leaves_the_outcome(
+  one: Replacement,
+  other: Replacement,
+  variants: [Pronunciation],
+  is_locked: Bool,
+) {
+  require one.has_same_rules(other)
+
+  // This only supposes that there's memory enough to rewrite each variant.
+  require every variant in variants {
+    Change.replace(one).rewrite(variant) returns _
+      and Change.replace(other).rewrite(variant) returns _
+  }
+
+  require every variant in variants {
+    one.rewrite(variant) returns _ and other.rewrite(variant) returns _
+  }
+
+  claim Change.replace(one).outcome(variants, is_locked)
+    == Change.replace(other).outcome(variants, is_locked)
+
+  (first, second) = (Change.replace(one), Change.replace(other))
+  prove every variant in variants {
+    if one.rewrite(variant) returns ours and other.rewrite(variant) returns theirs {
+      ours == theirs
+    }
+  } by {
+    replacements.order_of_rules_is_ignored(one, other, variant)
+  }
+
+  prove every variant in variants {
+    first.is_unclear(variant) == second.is_unclear(variant)
+      and first.rewrite(variant) == second.rewrite(variant)
+  }
+
+  prove variants.find_where(variant => first.is_unclear(variant))
+    == variants.find_where(variant => second.is_unclear(variant))
+  prove variants.first_where(variant => first.is_unclear(variant))
+    == variants.first_where(variant => second.is_unclear(variant))
+  prove variants.map(variant => first.rewrite(variant))
+    == variants.map(variant => second.rewrite(variant))
+  prove first.fates(variants) == second.fates(variants)
 }

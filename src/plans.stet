@@ -122,9 +122,18 @@ pub fn plan(change: Change, batch: Batch) -> Plan {
   claim result.misses_no_mark(change, batch.recordings)
   claim result.has_no_other_mark(change, batch.recordings)
 
+  // The lemmas below need to know that each word has an outcome.
+  claim every word in batch.words {
+    change.outcome(word.pronunciations, word.locked_by is not none) returns _
+  }
+
   recordings_by_word = batch.recordings.group_by(recording => recording.word_id)
   var planned = Plan {}
-  for word in batch.words {
+  for done, word in batch.words {
+    invariant every earlier in batch.words[..done] {
+      change.outcome(earlier.pronunciations, earlier.locked_by is not none) returns _
+    }
+
     invariant planned.misses_no_mark(change, batch.recordings)
     invariant planned.has_no_other_mark(change, batch.recordings)
 
@@ -208,6 +217,8 @@ pub proof fn reports_each_lock_on_a_removed_sound(
   require change.removes(symbol), any variant in word.pronunciations { variant.uses(symbol) }
 
   claim plan(change, batch).locked.has(word)
+
+  changes.lock_keeps_its_sounds(change, word.pronunciations, symbol)
 }
 
 // Unless its word is in the way, a recording whose variant changes is saved with a mark.
@@ -225,6 +236,13 @@ pub proof fn marks_each_stale_recording(
   planned = plan(change, batch)
   claim planned.locked.has(word)
     or planned.stranded.has(word)
-    or (any unclear in planned.unclear { unclear.word == word })
+    or planned.unclear.map(unclear => unclear.word).has(word)
     or any saved in planned.marked { saved.id == recording.id and saved.needs_check }
+
+  prove outcome_for(change, word) is not :untouched
+  if outcome_for(change, word) is :rewritten(_) {
+    prove planned.rewrites.map(rewrite => rewrite.word).has(word)
+    prove any rewrite in planned.rewrites { rewrite.word == word }
+    prove marked(change, word, recording) is some(saved) and planned.marked.has(saved)
+  }
 }
