@@ -387,16 +387,6 @@ pub proof fn order_of_rules_leaves_the_outcome(
     replacements.order_of_rules_is_ignored(one, other, variant)
   }
 
-  prove every variant in variants {
-    first.is_unclear(variant) == second.is_unclear(variant)
-      and first.rewrite(variant) == second.rewrite(variant)
-  }
-
-  prove variants.find_where(variant => first.is_unclear(variant))
-    == variants.find_where(variant => second.is_unclear(variant))
-  prove variants.first_where(variant => first.is_unclear(variant))
-    == variants.first_where(variant => second.is_unclear(variant))
   prove variants.map(variant => first.rewrite(variant))
     == variants.map(variant => second.rewrite(variant))
-  prove first.fates(variants) == second.fates(variants)
 }

@@ -217,8 +217,6 @@ pub proof fn reports_each_lock_on_a_removed_sound(
   require change.removes(symbol), any variant in word.pronunciations { variant.uses(symbol) }
 
   claim plan(change, batch).locked.has(word)
-
-  changes.lock_keeps_its_sounds(change, word.pronunciations, symbol)
 }
 
 // Unless its word is in the way, a recording whose variant changes is saved with a mark.
@@ -239,10 +237,8 @@ pub proof fn marks_each_stale_recording(
     or planned.unclear.map(unclear => unclear.word).has(word)
     or any saved in planned.marked { saved.id == recording.id and saved.needs_check }
 
-  prove outcome_for(change, word) is not :untouched
   if outcome_for(change, word) is :rewritten(_) {
     prove planned.rewrites.map(rewrite => rewrite.word).has(word)
-    prove any rewrite in planned.rewrites { rewrite.word == word }
     prove marked(change, word, recording) is some(saved) and planned.marked.has(saved)
   }
 }

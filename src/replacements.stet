@@ -148,9 +148,7 @@ fn stress_of(stretch: [Phone]) -> Stress {
   claim result == strongest(stretch)
 
   var found = Stress.unstressed
-  for at, phone in stretch {
-    invariant found == strongest(stretch[..at])
-
+  for phone in stretch {
     if phone.stress is :primary or found is :unstressed { found = phone.stress }
   }
 
@@ -309,10 +307,6 @@ pub proof fn other_sounds_are_kept(replacement: Replacement, before: Pronunciati
     (replacement.replaced(before.phones, at) + [before.phones[at]]).is_prefix_of(after.phones)
   }
 
-  prove replacement.piece(before.phones, at) == [before.phones[at]]
-  prove replacement.replaced(before.phones, at + 1)
-    == replacement.replaced(before.phones, at) + [before.phones[at]]
-
   replaced_only_grows(replacement, before.phones, at + 1, before.phones.size)
 }
 
@@ -335,13 +329,9 @@ pub proof fn order_of_rules_is_ignored(
   prove every at in 0..sequence.size {
     one.overlaps_at(sequence, at) == other.overlaps_at(sequence, at)
       and one.loses_stress_at(sequence, at) == other.loses_stress_at(sequence, at)
-  } by {
-    each_place_is_alike(one, other, sequence, at)
   }
 
-  prove one.has_overlap(sequence) == other.has_overlap(sequence)
   if not one.has_overlap(sequence) { results_are_alike(one, other, sequence, sequence.size) }
-  prove one.reason(sequence) == other.reason(sequence)
 }
 
 pub spec fn Replacement.fits_nowhere(self, variant: Pronunciation) -> Bool {
@@ -366,10 +356,7 @@ proof fn nothing_is_replaced(replacement: Replacement, before: Pronunciation, en
 
   claim replacement.replaced(before.phones, end) == before.phones[..end]
 
-  if end > 0 {
-    nothing_is_replaced(replacement, before, end - 1)
-    prove replacement.piece(before.phones, end - 1) == [before.phones[end - 1]]
-  }
+  if end > 0 { nothing_is_replaced(replacement, before, end - 1) }
 }
 
 proof fn stretch_keeps_its_mark(rule: Rule, stretch: [Phone]) {
@@ -381,7 +368,6 @@ proof fn stretch_keeps_its_mark(rule: Rule, stretch: [Phone]) {
   written = rule.written(stress)
   if stress is :unstressed {
     prove marks_of(stretch).is_empty()
-    prove marks_of(written).is_empty()
   } else {
     prove marks_of(stretch).has(stress)
     prove marks_of(stretch) == [stress]
@@ -401,12 +387,6 @@ proof fn stress_is_lost_alike(replacement: Replacement, rule: Rule, sequence: [P
     == rule.has_no_room_for(rule.stretch(sequence, at))
 
   stretch = rule.stretch(sequence, at)
-  prove every other in replacement.rules {
-    if other.covers(sequence, at) {
-      other.stretch(sequence, at) == stretch
-        and other.written(strongest(stretch)) == rule.written(strongest(stretch))
-    }
-  }
 
   prove every other in replacement.rules {
     if other.covers(sequence, at) {
@@ -426,7 +406,6 @@ proof fn room_is_alike(rule: Rule, other: Rule, stretch: [Phone]) {
 
   if marks_of(stretch).size == 1 and not rule.has_no_room_for(stretch) {
     prove strongest(stretch) is not :unstressed
-    prove rule.written(strongest(stretch))[rule.stress_at else 0].stress is not :unstressed
   }
 }
 
@@ -446,8 +425,6 @@ proof fn each_place_is_alike(one: Replacement, other: Replacement, sequence: [Ph
   claim one.overlaps_at(sequence, at) == other.overlaps_at(sequence, at)
   claim one.loses_stress_at(sequence, at) == other.loses_stress_at(sequence, at)
   claim one.overlaps_at(sequence, at) or one.piece(sequence, at) == other.piece(sequence, at)
-
-  prove one.reaches(sequence, at, at) == other.reaches(sequence, at, at)
 }
 
 proof fn results_are_alike(one: Replacement, other: Replacement, sequence: [Phone], end: Int) {
