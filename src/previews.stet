@@ -201,8 +201,22 @@ fn add_batch(edit surveyed: Preview, edit entries: List<Entry>, change: Change, 
     count_words(edit counts, replacement, batch.words)
   }
 
-  surveyed.add(plans.plan(change, batch))
+  plan = plans.plan(change, batch)
+  surveyed.add(plan)
   entries.append(batch.words.map(word => entry_of(change, word)))
+
+  // Without these, `accounts_for` takes a long search.
+  prove every word in plan.locked {
+    any listed in surveyed.locked { listed.id == word.id.value }
+  }
+
+  prove every word in plan.stranded {
+    any listed in surveyed.stranded { listed.id == word.id.value }
+  }
+
+  prove every word in plan.unclear.map(unclear => unclear.word) {
+    any listed in surveyed.unclear { listed.id == word.id.value }
+  }
 }
 
 fn count_words(edit per_rule: List<Int>, replacement: Replacement, words: [Word]) {
