@@ -245,7 +245,7 @@ pub fn Replacement.rewrite(self, before: Pronunciation) -> Verdict {
     stretch = sequence[at..replaced_to]
     stress = stress_of(stretch)
     if @rules[first + 1..].any(
-      other => other.fits(sequence, at) and not rule.agrees_with(other, stress)
+      other => not rule.agrees_with(other, stress) and other.fits(sequence, at)
     ) {
       return :unclear(:overlap)
     }
@@ -284,7 +284,7 @@ pub fn Replacement.rules_fitting(self, variants: [Pronunciation]) -> List<Bool> 
   for variant in variants {
     for at in 0..variant.phones.size {
       for index, rule in @rules {
-        if rule.fits(variant.phones, at) { found[index] = true }
+        if not found[index] and rule.fits(variant.phones, at) { found[index] = true }
       }
     }
   }
