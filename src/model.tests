@@ -340,7 +340,9 @@ test "a fingerprint is stale just if the words in a pair have changed" (
   steps: Steps,
 ) {
   set_time_limit(120s)
-  change = each(drawn, Change.merge(:a, :b))  // Most drawn changes make no pair.
+
+  // Most drawn changes make no pair, and few make no sense.
+  change = each(drawn, Change.merge(:a, :b), Change.merge(:a, :a))
   with_server(() => {
     lee = scenes.add_lead()
     var model = set_up(lee, one_sound_words + words)
