@@ -1,7 +1,13 @@
 # Notes
 
 ## Open questions about the spec
-None.
+- **May a locked word's spelling be corrected?** Here it may not, by rule 3. Respelling it, joining it
+  to another, or a join that would add to its variants gets 409 `locked`. It may be given its own
+  spelling, and may take in a word that brings it only recordings.
+- **What version does a joined entry have?** Here it rises by one if the entry gains variants. If that
+  leaves it below the misspelled word's, and that word has recordings, it skips to one above that
+  word's. Otherwise a check that was made against an old version of the misspelled word could pass,
+  against rule 5. A locked entry can't skip, so that join gets 409 `locked` too.
 
 ## Rules that must always hold
 1. Every pronunciation uses only symbols in its own dialect's inventory.
@@ -22,7 +28,9 @@ None.
 10. A refused request changes nothing.
 11. A replace never guesses: each variant that it keeps has the same stress marks in the same order,
     and every sound outside the stretches that fit.
-12. A dialect's new name is never blank.
+12. A dialect's new name, or a word's new spelling, is never blank.
+13. Correcting a spelling loses no pronunciation and no recording.
+14. A dialect never has two entries for one spelling.
 
 ## Other rules
 - Two words are indistinguishable when they share a pronunciation, stress included. A preview lists
@@ -37,7 +45,7 @@ None.
 - A word with an unclear pronunciation is never `stranded`, whatever becomes of its other variants.
 - A locked entry in the way stops the whole change, even a split that keeps the old sound.
 - A recording needs another check if its variant was rewritten, dropped or folded with another. Those
-  of the word's other variants don't.
+  of the word's other variants don't. A join marks none, even where both words had the variant.
 - Everyone who's signed in may read every dialect, and edit its unlocked words and its recordings.
 - Symbols and spellings are compared in Unicode's form NFC, and case counts. A dialect has one entry
   for a spelling, so the readings of "lead" are variants of one word.
@@ -46,7 +54,10 @@ None.
 - An old name doesn't stop a new one that looks like it. Beside a "Boston " that was saved before
   names were trimmed, "Boston" can still be added, and so can "cot" beside an old one with a byte
   order mark.
-- A dialect's name is blank if it has only spaces and the joiners U+200C and U+200D.
+- A dialect's name or a spelling is blank if it has only spaces and the joiners U+200C and U+200D.
+- A correction's spelling is checked even if it's the word's own, so an old word that's blank or hides
+  a character can't be given the same spelling again, or have another joined to it.
+- A correction is refused for `word_exists` or `too_many` ahead of `locked`.
 - Any sound may be stressed, since the service doesn't know vowels from consonants.
 - Variants keep their order, and identical ones fold into the first, even when a word is added.
 - A merge can't take the symbol of a third sound. A split may, which is a conditioned merger.
@@ -64,11 +75,12 @@ None.
 - Each page of a preview is worked out afresh. Pages with the same `fingerprint` agree about the
   pairs, and those with the same `revision` agree about everything.
 - A fingerprint stands for the dialect, the change as it was sent, and the words that are in a pair on
-  any page, each with its pronunciations in order. A word that's deleted and added again is another
-  word. An edit that's undone leaves the fingerprint as it was.
+  any page, each with its spelling and its pronunciations in order. A word that's deleted and added
+  again is another word. An edit that's undone leaves the fingerprint as it was.
 - A change is refused first for a stale `revision`, then for making no sense, then for a stale
   `fingerprint`, and last for a word that's in its way.
-- Each write to a dialect, its words or its recordings raises its revision by one.
+- Each write to a dialect, its words or its recordings raises its revision by one, even a correction
+  that gives a word its own spelling.
 - A dialect's writers take turns, so an edit waits while that dialect is being changed or copied. An
   edit of one word or recording that waits for 30 seconds fails with 503, and can be sent again.
 - A server makes one copy and two previews of a dialect at a time. Any more wait their turn.
