@@ -35,9 +35,8 @@ table Piece   | sent: Str  | kept: Str  | is_space: Bool | is_hidden: Bool {
 }
 
 // Returns none if the name has to be refused.
-fn saved_as(route: Route, pieces: [Piece]) -> Text? {
-  is_blank = pieces.all(piece => piece.is_space or piece is :joiner | :non_joiner)
-  if is_blank and route is :dialect | :copied { return none }
+fn saved_as(pieces: [Piece]) -> Text? {
+  if pieces.all(piece => piece.is_space or piece is :joiner | :non_joiner) { return none }
 
   first = try pieces.find_where(piece => not piece.is_space)
   trimmed = pieces[first..(try pieces.find_last_where(piece => not piece.is_space)) + 1]
@@ -84,7 +83,7 @@ fn expect_saved(route: Route, name: Str, expected: Text?) {
 }
 
 fn expect_pieces_saved(route: Route, pieces: [Piece]) {
-  expect_saved(route, pieces.map(piece => piece.sent).join(""), saved_as(route, pieces))
+  expect_saved(route, pieces.map(piece => piece.sent).join(""), saved_as(pieces))
 }
 
 type Pieces = List<Piece> where it.size <= 4
@@ -112,9 +111,9 @@ test "a name may have its script's joiners, but not only a hidden character" {
   expect_saved(each(Route.all), name, saved)
 }
 
-test "a dialect's name can't be only joiners and spaces" {
+test "a name can't be only joiners and spaces" {
   name = each("", " ", "\u{200c}", "\u{200d}", "\u{200d} \u{200c}")
-  expect_saved(each(Route.dialect, Route.copied), name, none)
+  expect_saved(each(Route.all), name, none)
 }
 
 test "a name's length is counted once it's trimmed and composed" {
