@@ -128,7 +128,7 @@ pub type Words {}
 
 Words is tables.Shared {
   name = "word"
-  fixed = ["dialect_id", "spelling"]
+  fixed = ["dialect_id"]
 }
 
 pub Words is row_ids.Table {

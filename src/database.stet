@@ -121,5 +121,10 @@ pub Migrations is db.Schema {
       "word",
       "new.version = old.version + (new.pronunciations <> old.pronunciations)::int",
     ),
+    db_rules.on_update(
+      "locked_word_keeps_its_spelling",
+      "word",
+      "old.locked_by is null or new.spelling = old.spelling",
+    ),
   ]
 }

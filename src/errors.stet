@@ -8,6 +8,8 @@ pub fn word_exists() -> Error {
   error.conflict("The dialect already has that word.", code: "word_exists")
 }
 
+pub fn locked() -> Error { error.conflict("That word is locked.", code: "locked") }
+
 // An error's own message is logged, so the caller's symbol goes in a sentence beside it.
 pub fn unknown_sound(symbol: Symbol) -> Error {
   error.with_sentence(

@@ -2,7 +2,7 @@ import keys
 import tasks
 import server/scenarios { Reply, TestClient }
 import ./scenes {
-  add_words, apply_previewed, listed_pairs, merge, preview, set_up_boston, with_server,
+  add_words, apply_previewed, everything, listed_pairs, merge, preview, set_up_boston, with_server,
 }
 
 with scenarios
@@ -17,11 +17,6 @@ fn is_stale(reply: Reply) -> Bool { reply.status() == 409 and reply.text_at("cod
 fn apply_with_both(lee: TestClient, seen: Str, revision: Int) -> Reply {
   body = "\{\"change\":{into_ah()},\"fingerprint\":\"{seen}\",\"revision\":{revision}}"
   lee.post("/dialects/1/changes", body)
-}
-
-// All that a caller can read of dialect 1.
-fn everything(lee: TestClient) -> List<Text> {
-  ["", "/words", "/recordings"].map(path => lee.get("/dialects/1{path}").body)
 }
 
 test "a fingerprint is the same on every page, for every caller, and after a restart" {

@@ -13,6 +13,7 @@ import ./access { Role }
 import ./accounts
 import ./applying
 import ./copies
+import ./corrections
 import ./database
 import ./dialects
 import ./errors
@@ -26,6 +27,7 @@ fn add_routes(edit router: http.Router<Text>) {
   dialects.add_routes(edit router)
   copies.add_routes(edit router)
   words.add_routes(edit router)
+  corrections.add_routes(edit router)
   imports.add_routes(edit router)
   recordings.add_routes(edit router)
   previews.add_routes(edit router)

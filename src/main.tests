@@ -44,6 +44,10 @@ fn set_up_team(name: Str) -> Customer {
   splitting = "\{\"change\":{split},\"revision\":{revision},\"fingerprint\":{seen}}"
   expect lead.post("{path}/changes", splitting).status() == 200
 
+  // Without this, the access test finds no word that it can delete.
+  spare = scenes.post_word(linguist, "{name} spare", "a", dialect).int_at("id")
+  expect linguist.delete("{path}/words/{spare}").status() == 204
+
   Customer {
     people: [lead, linguist],
     never_changes: [

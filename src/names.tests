@@ -47,6 +47,7 @@ fn saved_as(pieces: [Piece]) -> Text? {
 table Route | field: Str {
   word      | "spelling"
   imported  | "words[0].spelling"
+  corrected | "spelling"
   dialect   | "name"
   copied    | "name"
 }
@@ -57,6 +58,7 @@ fn Route.send(self, lee: TestClient, name: Str) -> Reply {
   match self {
     :word => lee.post("/dialects/1/words", word)
     :imported => lee.post("/dialects/1/imports", "\{\"words\":[{word}]}")
+    :corrected => scenes.correct(lee, 1, name)
     :dialect => lee.post("/dialects", dialect)
     :copied => lee.post("/dialects/1/copies", dialect)
   }
@@ -67,12 +69,13 @@ fn expect_saved(route: Route, name: Str, expected: Text?) {
   with_server(() => {
     lee = scenes.add_lead()
     scenes.add_dialect(lee, "Boston", "k")
+    if route is :corrected { scenes.add_words(lee, ["typo: k"]) }
     before = lee.get("/dialects").body
     reply = route.send(lee, name)
     if expected is some(saved) {
-      expect reply.status() == 201
+      expect reply.status() == if route is :corrected { 200 } else { 201 }
       expect saved == match route {
-        :word | :imported => lee.get("/dialects/1/words/1").text_at("spelling")
+        :word | :imported | :corrected => lee.get("/dialects/1/words/1").text_at("spelling")
         :dialect | :copied => lee.get("/dialects/2").text_at("name")
       }
     } else {
@@ -104,8 +107,10 @@ test "each kind of character is trimmed, refused or kept, at a name's ends and i
 test "a name may have its script's joiners, but not only a hidden character" {
   (name, saved) = each<(Text, Text?)>(
     ("\u{200b}", none),
+    ("cau\u{200b}ght", none),
     ("a\nb", none),
     ("tot\n", "tot"),
+    ("a\u{200c}b", "a\u{200c}b"),
     ("می\u{200c}خواهم", "می\u{200c}خواهم"),
   )
   expect_saved(each(Route.all), name, saved)
@@ -118,7 +123,7 @@ test "a name can't be only joiners and spaces" {
 
 test "a name's length is counted once it's trimmed and composed" {
   route = each(Route.all)
-  longest = if route is :word | :imported { 200 } else { 100 }
+  longest = if route is :word | :imported | :corrected { 200 } else { 100 }
   length = each(longest, longest + 1)
   saved: Text? = if length == longest { "é".repeat(longest) } else { none }
   expect_saved(route, " {"e\u{301}".repeat(length)} ", saved)
@@ -157,5 +162,19 @@ test "a dialect and a word from an older database keep their names, and can stil
     }
 
     expect lee.post("/dialects/1/sounds", `{"sounds":["i"]}`).text_at("name") == "Boston "
+  })
+}
+
+test "an old spelling that's blank or hides a character can be found, and corrected" {
+  blank: Sql = """
+    insert into word (dialect_id, spelling, pronunciations) values (1, chr(8205), array['n ˈɑ t'])
+    """
+  test_db.run(main.main, database.Migrations.steps[..16], inserts: old_rows + [blank], () => {
+    ann = scenes.add_linguist()
+    expect ann.get("/dialects/1/words?spelling=%E2%80%8D").int_at("items.0.id") == 2
+    expect scenes.correct(ann, 2, "\u{200d}").status() == 400
+    expect scenes.correct(ann, 2, "not").status() == 200
+    expect scenes.correct(ann, 1, "cot").status() == 200
+    expect scenes.listed_words(ann) == ["cot: k ˈɔ t", "not: n ˈɑ t"]
   })
 }

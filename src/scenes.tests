@@ -72,6 +72,11 @@ pub fn delete_variant(client: TestClient, word: Int, variant: Str) -> Reply {
   client.delete("/dialects/1/words/{word}/pronunciations?pronunciation={variant.percent_encode()}")
 }
 
+pub fn correct(client: TestClient, word: Int, spelling: Str, dialect: Int = 1) -> Reply {
+  body = json.object().put("spelling", spelling)
+  client.put("/dialects/{dialect}/words/{word}/spelling", body.finish())
+}
+
 pub fn lock(client: TestClient, word: Int) {
   expect client.put("/dialects/1/words/{word}/lock", "").status() == 200
 }
@@ -91,6 +96,11 @@ pub fn listed_versions(client: TestClient, dialect: Int = 1) -> List<Int> {
     .map(word => word.version)
 }
 
+// All that a caller can read of a dialect.
+pub fn everything(client: TestClient, dialect: Int = 1) -> List<Text> {
+  ["", "/words", "/recordings"].map(path => client.get("/dialects/{dialect}{path}").body)
+}
+
 // Sends a write past the server, and returns the database's reason for refusing it.
 pub fn database_refusal(statement: Sql) -> Text {
   with db.Pool = db.new_pool(), Db = test_db.of_scene() {
@@ -100,9 +110,14 @@ pub fn database_refusal(statement: Sql) -> Text {
   "it wasn't refused"
 }
 
-pub fn post_recording(client: TestClient, word: Int, variant: Str) -> Reply {
+pub fn post_recording(
+  client: TestClient,
+  word: Int,
+  variant: Str,
+  location: Str = "studio.wav",
+) -> Reply {
   body = json.object().put("word_id", word).put("pronunciation", variant)
-  client.post("/dialects/1/recordings", body.put("location", "studio/{word}.wav").finish())
+  client.post("/dialects/1/recordings", body.put("location", location).finish())
 }
 
 pub fn check(client: TestClient, recording: Int, heard: Str, version: Int) -> Reply {

@@ -83,6 +83,7 @@ const writes: List<(Text, Text, Text)> = [
   ("DELETE", "words/1", ""),
   ("POST", "words/1/pronunciations", `{"pronunciation":"n"}`),
   ("DELETE", "words/1/pronunciations?pronunciation=n", ""),
+  ("PUT", "words/1/spelling", `{"spelling":"awn"}`),
   ("PUT", "words/1/lock", ""),
   ("DELETE", "words/1/lock", ""),
   ("POST", "recordings", `{"word_id":1,"pronunciation":"ˈɑ n","location":"on.wav"}`),

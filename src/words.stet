@@ -99,7 +99,7 @@ pub fn find(edit tx: Tx, dialect_id: Id<Dialects>, id: Id<Words>) -> Word {
 
 fn find_unlocked(edit tx: Tx, editing: Editing, id: Id<Words>) -> Word {
   word = find(edit tx, editing.dialect_id, id)
-  if word.locked_by is not none { fail error.conflict("That word is locked.", code: "locked") }
+  if word.locked_by is not none { fail errors.locked() }
   word
 }
 
