@@ -148,7 +148,7 @@ pub type Recordings {}
 
 Recordings is tables.Shared {
   name = "recording"
-  fixed = ["dialect_id", "word_id", "location"]
+  fixed = ["dialect_id", "location"]
 }
 
 pub Recordings is row_ids.Table {

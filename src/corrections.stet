@@ -1,4 +1,4 @@
-// The route that corrects a word's spelling.
+// The route that corrects a word's spelling, or joins the word to the one that's rightly spelled.
 import json { Json }
 import server/db { Tx }
 import server/http
@@ -7,13 +7,13 @@ import server/row_ids { Id }
 import ./access { Dialects, Editing, Linguist, Words }
 import ./errors
 import ./turns
-import ./words { NewSpelling, Spelling, Word }
+import ./words { NewSpelling, Spelling, Word, max_variants }
 
 pub fn add_routes(edit router: http.Router<Text>) {
   turns.change(edit router, "PUT /dialects/:dialect_id/words/:id/spelling", correct_spelling)
 }
 
-data Correction is Json { spelling: NewSpelling }
+data Correction is Json { spelling: NewSpelling, join: Bool = false }
 
 fn correct_spelling(
   _: Linguist,
@@ -25,15 +25,56 @@ fn correct_spelling(
   editing = access.begin_edit(edit tx, dialect_id)
   word = words.find(edit tx, dialect_id, id)
   if word.spelling == correction.spelling { return word }
-  if find_spelled(edit tx, editing, correction.spelling) is not none { fail errors.word_exists() }
-  if word.locked_by is not none { fail errors.locked() }
-  row.required(
-    tx.execute_one<Word>(
-      "update {editing.words()} set spelling = {correction.spelling} where id = {id} returning *"
-    )
-  )
+  right = find_spelled(edit tx, editing, correction.spelling)
+    else return respell(edit tx, editing, word, correction.spelling)
+  if not correction.join { fail errors.word_exists() }
+
+  entry = joined(right, word, words.has_recordings(edit tx, editing, id))
+  save_join(edit tx, editing, entry, id)
+  entry
 }
 
 fn find_spelled(edit tx: Tx, editing: Editing, spelling: Spelling) -> Word? {
   tx.one<Word>("select * from {editing.words()} where spelling = {spelling}")
+}
+
+fn respell(edit tx: Tx, editing: Editing, word: Word, spelling: Spelling) -> Word {
+  if word.locked_by is not none { fail errors.locked() }
+  row.required(tx.execute_one<Word>("""
+    update {editing.words()} set spelling = {spelling} where id = {word.id} returning *
+    """))
+}
+
+// Returns the one entry that the two words become. `brings_recordings` is about the misspelled one.
+fn joined(right: Word, misspelled: Word, brings_recordings: Bool) -> Word {
+  gained = misspelled.pronunciations.filter(variant => not right.pronunciations.has(variant))
+  var entry = Word { ..right, pronunciations: right.pronunciations + gained }
+  if entry.pronunciations.size > max_variants { fail words.too_many() }
+  if not gained.is_empty() { entry.version += 1 }
+
+  // A check names only a recording and a version. So if a recording's version fell, a check that
+  // has gone stale could pass again.
+  if brings_recordings and entry.version < misspelled.version {
+    entry.version = misspelled.version + 1
+  }
+
+  if misspelled.locked_by is not none or (right.locked_by is not none and entry != right) {
+    fail errors.locked()
+  }
+
+  entry
+}
+
+fn save_join(edit tx: Tx, editing: Editing, entry: Word, misspelled_id: Id<Words>) {
+  tx.must_change("""
+    update {editing.words()}
+    set pronunciations = {entry.pronunciations}::text[], version = {entry.version},
+      skipped_versions = skipped_versions + {entry.version} - version
+        - (pronunciations <> {entry.pronunciations}::text[])::int
+    where id = {entry.id}
+    """)
+  tx.execute(
+    "update {editing.recordings()} set word_id = {entry.id} where word_id = {misspelled_id}"
+  )
+  tx.must_change("delete from {editing.words()} where id = {misspelled_id}")
 }

@@ -1,7 +1,9 @@
+import json
 import keys
-import server/scenarios { TestClient }
+import server/scenarios { Reply, TestClient }
 import ./scenes {
-  add_words, correct, database_refusal, everything, listed_recordings, listed_words, with_server,
+  add_words, check, correct, database_refusal, delete_variant, everything, join, listed_recordings,
+  listed_words, with_server,
 }
 
 with scenarios
@@ -39,11 +41,30 @@ fn set_up() -> (TestClient, TestClient) {
 fn revision(client: TestClient) -> Int { client.get("/dialects/1").int_at("revision") }
 fn shown(client: TestClient, word: Int) -> Text { client.get("/dialects/1/words/{word}").body }
 
+fn is_refused(reply: Reply, code: Str) -> Bool {
+  reply.status() == 409 and reply.text_at("code") == code
+}
+
+data Linked is json.Json { location: Text, pronunciation: Text?, needs_check: Bool }
+
+// Each is as in "a.wav: k ˈɑ t", followed by a "?" if it needs another check.
+fn recordings_of(client: TestClient, word: Int) -> List<Text> {
+  listed = client.get("/dialects/1/recordings?word_id={word}").json_at("items")
+  json.decode<List<Linked>>(listed).map(item => {
+    "{item.location}: {item.pronunciation else "nothing"}{if item.needs_check { "?" } else { "" }}"
+  })
+}
+
 test "a corrected word keeps its id, pronunciations, version and recordings" {
   with_server(() => {
     (_, ann) = set_up()
     (before, recordings) = (revision(ann), ann.get("/dialects/1/recordings").body)
-    corrected = correct(ann, caugt, " caught ")
+    corrected = if each(false, true) {
+      join(ann, caugt, " caught ")
+    } else {
+      correct(ann, caugt, " caught ")
+    }
+
     expect corrected.status() == 200
     expect corrected.body == `{"id":4,"spelling":"caught","pronunciations":["k ˈɔ t"],"version":1}`
     expect ann.get("/dialects/1/recordings").body == recordings and revision(ann) == before + 1
@@ -60,6 +81,7 @@ test "a word may be given its own spelling, and case counts" {
     (before, word) = (revision(ann), shown(ann, cot))
     same = correct(ann, cot, "cot")
     expect same.status() == 200 and same.body == word and revision(ann) == before + 1
+    expect join(ann, cot, "cot").body == word
     expect correct(ann, cot, "Cot").text_at("spelling") == "Cot"
     expect listed_words(ann)[2] == "Cot: k ˈɑ t"
   })
@@ -71,10 +93,11 @@ test "a word can't take another's spelling, by the route or past it" {
     add_words(ann, ["café: k ə"])
     before = everything(ann)
     for spelling in ["receive", " cafe\u{301}"] {
-      refused = correct(ann, recieve, spelling)
-      expect refused.status() == 409 and refused.text_at("code") == "word_exists"
+      expect is_refused(correct(ann, recieve, spelling), "word_exists")
     }
 
+    unjoined = ann.put("/dialects/1/words/1/spelling", `{"spelling":"receive","join":false}`)
+    expect is_refused(unjoined, "word_exists")
     twice = database_refusal("update word set spelling = 'receive' where id = 1")
     expect twice.contains("word_spelling_dialect_id_key")
     expect everything(ann) == before
@@ -87,8 +110,8 @@ test "a locked word keeps its spelling, by the route or past it" {
     scenes.lock(ann, caugt)
     before = everything(ann)
     for caller in [ann, lee] {
-      refused = correct(caller, caugt, "caught")
-      expect refused.status() == 409 and refused.text_at("code") == "locked"
+      expect is_refused(correct(caller, caugt, "caught"), "locked")
+      expect is_refused(join(caller, caugt, "cot"), "locked")
     }
 
     expect correct(ann, caugt, "cot").text_at("code") == "word_exists"
@@ -107,6 +130,7 @@ test "a correction stays within its dialect" {
     add_words(ann, ["caught: k ˈɑ t"], dialect: 2)
     copied = everything(ann, dialect: 2)
     expect correct(ann, caugt, "caught").int_at("id") == caugt
+    expect join(ann, recieve, "receive").int_at("id") == receive
 
     copied_caugt = ann.get("/dialects/2/words?spelling=caugt").int_at("items.0.id")
     expect correct(ann, copied_caugt, "kaught").status() == 404
@@ -128,5 +152,94 @@ test "correcting a word that's in a pair makes a fingerprint stale, and correcti
     expect correct(ann, recieve, "reseive").status() == 200
     expect scenes.apply_previewed(lee, merge, seen_again).status() == 200
     expect listed_words(ann)[3] == "caught: k ˈɑ t" and listed_recordings(ann)[3] == "k ˈɑ t?"
+  })
+}
+
+// ## Joins
+
+test "a join gives the rightly spelled word the other's variants and recordings" {
+  with_server(() => {
+    (_, ann) = set_up()
+    before = revision(ann)
+    entry = join(ann, recieve, "receive")
+    expect entry.status() == 200 and entry.body == shown(ann, receive)
+    expect entry.json_at("pronunciations") == `["r ɪ s ˈi v","r i s ˈi v","r ə s ˈi v"]`
+    expect entry.int_at("version") == 2 and revision(ann) == before + 1
+    expect ann.get("/dialects/1/words/{recieve}").status() == 404 and listed_words(ann).size == 3
+    expect recordings_of(ann, receive)
+      == ["a.wav: r i s ˈi v", "b.wav: r ɪ s ˈi v", "c.wav: r ɪ s ˈi v"]
+  })
+}
+
+test "a recording that's linked to no variant stays so through a join, and keeps its mark" {
+  with_server(() => {
+    (_, ann) = set_up()
+    expect delete_variant(ann, recieve, "r i s ˈi v").status() == 200
+    expect join(ann, recieve, "receive").json_at("pronunciations") == `["r ɪ s ˈi v","r ə s ˈi v"]`
+    expect recordings_of(ann, receive)
+      == ["a.wav: nothing?", "b.wav: r ɪ s ˈi v", "c.wav: r ɪ s ˈi v"]
+  })
+}
+
+test "a join makes at most 20 variants" {
+  shared = each(5, 4)
+  with_server(() => {
+    (_, ann) = set_up()
+    variants = List.filled_by(25 - shared, i => "ə ".repeat(i) + "ə")
+    add_words(ann, ["uhh: {variants.last_items(10).join(",")}", "uh: {variants[..15].join(",")}"])
+    before = everything(ann)
+    entry = join(ann, 5, "uh")
+    if shared == 5 {
+      expect entry.json_at("pronunciations") == json.encode(variants)
+    } else {
+      expect is_refused(entry, "too_many") and everything(ann) == before
+    }
+  })
+}
+
+test "a locked word takes in another only if it stays just as it is" {
+  with_server(() => {
+    (_, ann) = set_up()
+    add_words(ann, ["cott: k ˈɑ t", "kot: k ˈɑ t, k ə t"])
+    for word in [5, 6] {
+      expect scenes.post_recording(ann, word, "k ˈɑ t").status() == 201
+    }
+
+    scenes.lock(ann, cot)
+    expect is_refused(join(ann, 6, "cot"), "locked")
+
+    // It would now gain no variant, but would have to skip a version.
+    expect delete_variant(ann, 6, "k ə t").status() == 200
+    (before, locked) = (everything(ann), shown(ann, cot))
+    expect is_refused(join(ann, 6, "cot"), "locked") and everything(ann) == before
+
+    expect ann.delete("/dialects/1/recordings/6").status() == 204
+    for word in [5, 6] { expect join(ann, word, "cot").body == locked }
+    expect shown(ann, cot) == locked and recordings_of(ann, cot) == ["studio.wav: k ˈɑ t"]
+  })
+}
+
+test "a check that has gone stale doesn't pass after a join, or after later edits" {
+  (edits, other_variant) = (each(0, 1), each("", ", k ə t"))
+  with_server(() => {
+    (lee, ann) = set_up()
+    add_words(ann, ["caught: k ˈɑ t", "kaught: k ˈɑ t, k ˈɔ t{other_variant}"])
+    expect scenes.post_recording(ann, 6, "k ˈɑ t").status() == 201
+    for _ in 0..edits {
+      expect scenes.add_variant(ann, 6, "ə").status() == 200
+      expect delete_variant(ann, 6, "ə").status() == 200
+    }
+
+    // The merge folds another variant into the recording's, and leaves "caught" at version 1.
+    seen = ann.get("/dialects/1/words/6").int_at("version")
+    expect scenes.apply(lee, scenes.merge("ɑ", "ɔ", "ɑ")).status() == 200
+    var entry = join(ann, 6, "caught")
+    for variant in ["r", "s", "v"] {
+      expect is_refused(check(ann, 5, "k ˈɑ t", seen), "stale")
+      entry = scenes.add_variant(ann, 5, variant)
+    }
+
+    expect recordings_of(ann, 5) == ["studio.wav: k ˈɑ t?"]
+    expect check(ann, 5, "k ˈɑ t", entry.int_at("version")).status() == 200
   })
 }

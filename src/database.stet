@@ -126,5 +126,20 @@ pub Migrations is db.Schema {
       "word",
       "old.locked_by is null or new.spelling = old.spelling",
     ),
+    // A join may skip versions. It has to count them here, so no other write skips one by mistake.
+    db.step(
+      "add_word_skipped_versions",
+      "alter table word add skipped_versions bigint not null default 0",
+    ),
+    db_rules.on_update(
+      "version_counts_alterations_and_skips",
+      "word",
+      """
+        new.skipped_versions >= old.skipped_versions
+          and new.version - new.skipped_versions
+            = old.version - old.skipped_versions + (new.pronunciations <> old.pronunciations)::int
+        """,
+    ),
+    db_rules.drop("version_counts_alterations"),
   ]
 }

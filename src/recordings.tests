@@ -135,6 +135,8 @@ test "the database refuses a version that doesn't count the word's alterations" 
       database_refusal("update word set pronunciations = array['ˈɔ n', 'ˈɑ n'] where id = 4"),
       database_refusal("update word set pronunciations = array['n'], version = 3 where id = 1"),
       database_refusal("update word set version = 2"),
+      database_refusal("update word set version = 3, skipped_versions = 1"),
+      database_refusal("update word set version = 0, skipped_versions = -1"),
     ] {
       expect refusal.contains("version_counts_alterations")
     }

@@ -77,6 +77,11 @@ pub fn correct(client: TestClient, word: Int, spelling: Str, dialect: Int = 1) -
   client.put("/dialects/{dialect}/words/{word}/spelling", body.finish())
 }
 
+pub fn join(client: TestClient, word: Int, spelling: Str) -> Reply {
+  body = json.object().put("spelling", spelling).put("join", true)
+  client.put("/dialects/1/words/{word}/spelling", body.finish())
+}
+
 pub fn lock(client: TestClient, word: Int) {
   expect client.put("/dialects/1/words/{word}/lock", "").status() == 200
 }

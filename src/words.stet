@@ -34,7 +34,7 @@ pub fn add_routes(edit router: http.Router<Text>) {
 }
 
 const max_spelling_chars = 200
-const max_variants = 20
+pub const max_variants = 20
 
 // It's kept in Unicode's form NFC. Case counts, since "Polish" isn't said as "polish" is.
 pub type Spelling { text: Text }
@@ -60,7 +60,7 @@ pub data Word is Json, Row {
   id: Id<Words>,
   spelling: Spelling,
   pronunciations: List<Pronunciation>,
-  version: Int,     // It starts at 1, and rises each time that the pronunciations are altered.
+  version: Int,     // It starts at 1, and rises as the pronunciations are altered, or in a join.
   locked_by: Int?,  // The account that locked it by hand, if one has.
 }
 
@@ -132,11 +132,15 @@ pub fn check_sounds(variants: [Pronunciation], inventory: [Symbol]) {
 fn delete_word(_: Linguist, edit tx: Tx, dialect_id: Id<Dialects>, id: Id<Words>) {
   editing = access.begin_edit(edit tx, dialect_id)
   _ = find_unlocked(edit tx, editing, id)
-  if tx.one<Int>("select id from {editing.recordings()} where word_id = {id} limit 1") is not none {
+  if has_recordings(edit tx, editing, id) {
     fail error.conflict("Delete the word's recordings first.", code: "has_recordings")
   }
 
   tx.must_change("delete from {editing.words()} where id = {id}")
+}
+
+pub fn has_recordings(edit tx: Tx, editing: Editing, id: Id<Words>) -> Bool {
+  tx.one<Int>("select id from {editing.recordings()} where word_id = {id} limit 1") is not none
 }
 
 data NewVariant is Json { pronunciation: Pronunciation }
@@ -153,11 +157,12 @@ fn add_variant(
   check_sounds([new.pronunciation], dialects.inventory(edit tx, dialect_id))
   if word.pronunciations.has(new.pronunciation) { return word }
   variants = word.pronunciations + [new.pronunciation]
-  if variants.size > max_variants {
-    fail error.conflict("A word may have {max_variants} pronunciations.", code: "too_many")
-  }
-
+  if variants.size > max_variants { fail too_many() }
   save_variants(edit tx, editing, id, variants)
+}
+
+pub fn too_many() -> error.Error {
+  error.conflict("A word may have {max_variants} pronunciations.", code: "too_many")
 }
 
 data WhichVariant is http.Query { pronunciation: Pronunciation }
