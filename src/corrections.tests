@@ -1,5 +1,6 @@
 import json
 import keys
+import tasks
 import server/scenarios { Reply, TestClient }
 import ./scenes {
   add_words, check, correct, database_refusal, delete_variant, everything, join, listed_recordings,
@@ -241,5 +242,63 @@ test "a check that has gone stale doesn't pass after a join, or after later edit
 
     expect recordings_of(ann, 5) == ["studio.wav: k ˈɑ t?"]
     expect check(ann, 5, "k ˈɑ t", entry.int_at("version")).status() == 200
+  })
+}
+
+// ## Races and failures
+
+test "of two corrections and a new word that want one spelling, just one gets it" {
+  with_server(() => {
+    (lee, ann) = set_up()
+    (first, second, added) = simulate(
+      only: [],
+      () => tasks.all(
+        () => correct(ann, caugt, "caught").status(),
+        () => correct(lee, cot, "caught").status(),
+        () => scenes.post_word(ann, "caught", "k ə t").status(),
+      ),
+    )
+
+    expect (first, second, added) is (200, 409, 409) | (409, 200, 409) | (409, 409, 201)
+    expect listed_words(ann).count(entry => entry.starts_with("caught:")) == 1
+  })
+}
+
+test "two words that are joined to each other at once lose nothing, even what's being added" {
+  with_server(() => {
+    (lee, ann) = set_up()
+    (first, second, recorded, added) = simulate(
+      only: [],
+      () => tasks.all(
+        () => join(ann, recieve, "receive").status(),
+        () => join(lee, receive, "recieve").status(),
+        () => scenes.post_recording(ann, recieve, "r ə s ˈi v").status(),
+        () => scenes.add_variant(lee, recieve, "r s ˈi v").status(),
+      ),
+    )
+
+    // The later one finds its spelling free, and takes it.
+    expect (first, second) == (200, 200) and recorded is 201 | 404 and added is 200 | 404
+    expect listed_words(ann).size == 3
+    entry = ann.get("/dialects/1/words")
+    expect entry.int_at("items.0.pronunciations.size") == if added == 200 { 4 } else { 3 }
+    expect recordings_of(ann, entry.int_at("items.0.id")).size
+      == if recorded == 201 { 4 } else { 3 }
+  })
+}
+
+test "a join is whole and is made once, whatever fails before it's sent again" {
+  set_time_limit(120s)
+  with_server(() => {
+    (_, linguist) = set_up()
+    (ann, before) = (linguist.with_header("idempotency-key", "the join"), revision(linguist))
+    _ = simulate(() => join(ann, recieve, "receive"))
+    left = (listed_words(ann).size, recordings_of(ann, receive).size, revision(ann) - before)
+    expect left is (4, 1, 0) | (3, 3, 1)
+
+    // If its connection went silent, the first try holds the key until the database ends it.
+    scenarios.wait(30s)
+    expect join(ann, recieve, "receive").int_at("pronunciations.size") == 3
+    expect recordings_of(ann, receive).size == 3 and revision(ann) == before + 1
   })
 }

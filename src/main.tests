@@ -1,4 +1,5 @@
 // These tests find each route by themselves, including any that's added later.
+import json
 import keys
 import server/access_test { Customer }
 import server/request_search
@@ -11,7 +12,7 @@ with scenarios
 with keys.Keys, KeyChecks = scenes.server_keys()
 
 // Each "customer" here is a lead and a linguist, who share all dialects with the others.
-fn set_up_team(name: Str) -> Customer {
+fn set_up_team(name: Str, joins: Bool) -> Customer {
   (lead, linguist) = (scenes.add_lead("{name} lead"), scenes.add_linguist(name))
   new_dialect = "\{\"name\":\"{name}\",\"sounds\":[\"a\",\"b\",\"c\",\"d\"]}"
   dialect = lead.post("/dialects", new_dialect).int_at("id")
@@ -44,6 +45,13 @@ fn set_up_team(name: Str) -> Customer {
   splitting = "\{\"change\":{split},\"revision\":{revision},\"fingerprint\":{seen}}"
   expect lead.post("{path}/changes", splitting).status() == 200
 
+  // The access test goes without this, since it would then leave many routes untried.
+  if joins {
+    typo = scenes.post_word(linguist, "{name} typo", "a, b", dialect).int_at("id")
+    joining = json.object().put("spelling", name).put("join", true).finish()
+    expect linguist.put("{path}/words/{typo}/spelling", joining).status() == 200
+  }
+
   // Without this, the access test finds no word that it can delete.
   spare = scenes.post_word(linguist, "{name} spare", "a", dialect).int_at("id")
   expect linguist.delete("{path}/words/{spare}").status() == 204
@@ -60,7 +68,12 @@ fn set_up_team(name: Str) -> Customer {
 
 test "no route lets a linguist change an inventory, or anyone but an admin an account" {
   set_time_limit(5m)
-  access_test.run(with_server, set_up_team, [:shared("/*")], read_rows: test_db.rows)
+  access_test.run(
+    with_server,
+    name => set_up_team(name, joins: false),
+    [:shared("/*")],
+    read_rows: test_db.rows,
+  )
 }
 
 // A search takes tens of seconds, so it's run from four seeds and not all 128.
@@ -70,5 +83,5 @@ type Seed = u8 where it < 4
 test "no sequence of requests breaks a rule" (seed: Seed) {
   set_time_limit(5m)
   admin_only = ["POST /accounts", "POST /accounts/:id/token"]  // Nobody in a team may send these.
-  request_search.run(with_server, seed, set_up_team, except: admin_only)
+  request_search.run(with_server, seed, name => set_up_team(name, joins: true), except: admin_only)
 }

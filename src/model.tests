@@ -90,10 +90,18 @@ fn Change.rewrite(self, was: Variant) -> Variant? {
 
 fn written(variant: Variant) -> Text { variant.map(letter => letter.name).join(" ") }
 
-data Word { variants: List<Variant>, is_locked: Bool = false, version: Int = 1 }
+data Word {
+  id: Int,
+  spelling: Text,
+  variants: List<Variant>,
+  is_locked: Bool = false,
+  version: Int = 1,
+}
+
 data Recording { word: Size, variant: Variant?, is_marked: Bool = false }
 
-// Words and recordings are never deleted here, so the id of each is one more than its position.
+// A recording's `word` is a position. No recording is deleted here, so its id is one more than its
+// own.
 data Model { words: List<Word> = [], recordings: List<Recording> = [] }
 
 fn Word.set_variants(edit self, take variants: List<Variant>) {
@@ -118,7 +126,9 @@ fn Model.new_pairs(self, change: Change) -> List<Text> {
     for second, other in @words {
       was_alike = one.variants.any(variant => other.variants.has(variant))
       is_alike = one.after(change).any(variant => other.after(change).has(variant))
-      if first < second and is_alike and not was_alike { pairs.push("w{first}=w{second}") }
+      if first < second and is_alike and not was_alike {
+        pairs.push("{one.spelling}={other.spelling}")
+      }
     }
   }
 
@@ -126,20 +136,15 @@ fn Model.new_pairs(self, change: Change) -> List<Text> {
 }
 
 // What a fingerprint stands for, beside the dialect and the change.
-fn Model.paired_words(self, change: Change) -> List<(Int, List<Variant>)> {
+fn Model.paired_words(self, change: Change) -> List<(Int, Text, List<Variant>)> {
   names = @new_pairs(change).flat_map(pair => pair.split('=').map(name => Text(name)))
-  List
-    .filled_by(@words.size, at => (at, copy @words[at].variants))
-    .filter(((at, _)) => names.has("w{at}"))
+  @words
+    .filter(word => names.has(word.spelling))
+    .map(word => (word.id, copy word.spelling, copy word.variants))
 }
 
 fn Model.ids_where(self, wanted: fn(Word) -> Bool) -> List<Int> {
-  var ids = List<Int>()
-  for at, word in @words {
-    if wanted(word) { ids.push(at + 1) }
-  }
-
-  ids
+  @words.filter(wanted).map(word => word.id)
 }
 
 fn Model.apply(edit self, change: Change) {
@@ -154,8 +159,8 @@ fn Model.apply(edit self, change: Change) {
 }
 
 fn Model.expect_listed(self, lee: TestClient, dialect: Int = 1) {
-  expect listed_words(lee, dialect) == List.filled_by(@words.size, at => {
-    "w{at}: {@words[at].variants.map(variant => written(variant)).join(", ")}"
+  expect listed_words(lee, dialect) == @words.map(word => {
+    "{word.spelling}: {word.variants.map(variant => written(variant)).join(", ")}"
   })
 
   expect scenes.listed_versions(lee, dialect) == @words.map(word => word.version)
@@ -163,9 +168,14 @@ fn Model.expect_listed(self, lee: TestClient, dialect: Int = 1) {
     linked = recording.variant.map(variant => written(variant)) else "nothing"
     "{linked}{if recording.is_marked { "?" } else { "" }}"
   })
+
+  word_ids = ids_in(lee.get("/dialects/{dialect}/words"), "items")
+  linked = json.decode<List<Linked>>(lee.get("/dialects/{dialect}/recordings").json_at("items"))
+  expect linked.map(item => item.word_id) == @recordings.map(recording => word_ids[recording.word])
 }
 
 data Listed is json.Json { id: Int }
+data Linked is json.Json { word_id: Int }
 
 fn ids_in(previewed: Reply, name: Str) -> List<Int> {
   json.decode<List<Listed>>(previewed.json_at(name)).map(word => word.id)
@@ -204,15 +214,63 @@ fn Model.try_change(edit self, lee: TestClient, change: Change) {
   expect lee.post("/dialects/1/sounds", `{"sounds":["a","b","c"]}`).status() == 200
 }
 
+fn Model.try_correction(edit self, lee: TestClient, at: Size, spelling: Str, join: Bool) {
+  word = copy @words[at]
+  reply = if join {
+    scenes.join(lee, word.id, spelling)
+  } else {
+    scenes.correct(lee, word.id, spelling)
+  }
+
+  var after = copy self
+  if @words.find_where(other => other.spelling == spelling and other.id != word.id) is some(right) {
+    if not join {
+      expect reply.text_at("code") == "word_exists"
+      return
+    }
+
+    after.join(at, right)
+  } else {
+    after.words[at].spelling = spelling
+  }
+
+  if @words.any(other => other.is_locked and not after.words.has(other)) {
+    expect reply.text_at("code") == "locked"
+    return
+  }
+
+  self = after
+  expect [reply.int_at("id")] == @ids_where(other => other.spelling == spelling)
+}
+
+// So few steps never make more than 20 variants.
+fn Model.join(edit self, misspelled: Size, right: Size) {
+  gone = copy @words[misspelled]
+  var variants = copy @words[right].variants
+  for variant in gone.variants { variants.push_unique(variant) }
+  @words[right].set_variants(variants)
+  for edit recording in @recordings {
+    if recording.word == misspelled {
+      recording.word = right
+      if @words[right].version < gone.version { @words[right].version = gone.version + 1 }
+    }
+
+    if recording.word > misspelled { recording.word -= 1 }
+  }
+
+  _ = @words.remove(misspelled)
+}
+
 type Said = List<Letter> where 1 <= it.size <= 3
 type Variants = List<Said> where 1 <= it.size <= 3
 
-// A number picks among the words, the variants or the recordings that there are.
+// A number picks among the words, the variants, six spellings or the recordings that there are.
 type Step =
   | change(Change)
   | add_variant(word: u8, variant: Said)
   | delete_variant(word: u8, variant: u8)
   | switch_lock(word: u8)
+  | correct(word: u8, spelling: u8, join: Bool)
   | check(recording: u8, heard: u8)
 
 fn Model.take_step(edit self, lee: TestClient, step: Step) {
@@ -221,7 +279,7 @@ fn Model.take_step(edit self, lee: TestClient, step: Step) {
     :add_variant(pick, variant) => {
       at = Int(pick) % @words.size
       edit word = @words[at]
-      status = scenes.add_variant(lee, at + 1, written(variant)).status()
+      status = scenes.add_variant(lee, word.id, written(variant)).status()
       expect status == if word.is_locked { 409 } else { 200 }
       if status == 200 and not word.variants.has(variant) {
         word.set_variants(word.variants + [copy variant])
@@ -231,7 +289,7 @@ fn Model.take_step(edit self, lee: TestClient, step: Step) {
       at = Int(pick) % @words.size
       edit word = @words[at]
       gone = copy word.variants[Int(which) % word.variants.size]
-      status = scenes.delete_variant(lee, at + 1, written(gone)).status()
+      status = scenes.delete_variant(lee, word.id, written(gone)).status()
       expect status == if word.is_locked or word.variants.size == 1 { 409 } else { 200 }
       if status != 200 { return }
       word.set_variants(word.variants.filter(variant => variant != gone))
@@ -244,9 +302,12 @@ fn Model.take_step(edit self, lee: TestClient, step: Step) {
     :switch_lock(pick) => {
       at = Int(pick) % @words.size
       edit word = @words[at]
-      path = "/dialects/1/words/{at + 1}/lock"
+      path = "/dialects/1/words/{word.id}/lock"
       expect (if word.is_locked { lee.delete(path) } else { lee.put(path, "") }).status() == 200
       word.is_locked = not word.is_locked
+    }
+    :correct(pick, spelling, join) => {
+      @try_correction(lee, Int(pick) % @words.size, "w{spelling % 6}", join)
     }
     :check(pick, which) => {
       at = Int(pick) % @recordings.size
@@ -273,7 +334,7 @@ fn set_up(lee: TestClient, words: [Variants]) -> Model {
       model.recordings.push(Recording { word: at, variant })
     }
 
-    model.words.push(Word { variants })
+    model.words.push(Word { id: at + 1, spelling: "w{at}", variants })
   }
 
   model
@@ -304,22 +365,38 @@ test "the server agrees with a plain model" (words: [Variants; 4], steps: Steps,
 // Linguists open every word, and send their checks only after others have been at work.
 test "a late check counts just if its word's pronunciations haven't changed since it was seen" (
   words: [Variants; 2],
-  steps: Steps,
+  drawn: Steps,
 ) {
   set_time_limit(120s)
+
+  // Few drawn steps are joins.
+  steps = each(drawn, drawn + [Step.correct(1, 0, true)])
   with_server(() => {
     lee = scenes.add_lead()
     var model = set_up(lee, words)
     seen = copy model
     shown = scenes.listed_versions(lee)
-    for step in steps { model.take_step(lee, step) }
+
+    // A correction changes no pronunciation, but may put a recording's word at another version.
+    var outdated = Set<Int>()
+    for step in steps {
+      before = copy model
+      model.take_step(lee, step)
+      if step is :correct(_, _, _) { continue }
+      for at, recording in model.recordings {
+        if model.words[recording.word].variants != before.words[recording.word].variants {
+          outdated.add(at)
+        }
+      }
+    }
 
     for at, recording in seen.recordings {
       heard = recording.variant else panic("each recording begins with a variant")
       checked = scenes.check(lee, at + 1, written(heard), shown[recording.word])
-      if model.words[recording.word].version == seen.words[recording.word].version {
-        expect checked.status() == 200
-        model.recordings[at] = recording
+      word = model.recordings[at].word
+      if model.words[word].version == seen.words[recording.word].version {
+        expect checked.status() == 200 and not outdated.has(at)
+        model.recordings[at] = Recording { word, variant: heard }
       } else {
         expect checked.status() == 409
         expect checked.text_at("code") == "stale"

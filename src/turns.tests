@@ -183,3 +183,22 @@ test "a write waits for another server's change, and then sees all of it" {
     expect scenes.listed_words(lee, if path == "copies" { 3 } else { 1 }) == ["on: ˈɑ n"]
   })
 }
+
+test "a correction waits for another server's edit, and then finds the word that it added" {
+  edit_elsewhere: Sql = """
+    with locked as (update dialect set revision = revision + 1 where id = 1)
+    insert into word (dialect_id, spelling, pronunciations) values (1, 'awn', array['ɔ n'])
+    """
+  with_server(() => {
+    lee = set_up()
+    (_, entry) = tasks.all(
+      () => hold(edit_elsewhere, 2s),
+      () => {
+        wait(1s)
+        scenes.join(lee, 1, "awn")
+      },
+    )
+
+    expect entry.status() == 200 and scenes.listed_words(lee) == ["awn: ɔ n, ˈɑ n, ˈɔ n"]
+  })
+}
