@@ -248,6 +248,12 @@ def check_largest_values():
     recording = send(f"{path}/recordings", {"word_id": word["id"], "location": "\1" * 2000, **last}, 201)
     assert send(f"{path}/recordings/{recording['id']}/check", {**last, "version": 3}) == recording
 
+    typo = send(f"{path}/words", {"spelling": "typo", "pronunciations": variants[::-1]}, 201)
+    correct = lambda word, **body: call("PUT", f"{path}/words/{word['id']}/spelling", body, escaped=True)
+    assert correct(typo, spelling="𝔵" * 200) == {**typo, "spelling": "𝔵" * 200}
+    assert correct(word, spelling="𝔵" * 200, join=True) == {**typo, "spelling": "𝔵" * 200, "version": 4}
+    assert listed(f"{path}/recordings") == [{**recording, "word_id": typo["id"]}]
+
     page = {f"{n:𝔴>200}": variants for n in range(1000)}
     path = add_dialect("A full page", sounds[:20], page, per_import=30)
     assert {word["spelling"]: word["pronunciations"] for word in listed(f"{path}/words")} == page
