@@ -22,6 +22,23 @@ fn correct_spelling(
   id: Id<Words>,
   correction: Correction,
 ) -> Word {
+  // Both words are read under the dialect's lock, and are only joined if the caller asks for that.
+  claim before words.find(_, _, _) { access.begin_edit(id: dialect_id) returned _ }
+  claim before find_spelled(_, _, spelling) {
+    spelling == correction.spelling and access.begin_edit(id: dialect_id) returned _
+  }
+
+  claim before joined(right, misspelled, brings_recordings) {
+    correction.join
+      and (last words.find(id: id) returned word and word == misspelled)
+      and (last find_spelled returned some(other) and other == right)
+      and (last words.has_recordings(id: id) returned has and has == brings_recordings)
+  }
+
+  claim before save_join(_, _, entry, misspelled_id) {
+    misspelled_id == id and last joined returned made and made == entry
+  }
+
   editing = access.begin_edit(edit tx, dialect_id)
   word = words.find(edit tx, dialect_id, id)
   if word.spelling == correction.spelling { return word }
@@ -39,6 +56,8 @@ fn find_spelled(edit tx: Tx, editing: Editing, spelling: Spelling) -> Word? {
 }
 
 fn respell(edit tx: Tx, editing: Editing, word: Word, spelling: Spelling) -> Word {
+  claim if succeeds { word.locked_by is none }
+
   if word.locked_by is not none { fail errors.locked() }
   row.required(tx.execute_one<Word>("""
     update {editing.words()} set spelling = {spelling} where id = {word.id} returning *
@@ -47,6 +66,39 @@ fn respell(edit tx: Tx, editing: Editing, word: Word, spelling: Spelling) -> Wor
 
 // Returns the one entry that the two words become. `brings_recordings` is about the misspelled one.
 fn joined(right: Word, misspelled: Word, brings_recordings: Bool) -> Word {
+  spec lacked = misspelled.pronunciations.filter(variant => not right.pronunciations.has(variant))
+  claim if succeeds {
+    result.id == right.id
+      and result.spelling == right.spelling
+      and result.pronunciations == right.pronunciations + lacked
+      and result.pronunciations.size <= 20
+  }
+
+  claim if fails {
+    right.pronunciations.size + lacked.size > 20
+      or misspelled.locked_by is not none
+      or right.locked_by is not none
+  }
+
+  // No pronunciation is lost.
+  claim if succeeds {
+    every variant in right.pronunciations + misspelled.pronunciations {
+      result.pronunciations.has(variant)
+    }
+  }
+
+  // A locked word is never removed or changed.
+  claim if succeeds {
+    misspelled.locked_by is none and (right.locked_by is none or result == right)
+  }
+
+  // No recording of either word goes back to an earlier version.
+  claim if succeeds {
+    result.version >= right.version
+      and (result.version > right.version or result.pronunciations == right.pronunciations)
+      and (result.version >= misspelled.version or not brings_recordings)
+  }
+
   gained = misspelled.pronunciations.filter(variant => not right.pronunciations.has(variant))
   var entry = Word { ..right, pronunciations: right.pronunciations + gained }
   if entry.pronunciations.size > max_variants { fail words.too_many() }
