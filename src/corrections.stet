@@ -28,6 +28,7 @@ fn correct_spelling(
     spelling == correction.spelling and access.begin_edit(id: dialect_id) returned _
   }
 
+  claim before respell(_, _, word, _) { last words.find(id: id) returned found and found == word }
   claim before joined(right, misspelled, brings_recordings) {
     correction.join
       and (last words.find(id: id) returned word and word == misspelled)
