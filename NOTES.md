@@ -1,13 +1,7 @@
 # Notes
 
 ## Open questions about the spec
-- **May a locked word's spelling be corrected?** Here it may not, by rule 3. Respelling it, joining it
-  to another, or a join that would add to its variants gets 409 `locked`. It may be given its own
-  spelling, and may take in a word that brings it only recordings.
-- **What version does a joined entry have?** Here it rises by one if the entry gains variants. If that
-  leaves it below the misspelled word's, and that word has recordings, it skips to one above that
-  word's. Otherwise a check that was made against an old version of the misspelled word could pass,
-  against rule 5. A locked entry can't skip, so that join gets 409 `locked` too.
+None.
 
 ## Rules that must always hold
 1. Every pronunciation uses only symbols in its own dialect's inventory.
@@ -58,6 +52,11 @@
 - A correction's spelling is checked even if it's the word's own, so an old word that's blank or hides
   a character can't be given the same spelling again, or have another joined to it.
 - A correction is refused for `word_exists` or `too_many` ahead of `locked`.
+- Respelling a locked word, joining it to another, or a join that would add to its variants gets 409
+  `locked`. It may be given its own spelling, and may take in a word that brings it only recordings.
+- A joined entry's version rises by one if it gains variants. If that leaves it below the misspelled
+  word's, and that word has recordings, it skips to one above that word's. A locked entry can't skip,
+  so that join gets 409 `locked` too.
 - Any sound may be stressed, since the service doesn't know vowels from consonants.
 - Variants keep their order, and identical ones fold into the first, even when a word is added.
 - A merge can't take the symbol of a third sound. A split may, which is a conditioned merger.
