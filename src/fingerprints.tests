@@ -1,8 +1,10 @@
 import keys
 import tasks
 import server/scenarios { Reply, TestClient }
+import ./replacements { rule }
 import ./scenes {
-  add_words, apply_previewed, everything, listed_pairs, merge, preview, set_up_boston, with_server,
+  add_words, apply_previewed, everything, listed_pairs, merge, preview, set_up_boston,
+  set_up_london, with_server,
 }
 
 with scenarios
@@ -10,7 +12,11 @@ with keys.Keys, KeyChecks = scenes.server_keys()
 
 fn into_ah() -> Text { merge("ɑ", "ɔ", "ɑ") }
 
-fn fingerprint(client: TestClient) -> Text { preview(client, into_ah()).text_at("fingerprint") }
+fn add_yod() -> Text { scenes.replacing([rule("u", "j u", `"stress_at":1`)]) }
+
+fn fingerprint(client: TestClient, change: Str = into_ah()) -> Text {
+  preview(client, change).text_at("fingerprint")
+}
 
 fn is_stale(reply: Reply) -> Bool { reply.status() == 409 and reply.text_at("code") == "stale" }
 
@@ -176,5 +182,77 @@ test "of the words that race a previewed change, just one that makes a new pair 
     )
 
     expect bystander == 201 and (merged, homophone) is (200, 422) | (409, 201)
+  })
+}
+
+// ## A change that's sent twice
+
+fn tune(lee: TestClient) -> Text { scenes.listed_words(lee)[3] }
+
+test "a replace that's sent twice with one fingerprint is made once, even across a restart" {
+  with_server(() => {
+    lee = set_up_london()
+    (seen, revision) = (fingerprint(lee, add_yod()), lee.get("/dialects/1").int_at("revision"))
+    expect apply_previewed(lee, add_yod(), seen).status() == 200
+    expect is_stale(apply_previewed(lee, add_yod(), seen))
+    scenarios.kill()
+    scenarios.start([])
+    expect is_stale(apply_previewed(lee, add_yod(), seen))
+    expect tune(lee) == "tune: t j ˈu n" and scenes.listed_versions(lee)[3] == 2
+    expect lee.get("/dialects/1").int_at("revision") == revision + 1
+
+    fresh = fingerprint(lee, add_yod())
+    expect fresh != seen and apply_previewed(lee, add_yod(), fresh).status() == 200
+    expect tune(lee) == "tune: t j j ˈu n"
+  })
+}
+
+test "of two changes that race with one fingerprint, just one is made" {
+  with_server(() => {
+    lee = set_up_london()
+    seen = fingerprint(lee, add_yod())
+    statuses = simulate(
+      only: [],
+      () => tasks.map_index(2, _ => apply_previewed(lee, add_yod(), seen).status()),
+    )
+
+    expect statuses.sorted() == [200, 409]
+    expect tune(lee) == "tune: t j ˈu n"
+  })
+}
+
+test "a repeat with the same idempotency key gets the first answer, and isn't stale" {
+  with_server(() => {
+    lee = set_up_london()
+    (seen, keyed) = (fingerprint(lee, add_yod()), lee.with_header("idempotency-key", "yod"))
+    first = apply_previewed(keyed, add_yod(), seen)
+    second = apply_previewed(keyed, add_yod(), seen)
+    expect first.status() == 200 and second.status() == 200 and second.body == first.body
+    expect tune(lee) == "tune: t j ˈu n"
+  })
+}
+
+test "a change that rewrites nothing still makes every earlier fingerprint stale, for good" {
+  with_server(() => {
+    lee = set_up_london()
+    previewed = [into_ah(), add_yod()].map(change => (copy change, fingerprint(lee, change)))
+    expect scenes.apply(lee, scenes.removal("r")).int_at("counts.rewritten_words") == 0
+    for (change, seen) in previewed { expect is_stale(apply_previewed(lee, change, seen)) }
+    expect lee.post("/dialects/1/sounds", `{"sounds":["r"]}`).status() == 200
+    for (change, seen) in previewed { expect is_stale(apply_previewed(lee, change, seen)) }
+  })
+}
+
+test "new sounds, a copy, a refused change and a change elsewhere leave a fingerprint good" {
+  with_server(() => {
+    lee = set_up_london()
+    seen = fingerprint(lee)
+    expect lee.post("/dialects/1/sounds", `{"sounds":["s"]}`).status() == 200
+    expect lee.post("/dialects/1/copies", `{"name":"Denver"}`).status() == 201
+    expect scenes.apply(lee, scenes.removal("r"), dialect: 2).status() == 200
+    expect is_stale(lee.post("/dialects/1/changes", "\{\"change\":{add_yod()},\"revision\":1}"))
+    expect scenes.apply(lee, scenes.removal("k")).text_at("code") == "last_pronunciation"
+    expect apply_previewed(lee, into_ah(), seen).status() == 200
+    expect apply_previewed(lee, into_ah(), seen).text_at("code") == "unknown_sound"
   })
 }

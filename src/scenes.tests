@@ -49,6 +49,14 @@ pub fn set_up_boston() -> TestClient {
   lee
 }
 
+// Returns the lead of dialect 1, where no word uses r or j. Word 3 is "on", 4 is "tune" and 5 is "car".
+pub fn set_up_london() -> TestClient {
+  lee = add_lead()
+  add_dialect(lee, "London", "k t n r j u ɑ ɔ")
+  add_words(lee, ["cot: k ˈɑ t", "caught: k ˈɔ t", "on: ˈɑ n, ˈɔ n", "tune: t ˈu n", "car: k ˈɑ"])
+  lee
+}
+
 // `variants` has commas between its pronunciations.
 pub fn post_word(client: TestClient, spelling: Str, variants: Str, dialect: Int = 1) -> Reply {
   body = json.object().put("spelling", spelling).put("pronunciations", variants.split(',').list())
