@@ -102,7 +102,7 @@ data Recording { word: Size, variant: Variant?, is_marked: Bool = false }
 
 // A recording's `word` is a position. No recording is deleted here, so its id is one more than its
 // own.
-data Model { words: List<Word> = [], recordings: List<Recording> = [] }
+data Model { words: List<Word> = [], recordings: List<Recording> = [], applied_changes: Int = 0 }
 
 fn Word.set_variants(edit self, take variants: List<Variant>) {
   if variants != @variants { @version += 1 }
@@ -136,11 +136,14 @@ fn Model.new_pairs(self, change: Change) -> List<Text> {
 }
 
 // What a fingerprint stands for, beside the dialect and the change.
-fn Model.paired_words(self, change: Change) -> List<(Int, Text, List<Variant>)> {
+data Reviewed { applied_changes: Int, words: List<(Int, Text, List<Variant>)> }
+
+fn Model.reviewed(self, change: Change) -> Reviewed {
   names = @new_pairs(change).flat_map(pair => pair.split('=').map(name => Text(name)))
-  @words
+  words = @words
     .filter(word => names.has(word.spelling))
     .map(word => (word.id, copy word.spelling, copy word.variants))
+  Reviewed { applied_changes: @applied_changes, words }
 }
 
 fn Model.ids_where(self, wanted: fn(Word) -> Bool) -> List<Int> {
@@ -156,6 +159,7 @@ fn Model.apply(edit self, change: Change) {
   }
 
   for edit word in @words { word.set_variants(word.after(change)) }
+  @applied_changes += 1
 }
 
 fn Model.expect_listed(self, lee: TestClient, dialect: Int = 1) {
@@ -211,6 +215,10 @@ fn Model.try_change(edit self, lee: TestClient, change: Change) {
   left =
     Letter.all.filter(letter => change is not :merge(_, lost) | :remove(lost) or letter != lost)
   expect listed_sounds(lee) == written(left)
+  restore_sounds(lee)
+}
+
+fn restore_sounds(lee: TestClient) {
   expect lee.post("/dialects/1/sounds", `{"sounds":["a","b","c"]}`).status() == 200
 }
 
@@ -411,7 +419,7 @@ test "a late check counts just if its word's pronunciations haven't changed sinc
 const one_sound_words: List<Variants> = [[[:a]], [[:b]], [[:c]]]
 
 // A lead previews a change, and sends it only after others have been at work.
-test "a fingerprint is stale just if the words in a pair have changed" (
+test "a fingerprint is stale just if what it stands for has changed, and lets one change through" (
   words: [Variants; 2],
   drawn: Change,
   steps: Steps,
@@ -429,19 +437,27 @@ test "a fingerprint is stale just if the words in a pair have changed" (
       return
     }
 
-    (seen, reviewed) = (previewed.text_at("fingerprint"), model.paired_words(change))
-    var latest = copy previewed, is_fresh = true
+    (seen, reviewed) = (previewed.text_at("fingerprint"), model.reviewed(change))
+    var latest = copy previewed, history: List<(Text, Reviewed)> = [(copy seen, copy reviewed)]
     for step in steps {
       model.take_step(lee, step)
       latest = scenes.preview(lee, change.json())
-      is_fresh = model.paired_words(change) == reviewed
-      expect (latest.text_at("fingerprint") == seen) == is_fresh
+      (now, stands_for) = (latest.text_at("fingerprint"), model.reviewed(change))
+      for (earlier, stood_for) in history { expect (now == earlier) == (stands_for == stood_for) }
+      history.push((now, stands_for))
     }
 
+    is_fresh = model.reviewed(change) == reviewed
     applied = scenes.apply_previewed(lee, change.json(), seen)
     if is_fresh and latest.json_at("can_apply") == "true" {
       expect applied.status() == 200 and model.new_pairs(change) == listed_pairs(previewed)
       model.apply(change)
+
+      // No earlier fingerprint lets it through again, even once it makes sense again.
+      restore_sounds(lee)
+      for (earlier, _) in history {
+        expect scenes.apply_previewed(lee, change.json(), earlier).text_at("code") == "stale"
+      }
     } else {
       expect applied.status() == 409 and (applied.text_at("code") == "stale") == not is_fresh
     }
