@@ -25,6 +25,7 @@ None.
 12. A dialect's new name, or a word's new spelling, is never blank.
 13. Correcting a spelling loses no pronunciation and no recording.
 14. A dialect never has two entries for one spelling.
+15. A fingerprint lets at most one change through.
 
 ## Other rules
 - Two words are indistinguishable when they share a pronunciation, stress included. A preview lists
@@ -76,6 +77,9 @@ None.
 - A fingerprint stands for the dialect, the change as it was sent, and the words that are in a pair on
   any page, each with its spelling and its pronunciations in order. A word that's deleted and added
   again is another word. An edit that's undone leaves the fingerprint as it was.
+- Once any change is applied to a dialect, even one that rewrites nothing, all its earlier
+  fingerprints are stale for good. Adding sounds, copying, a refused change and a change to another
+  dialect don't do that. A repeat with the same `Idempotency-Key` still gets the first answer.
 - A change is refused first for a stale `revision`, then for making no sense, then for a stale
   `fingerprint`, and last for a word that's in its way.
 - Each write to a dialect, its words or its recordings raises its revision by one, even a correction

@@ -94,6 +94,13 @@ pub fn begin_edit(edit tx: Tx, id: Id<Dialects>) -> Editing {
   Editing { dialect_id: revised.id, revision: revised.revision }
 }
 
+// Counts a change as applied, which makes all of the dialect's fingerprints stale.
+pub fn Editing.count_change(self, _: Lead, edit tx: Tx) {
+  tx.must_change(
+    "update {Dialects.rows()} set applied_changes = applied_changes + 1 where id = {@dialect_id}"
+  )
+}
+
 // Keeps a dialect's writers waiting until the commit, so that several reads of it agree.
 pub fn hold_still(edit tx: Tx, id: Id<Dialects>) {
   _ = error.found(tx.one<Int>("select id from {Dialects.rows()} where id = {id} for share"))

@@ -53,6 +53,12 @@ fn apply(lead: Lead, edit tx: Tx, dialect_id: Id<Dialects>, request: Request) ->
 
   claim if request.fingerprint is none { previews.fingerprint_now never called }
 
+  // Each change that's made is counted, so that its fingerprint lets no other through.
+  claim if succeeds { Editing.count_change returned _ }
+  claim before Editing.count_change(counted, _, _) {
+    last access.begin_edit(id: dialect_id) returned held and held == counted
+  }
+
   // Words are saved by one pass over the batches, and in no other way.
   claim if succeeds { rewrite_words(change: request.change) returned _ }
   claim rewrite_words.calls.size <= 1
@@ -75,6 +81,7 @@ fn apply(lead: Lead, edit tx: Tx, dialect_id: Id<Dialects>, request: Request) ->
   dialects.save_sounds(lead, edit tx, editing, change.outputs())
   removed = change.inputs().filter(symbol => change.removes(symbol))
   tx.execute("delete from {editing.sounds(lead)} where symbol = any({removed}::text[])")
+  editing.count_change(lead, edit tx)
   Applied { revision: editing.revision, counts }
 }
 

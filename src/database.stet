@@ -141,5 +141,9 @@ pub Migrations is db.Schema {
         """,
     ),
     db_rules.drop("version_counts_alterations"),
+    db.step(
+      "add_dialect_applied_changes",
+      "alter table dialect add applied_changes bigint not null default 0",
+    ),
   ]
 }

@@ -68,6 +68,10 @@ pub fn find(edit tx: Tx, id: Id<Dialects>) -> Summary {
   error.found(tx.find<Summary>(access.dialects(), id))
 }
 
+pub fn applied_changes(edit tx: Tx, id: Id<Dialects>) -> Int {
+  error.found(tx.one<Int>("select applied_changes from {access.dialects()} where id = {id}"))
+}
+
 pub fn inventory(edit tx: Tx, id: Id<Dialects>) -> List<Symbol> {
   tx.all<Symbol>("select symbol from {access.sounds(id)} order by symbol")
 }

@@ -1,5 +1,5 @@
-// A short text that stands for what a lead reviews in a preview: the dialect, the change, and the
-// words that are in a pair on any page, each with its pronunciations.
+// A short text that stands for what a lead reviews in a preview: the dialect, how many changes it
+// has had, the change, and the words that are in a pair on any page, each with its pronunciations.
 import codec
 import json
 import sha256 { Sha256 }
@@ -9,9 +9,14 @@ import ./changes { Change }
 import ./homophones { Entry }
 
 // Each part is hashed as JSON, which shows where it ends.
-pub fn of(dialect_id: Id<Dialects>, change: Change, entries: [Entry]) -> Text {
+pub fn of(
+  dialect_id: Id<Dialects>,
+  applied_changes: Int,
+  change: Change,
+  entries: [Entry],
+) -> Text {
   var hash = Sha256.new()
-  hash.add(json.encode(dialect_id))
+  hash.add(json.encode([dialect_id.value, applied_changes]))
   hash.add(json.encode(change))
   for entry in homophones.paired(entries) { hash.add(json.encode(entry)) }
   codec.hex(hash.digest())

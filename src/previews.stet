@@ -77,11 +77,11 @@ fn preview(
   claim before survey(_, id, change) { id == dialect_id and change == request.change }
   claim if succeeds {
     any survey(_, _, _) returned found {
-      page = homophones.page(found.1, paging.after, paging.limit)
+      page = homophones.page(found.entries, paging.after, paging.limit)
       result == Preview {
-        ..found.0,
+        ..found.preview,
         fingerprint: result.fingerprint,
-        pairs: page.pairs.map(pair => named(found.1, pair)),
+        pairs: page.pairs.map(pair => named(found.entries, pair)),
         next: page.next,
       }
     }
@@ -89,20 +89,20 @@ fn preview(
 
   claim if succeeds {
     any survey(_, _, _) returned found {
-      result.fingerprint == fingerprints.of(dialect_id, request.change, found.1)
+      result.fingerprint == found.fingerprint(dialect_id, request.change)
     }
   }
 
-  (surveyed, entries) = db.snapshot(tx => survey(edit tx, dialect_id, request.change))
-  fingerprint = call.compute(() => fingerprints.of(dialect_id, request.change, entries))
-  prove fingerprint == fingerprints.of(dialect_id, request.change, entries)
-  page = call.compute(() => homophones.page(entries, paging.after, paging.limit))
-  prove page == homophones.page(entries, paging.after, paging.limit)
-  prove any survey(_, _, _) returned found { found.0 == surveyed and found.1 == entries }
+  surveyed = db.snapshot(tx => survey(edit tx, dialect_id, request.change))
+  fingerprint = call.compute(() => surveyed.fingerprint(dialect_id, request.change))
+  prove fingerprint == surveyed.fingerprint(dialect_id, request.change)
+  page = call.compute(() => homophones.page(surveyed.entries, paging.after, paging.limit))
+  prove page == homophones.page(surveyed.entries, paging.after, paging.limit)
+  prove any survey(_, _, _) returned found { found == surveyed }
   Preview {
-    ..surveyed,
+    ..surveyed.preview,
     fingerprint,
-    pairs: page.pairs.map(pair => named(entries, pair)),
+    pairs: page.pairs.map(pair => named(surveyed.entries, pair)),
     next: page.next,
   }
 }
@@ -111,11 +111,10 @@ fn preview(
 pub fn fingerprint_now(edit tx: Tx, dialect_id: Id<Dialects>, change: Change) -> Text {
   claim before survey(_, id, surveyed) { id == dialect_id and surveyed == change }
   claim if succeeds {
-    any survey(_, _, _) returned found { result == fingerprints.of(dialect_id, change, found.1) }
+    any survey(_, _, _) returned found { result == found.fingerprint(dialect_id, change) }
   }
 
-  (_, entries) = survey(edit tx, dialect_id, change)
-  fingerprints.of(dialect_id, change, entries)
+  survey(edit tx, dialect_id, change).fingerprint(dialect_id, change)
 }
 
 fn named(entries: [Entry], pair: Pair) -> WordPair {
@@ -147,20 +146,29 @@ spec fn accounts_for(surveyed: Preview, entries: [Entry], change: Change, batch:
   }
 }
 
-// Returns all of the preview but its pairs and its fingerprint, and the entries that those come
-// from.
-fn survey(edit tx: Tx, dialect_id: Id<Dialects>, change: Change) -> (Preview, List<Entry>) {
+// All of a preview but its pairs and its fingerprint, and what those come from.
+data Survey { preview: Preview, entries: List<Entry>, applied_changes: Int }
+
+fn Survey.fingerprint(self, dialect_id: Id<Dialects>, change: Change) -> Text {
+  fingerprints.of(dialect_id, @applied_changes, change, @entries)
+}
+
+fn survey(edit tx: Tx, dialect_id: Id<Dialects>, change: Change) -> Survey {
+  claim if succeeds {
+    last dialects.applied_changes(id: dialect_id) returned count and count == result.applied_changes
+  }
+
   // It reads up to the last batch, and leaves out no word of any.
   claim if succeeds { last Batches.next returned none }
   claim if succeeds {
     every Batches.next(_, _) returned read {
-      if read is some(batch) { accounts_for(result.0, result.1, change, batch) }
+      if read is some(batch) { accounts_for(result.preview, result.entries, change, batch) }
     }
   }
 
   // The entries are the words that it read, in that order, and no others.
   claim if succeeds {
-    result.1 == Batches.next.calls.flat_map(call => if call.result is some(some(batch)) {
+    result.entries == Batches.next.calls.flat_map(call => if call.result is some(some(batch)) {
       batch.words.map(word => entry_of(change, word))
     } else {
       []
@@ -168,10 +176,10 @@ fn survey(edit tx: Tx, dialect_id: Id<Dialects>, change: Change) -> (Preview, Li
   }
 
   claim if succeeds {
-    result.0.can_apply
-      == (result.0.locked.is_empty()
-        and result.0.stranded.is_empty()
-        and result.0.unclear.is_empty())
+    result.preview.can_apply
+      == (result.preview.locked.is_empty()
+        and result.preview.stranded.is_empty()
+        and result.preview.unclear.is_empty())
   }
 
   var surveyed = Preview { revision: dialects.find(edit tx, dialect_id).revision }
@@ -185,7 +193,11 @@ fn survey(edit tx: Tx, dialect_id: Id<Dialects>, change: Change) -> (Preview, Li
     add_batch(edit surveyed, edit entries, change, batch)
   }
 
-  (surveyed, entries)
+  Survey {
+    preview: surveyed,
+    entries,
+    applied_changes: dialects.applied_changes(edit tx, dialect_id),
+  }
 }
 
 fn add_batch(edit surveyed: Preview, edit entries: List<Entry>, change: Change, batch: Batch) {

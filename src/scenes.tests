@@ -49,7 +49,8 @@ pub fn set_up_boston() -> TestClient {
   lee
 }
 
-// Returns the lead of dialect 1, where no word uses r or j. Word 3 is "on", 4 is "tune" and 5 is "car".
+// Returns the lead of dialect 1, where no word uses r or j. Word 3 is "on", 4 is "tune" and 5 is
+// "car".
 pub fn set_up_london() -> TestClient {
   lee = add_lead()
   add_dialect(lee, "London", "k t n r j u ɑ ɔ")
