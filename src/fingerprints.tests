@@ -256,3 +256,67 @@ test "new sounds, a copy, a refused change and a change elsewhere leave a finger
     expect apply_previewed(lee, into_ah(), seen).text_at("code") == "unknown_sound"
   })
 }
+
+// ## Variants that a change would drop
+
+const on = 3
+const car = 5
+
+test "a removal is stale if it would drop a variant that its preview didn't count" {
+  with_server(() => {
+    (lee, removal) = (set_up_london(), scenes.removal("r"))
+    seen = fingerprint(lee, removal)
+    expect scenes.add_variant(lee, car, "k ˈɑ r").status() == 200
+    expect scenes.post_recording(lee, car, "k ˈɑ r").status() == 201
+    expect is_stale(apply_previewed(lee, removal, seen))
+    expect scenes.listed_words(lee).has("car: k ˈɑ, k ˈɑ r")
+    expect scenes.listed_recordings(lee) == ["k ˈɑ r"]
+
+    previewed = preview(lee, removal)
+    fresh = previewed.text_at("fingerprint")
+    expect fresh != seen and previewed.int_at("counts.dropped_variants") == 1
+    expect scenes.post_recording(lee, car, "k ˈɑ r").status() == 201
+    add_words(lee, ["not: n ˈɑ t"])
+    scenes.lock(lee, car)
+    expect apply_previewed(lee, removal, fresh).text_at("code") == "locked"
+    expect lee.delete("/dialects/1/words/{car}/lock").status() == 200
+    expect apply_previewed(lee, removal, fresh).int_at("counts.marked_recordings") == 2
+  })
+}
+
+test "a variant that a replace would drop makes it stale, and one that it would fold doesn't" {
+  with_server(() => {
+    (lee, drop_r) = (set_up_london(), scenes.replacing([rule("r", "")]))
+    seen = fingerprint(lee, drop_r)
+    expect scenes.add_variant(lee, on, "r").status() == 200
+    expect is_stale(apply_previewed(lee, drop_r, seen))
+
+    // The word is then unclear, so it drops nothing.
+    expect scenes.add_variant(lee, on, "ˈr").status() == 200
+    expect apply_previewed(lee, drop_r, seen).text_at("code") == "unclear"
+
+    for variant in ["r", "ˈr"] {
+      expect scenes.delete_variant(lee, on, variant).status() == 200
+    }
+
+    expect scenes.add_variant(lee, car, "k ˈɑ r").status() == 200
+    applied = apply_previewed(lee, drop_r, seen)
+    expect applied.int_at("counts.folded_variants") == 1
+    expect applied.int_at("counts.dropped_variants") == 0
+  })
+}
+
+test "a new word that would be stranded makes a fingerprint stale, even if it's locked" {
+  with_server(() => {
+    (lee, removal) = (set_up_london(), scenes.removal("r"))
+    seen = fingerprint(lee, removal)
+    add_words(lee, ["rah: r ˈɑ"])
+    expect is_stale(apply_previewed(lee, removal, seen))
+    fresh = fingerprint(lee, removal)
+    expect apply_previewed(lee, removal, fresh).text_at("code") == "last_pronunciation"
+
+    scenes.lock(lee, 6)
+    expect is_stale(apply_previewed(lee, removal, seen))
+    expect apply_previewed(lee, removal, fresh).text_at("code") == "locked"
+  })
+}
