@@ -6,7 +6,7 @@ import sha256 { Sha256 }
 import server/row_ids { Id }
 import ./access { Dialects }
 import ./changes { Change }
-import ./homophones { Entry }
+import ./homophones { Entry, Shift }
 
 // Each part is hashed as JSON, which shows where it ends.
 pub fn of(
@@ -28,4 +28,12 @@ pub proof fn no_pair_is_unreviewed(previewed: [Entry], now: [Entry], one: Entry,
   require now.has(one), now.has(other), homophones.is_new_pair(one, other)
 
   claim previewed.has(one) and previewed.has(other)
+}
+
+// Nor is any variant dropped that wasn't there to be counted.
+pub proof fn no_drop_is_unreviewed(previewed: [Entry], now: [Entry], entry: Entry, shift: Shift) {
+  require homophones.paired(now) == homophones.paired(previewed)
+  require now.has(entry), entry.shifts.has(shift), shift.after is none
+
+  claim previewed.has(entry)
 }

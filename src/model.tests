@@ -120,6 +120,14 @@ fn Word.after(self, change: Change) -> List<Variant> {
   kept
 }
 
+fn Word.dropped(self, change: Change) -> List<Variant> {
+  if @is_unclear(change) {
+    []
+  } else {
+    @variants.filter(variant => change.rewrite(variant) is none)
+  }
+}
+
 fn Model.new_pairs(self, change: Change) -> List<Text> {
   var pairs = List<Text>()
   for first, one in @words {
@@ -141,7 +149,7 @@ data Reviewed { applied_changes: Int, words: List<(Int, Text, List<Variant>)> }
 fn Model.reviewed(self, change: Change) -> Reviewed {
   names = @new_pairs(change).flat_map(pair => pair.split('=').map(name => Text(name)))
   words = @words
-    .filter(word => names.has(word.spelling))
+    .filter(word => names.has(word.spelling) or not word.dropped(change).is_empty())
     .map(word => (word.id, copy word.spelling, copy word.variants))
   Reviewed { applied_changes: @applied_changes, words }
 }
@@ -426,8 +434,8 @@ test "a fingerprint is stale just if what it stands for has changed, and lets on
 ) {
   set_time_limit(120s)
 
-  // Most drawn changes make no pair, and few make no sense.
-  change = each(drawn, Change.merge(:a, :b), Change.merge(:a, :a))
+  // Most drawn changes make no pair and drop nothing, and few make no sense.
+  change = each(drawn, Change.merge(:a, :b), Change.remove(:c), Change.merge(:a, :a))
   with_server(() => {
     lee = scenes.add_lead()
     var model = set_up(lee, one_sound_words + words)
