@@ -1,7 +1,10 @@
 # Notes
 
 ## Open questions about the spec
-None.
+- **May a fingerprint drop a variant of a word that was locked when it was previewed?** Here it may,
+  once the word is unlocked. That preview lists the word under `locked`, and its fingerprint stands
+  for the word, but its `dropped_variants` leaves it out, as it does each word that's in the way. So
+  rule 16 takes such a word as counted. Refusing it would make a fingerprint depend on locks.
 
 ## Rules that must always hold
 1. Every pronunciation uses only symbols in its own dialect's inventory.
@@ -26,6 +29,7 @@ None.
 13. Correcting a spelling loses no pronunciation and no recording.
 14. A dialect never has two entries for one spelling.
 15. A fingerprint lets at most one change through.
+16. A change that's sent with a fingerprint drops no variant that its preview didn't count.
 
 ## Other rules
 - Two words are indistinguishable when they share a pronunciation, stress included. A preview lists
@@ -75,8 +79,10 @@ None.
 - Each page of a preview is worked out afresh. Pages with the same `fingerprint` agree about the
   pairs, and those with the same `revision` agree about everything.
 - A fingerprint stands for the dialect, the change as it was sent, and the words that are in a pair on
-  any page, each with its spelling and its pronunciations in order. A word that's deleted and added
-  again is another word. An edit that's undone leaves the fingerprint as it was.
+  any page or have a variant that would be dropped, each with its spelling and its pronunciations in
+  order. That includes a locked or stranded word. An unclear word drops none, and a folded variant
+  isn't dropped. A word that's deleted and added again is another word. An edit that's undone leaves
+  the fingerprint as it was.
 - Once any change is applied to a dialect, even one that rewrites nothing, all its earlier
   fingerprints are stale for good. Adding sounds, copying, a refused change and a change to another
   dialect don't do that. A repeat with the same `Idempotency-Key` still gets the first answer.
