@@ -1,5 +1,5 @@
 import keys
-import server/scenarios { Reply }
+import server/scenarios { Reply, TestClient }
 import ./scenes { everything, set_up_london, with_server }
 
 with scenarios
@@ -32,5 +32,86 @@ test "a guard or a filter that's in the wrong place is refused, and not ignored"
     expect everything(lee) == before
     expect lee.post("/dialects/1/previews?limit=1", merging).status() == 200
     expect scenarios.anonymous().get("/healthz?x=1").status() == 200
+  })
+}
+
+data Route { method: Str, path: Str, takes: Str = "" }
+
+// README.md's table of routes, with the names that each takes in its query.
+const routes = [
+  Route { method: "POST", path: "/accounts" },
+  Route { method: "POST", path: "/accounts/2/token" },
+  Route { method: "GET", path: "/dialects", takes: "after limit" },
+  Route { method: "GET", path: "/dialects/1" },
+  Route { method: "POST", path: "/dialects" },
+  Route { method: "POST", path: "/dialects/1/sounds" },
+  Route { method: "POST", path: "/dialects/1/copies" },
+  Route { method: "GET", path: "/dialects/1/words", takes: "spelling after limit" },
+  Route { method: "GET", path: "/dialects/1/words/3" },
+  Route { method: "POST", path: "/dialects/1/words" },
+  Route { method: "POST", path: "/dialects/1/imports" },
+  Route { method: "DELETE", path: "/dialects/1/words/3" },
+  Route { method: "PUT", path: "/dialects/1/words/3/spelling" },
+  Route { method: "POST", path: "/dialects/1/words/3/pronunciations" },
+  Route { method: "DELETE", path: "/dialects/1/words/3/pronunciations", takes: "pronunciation" },
+  Route { method: "PUT", path: "/dialects/1/words/3/lock" },
+  Route { method: "DELETE", path: "/dialects/1/words/3/lock" },
+  Route { method: "GET", path: "/dialects/1/recordings", takes: "word_id needs_check after limit" },
+  Route { method: "POST", path: "/dialects/1/recordings" },
+  Route { method: "POST", path: "/dialects/1/recordings/1/check" },
+  Route { method: "DELETE", path: "/dialects/1/recordings/1" },
+  Route { method: "POST", path: "/dialects/1/previews", takes: "after limit" },
+  Route { method: "POST", path: "/dialects/1/changes" },
+]
+
+// Only a preview needs a body, since it's the one route that reads both that and its query.
+fn Route.send(self, client: TestClient, query: Str) -> Reply {
+  client.call(@method, "{@path}?{query}", if @path.ends_with("previews") { merging } else { "" })
+}
+
+// No value can be %ff, so a route that reads a name has to refuse that.
+test "no route ignores a name in its query: it reads it, or refuses it as unknown" {
+  names = "after limit spelling pronunciation word_id needs_check revision id dialect_id Limit"
+  with_server(() => {
+    lee = set_up_london()
+    expect scenes.post_recording(lee, 3, "ˈɑ n").status() == 201
+    before = everything(lee)
+    for route in routes {
+      for name in names.words() {
+        refused = route.send(scenes.admin(), "{name}=%ff")
+        expect refused.status() == 400 and refused.text_at("field") == name
+        expect refused.contains("unknown_name") == not route.takes.words().has(name)
+      }
+
+      expect is_unknown(route.send(scenes.admin(), "zork&aardvark=1"), "zork")
+      expect route.send(scenarios.anonymous(), "zork=1").status() == 401
+    }
+
+    expect everything(lee) == before
+  })
+}
+
+test "a name is judged once it's decoded, and an empty query has none" {
+  with_server(() => {
+    lee = set_up_london()
+    expect lee.get("/dialects/1/words?%73pelling=cot").int_at("items.size") == 1
+    expect lee.get("/dialects/1/words?spelling=a%26b=c?d").int_at("items.size") == 0
+    expect lee.get("/dialects/1/words/3{each("?", "?&&")}").status() == 200
+    expect lee.call("HEAD", "/dialects/1/words?limit=1", "").status() == 200
+    expect lee.call("HEAD", "/dialects/1/words?sound=t", "").status() == 400
+    expect is_unknown(lee.get("/dialects/1/words?%C9%94+%7B1%7D=1"), "ɔ \{1}")
+    for odd in ["=cot", "%ff=1", "%zz", "a%0Ab", "spelling%00=cot", "x".repeat(5000)[..]] {
+      expect lee.get("/dialects/1/words?{odd}").text_at("code") == "unknown_name"
+    }
+  })
+}
+
+test "a wrong route or role is refused ahead of an unknown name, as it is for one in the body" {
+  with_server(() => {
+    (lee, ann) = (set_up_london(), scenes.add_linguist())
+    expect lee.get("/dialects/1/nothing?zork=1").status() == 404
+    expect lee.put("/dialects/1/words?zork=1", "").status() == 405
+    expect ann.post("/dialects/1/changes?zork=1", merging).status() == 403
+    expect lee.post("/accounts/2/token?zork=1", "").status() == 403
   })
 }
