@@ -88,6 +88,8 @@
   dialect don't do that. A repeat with the same `Idempotency-Key` still gets the first answer.
 - A change is refused first for a stale `revision`, then for making no sense, then for a stale
   `fingerprint`, and last for a word that's in its way.
+- An unknown name in a query is refused after 401 and 403, and ahead of a bad id or body, or a repeat
+  of an `Idempotency-Key`. The health check ignores its query.
 - Each write to a dialect, its words or its recordings raises its revision by one, even a correction
   that gives a word its own spelling.
 - A dialect's writers take turns, so an edit waits while that dialect is being changed or copied. An

@@ -19,6 +19,7 @@ import ./dialects
 import ./errors
 import ./imports
 import ./previews
+import ./queries
 import ./recordings
 import ./words
 
@@ -70,6 +71,7 @@ pub fn main() {
           request => access.sign_in(request, admin_token),
           errors.respond,
           add_routes,
+          order: queries.KnownNamesOnly {},
         )
       }
     })
