@@ -115,3 +115,24 @@ test "a wrong route or role is refused ahead of an unknown name, as it is for on
     expect lee.post("/accounts/2/token?zork=1", "").status() == 403
   })
 }
+
+// ## Names with no value
+
+test "an empty filter is refused, and doesn't find everything" {
+  with_server(() => {
+    lee = set_up_london()
+    for (query, field) in [
+      ("words?spelling="[..], "spelling"[..]),
+      ("words?spelling", "spelling"),
+      ("recordings?word_id=", "word_id"),
+      ("recordings?needs_check=", "needs_check"),
+    ] {
+      refused = lee.get("/dialects/1/{query}")
+      expect refused.status() == 400 and refused.text_at("field") == field
+    }
+
+    expect lee.get("/dialects/1/words").int_at("items.size") == 5
+    expect lee.get("/dialects/1/words?after=").int_at("items.size") == 5
+    expect lee.get("/dialects/1/words?spelling=cot").int_at("items.size") == 1
+  })
+}
