@@ -136,3 +136,21 @@ test "an empty filter is refused, and doesn't find everything" {
     expect lee.get("/dialects/1/words?spelling=cot").int_at("items.size") == 1
   })
 }
+
+test "no route takes a name with no value as left out, but for the first page's `after`" {
+  with_server(() => {
+    lee = set_up_london()
+    for route in routes {
+      for name in route.takes.words() {
+        for query in ["{name}", "{name}="] {
+          reply = route.send(lee, query)
+          if name == "after" {
+            expect reply.status() == 200 and reply.body == route.send(lee, "").body
+          } else {
+            expect reply.status() == 400 and reply.text_at("field") == name
+          }
+        }
+      }
+    }
+  })
+}
