@@ -32,7 +32,8 @@ pub data Recording is Json, Row {
 
 Recording is row_ids.Searchable { skip pronunciation }  // That's part of the recording's own row.
 
-data Filter is http.Query { word_id: Id<Words>? = none, needs_check: Bool? = none }
+data Filter { word_id: Id<Words>? = none, needs_check: Bool? = none }
+Filter is http.Query { null_is_none = false }  // An empty one would otherwise find every recording.
 
 fn list_recordings(
   _: Linguist,

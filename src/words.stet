@@ -73,7 +73,8 @@ pub data WordRow is Row {
   pronunciations: List<Pronunciation>,
 }
 
-data Filter is http.Query { spelling: Spelling? = none }
+data Filter { spelling: Spelling? = none }
+Filter is http.Query { null_is_none = false }  // An empty one would otherwise find every word.
 
 fn list_words(
   _: Linguist,
