@@ -3,7 +3,7 @@ import keys
 import sql
 import tasks
 import server/db { Db }
-import server/scenarios { TestClient, wait }
+import server/scenarios { Reply, TestClient, wait }
 import server/test_db
 import ./scenes { add_dialect, add_lead, add_words, with_server }
 
@@ -20,13 +20,15 @@ fn set_up() -> TestClient {
   lee
 }
 
-// Holds the locks that a statement takes, as a long change on another server would.
+// Holds the locks that a statement and its commit's checks take, as a long change on another server
+// would.
 fn hold(statement: Sql, time: Duration) {
   var database = test_db.of_scene()
   database.idle_transaction_timeout = none
   with db.Pool = db.new_pool(), Db = database {
     db.transaction_no_retry(tx => {
       _ = tx.execute_and_count(db.unchecked(statement))
+      _ = tx.execute_and_count(db.unchecked("set constraints all immediate"))
       wait(time)
     })
   }
@@ -100,6 +102,49 @@ test "no kind of write holds up another dialect, however its own is numbered" {
     })
 
     expect statuses.all(status => status < 500 and status != 400)
+  })
+}
+
+fn post_import(client: TestClient, dialect: Int, count: Size) -> Reply {
+  words = List.filled_by(count, n => "\{\"spelling\":\"new {n}\",\"pronunciations\":[\"n\"]}")
+  client.post("/dialects/{dialect}/imports", "\{\"words\":[{words.join(",")}]}")
+}
+
+test "an import doesn't wait for another dialect's many words to be committed" {
+  many_words: Sql = """
+    insert into word (dialect_id, spelling, pronunciations)
+    select 1, 'w' || n, array['n'] from generate_series(1, 5000) n
+    """
+  with_server(() => {
+    lee = set_up()
+    _ = tasks.all(
+      () => hold(many_words, 8s),
+      () => {
+        wait(1s)
+        expect post_import(lee.with_timeout(500ms), 2, 2000).end is :status(201)
+      },
+    )
+  })
+}
+
+// A hash of 20 bits, such as db_rules locks by, doesn't tell these two apart.
+test "dialect 1172 doesn't wait for dialect 929" {
+  add_both: Sql = """
+    with added as (insert into dialect (id, name) values (929, 'York'), (1172, 'Hull') returning id)
+    insert into sound select id, 'n' from added
+    """
+  one_word: Sql =
+    "insert into word (dialect_id, spelling, pronunciations) values (929, 'en', array['n'])"
+  with_server(() => {
+    lee = set_up()
+    hold(add_both, 0s)
+    _ = tasks.all(
+      () => hold(one_word, 8s),
+      () => {
+        wait(1s)
+        expect post_import(lee.with_timeout(500ms), 1172, 1).end is :status(201)
+      },
+    )
   })
 }
 
