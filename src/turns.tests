@@ -148,6 +148,34 @@ test "dialect 1172 doesn't wait for dialect 929" {
   })
 }
 
+// Each row of any table that isn't Boston's or its copy's, with the transaction that wrote it.
+fn rows_of_others() -> List<List<Text?>> {
+  test_db.rows("""
+    select tablename, query_to_xml(format(
+      'select xmin::text, %1$I::text from %1$I
+      where (to_jsonb(%1$I) ->> %2$L in (''1'', ''3'')) is not true order by 2',
+      tablename, case tablename when 'dialect' then 'id' else 'dialect_id' end), false, false, '')::text
+    from pg_tables where schemaname = 'public' order by 1
+    """)
+}
+
+// A row that two dialects could both write is one that either could have to wait for.
+test "no kind of write touches a row that isn't its own dialect's" {
+  (method, path, body) = writes[each(0..writes.size)]
+  with_server(() => {
+    lee = set_up()
+    add_words(lee, ["on: ˈɑ n"], dialect: 2)
+    if path.contains("?") { expect scenes.add_variant(lee, 1, "n").status() == 200 }
+    if (method, path) != ("DELETE", "words/1") {
+      expect scenes.post_recording(lee, 1, "ˈɔ n").status() == 201
+    }
+
+    before = rows_of_others()
+    expect lee.call(method, "/dialects/1/{path}", body).status() < 300
+    expect rows_of_others() == before
+  })
+}
+
 test "an edit that waits for 30 seconds is refused, and can be sent again" {
   with_server(() => {
     lee = set_up().with_timeout(2m)
