@@ -30,6 +30,7 @@
 14. A dialect never has two entries for one spelling.
 15. A fingerprint lets at most one change through.
 16. A change that's sent with a fingerprint drops no variant that its preview didn't count.
+17. A copy, a change or an import of one dialect doesn't hold up work on another, however large it is.
 
 ## Other rules
 - Two words are indistinguishable when they share a pronunciation, stress included. A preview lists

@@ -145,5 +145,117 @@ pub Migrations is db.Schema {
       "add_dialect_applied_changes",
       "alter table dialect add applied_changes bigint not null default 0",
     ),
+    // The two rules that span tables are triggers of our own. One from db_rules has commits take
+    // turns by a hash of its key, so a dialect would wait for any other that shared a hash. These
+    // take turns at the dialect's own row. They write it, and don't just lock it, so that a
+    // transaction whose snapshot is older than the last turn fails instead of checking old rows.
+    db.step(
+      "create_rule_helpers",
+      """
+        create function take_turn(of_dialect bigint) returns void language plpgsql as $$
+        begin
+          update dialect set revision = revision
+          where id = of_dialect and xmin <> pg_current_xact_id()::xid;
+        end $$;
+
+        -- It's the error that a rule from db_rules gives.
+        create function refuse(rule text) returns void language plpgsql as $$
+        begin
+          raise 'the transaction would break the rule %', rule
+          using errcode = '23R01', constraint = rule;
+        end $$;
+
+        create function sounds_of(pronunciations text[]) returns text[] language sql stable
+        return string_to_array(
+          replace(replace(array_to_string(pronunciations, ' '), 'ˈ', ''), 'ˌ', ''), ' ')
+        """,
+    ),
+    // A check's plan is kept, so it mustn't be a scan that only suits a table while that's small.
+    db.step(
+      "create_word_uses_inventory",
+      """
+        create function word_uses_inventory() returns trigger language plpgsql
+        set search_path from current set enable_seqscan = off set jit = off as $$
+        declare
+          is_broken boolean;
+        begin
+          if tg_op = 'TRUNCATE' then
+            is_broken := true;
+          elsif tg_table_name = 'word' then
+            perform take_turn(new.dialect_id);
+            is_broken := exists (
+              select from word where id = new.id and not sounds_of(pronunciations)
+                <@ array(select symbol from sound where dialect_id = word.dialect_id));
+          else
+            perform take_turn(old.dialect_id);
+            is_broken :=
+              not exists (select from sound where dialect_id = old.dialect_id and symbol = old.symbol)
+              and exists (
+                select from word
+                where dialect_id = old.dialect_id and old.symbol = any(sounds_of(pronunciations)));
+          end if;
+
+          if is_broken then perform refuse('word_uses_inventory'); end if;
+          return null;
+        end $$
+        """,
+    ),
+    db.step(
+      "create_recording_is_of_a_variant",
+      """
+        create function recording_is_of_a_variant() returns trigger language plpgsql
+        set search_path from current set enable_seqscan = off set jit = off as $$
+        declare
+          is_broken boolean;
+        begin
+          if tg_table_name = 'recording' then
+            perform take_turn(new.dialect_id);
+            is_broken := exists (
+              select from recording where id = new.id and pronunciation
+                <> all((select pronunciations from word where id = recording.word_id)::text[]));
+          else
+            perform take_turn(old.dialect_id);
+            is_broken := exists (
+              select from recording where word_id = old.id and pronunciation
+                <> all((select pronunciations from word where id = old.id)::text[]));
+          end if;
+
+          if is_broken then perform refuse('recording_is_of_a_variant'); end if;
+          return null;
+        end $$
+        """,
+    ),
+    db.step(
+      "check_words_at_commit",
+      """
+        create constraint trigger word_uses_inventory
+        after insert or update of id, dialect_id, pronunciations on word
+        initially deferred for each row execute function word_uses_inventory();
+
+        create constraint trigger recording_is_of_a_variant
+        after delete or update of id, pronunciations on word
+        initially deferred for each row execute function recording_is_of_a_variant()
+        """,
+    ),
+    db.step(
+      "check_sounds_at_commit",
+      """
+        create constraint trigger word_uses_inventory after delete or update on sound
+        initially deferred for each row execute function word_uses_inventory();
+
+        create trigger sound_is_not_truncated before truncate on sound
+        execute function word_uses_inventory()
+        """,
+    ),
+    db.step(
+      "check_recordings_at_commit",
+      """
+        create constraint trigger recording_is_of_a_variant
+        after insert or update of id, dialect_id, word_id, pronunciation on recording
+        initially deferred for each row execute function recording_is_of_a_variant()
+        """,
+    ),
+    db_rules.drop("word_uses_inventory"),
+    db_rules.drop("recording_is_of_a_variant"),
   ]
 }

@@ -23,7 +23,7 @@ pub fn add_routes(edit router: http.Router<Text>) {
   router.with(http.Options { max_body: 256 << 10 }, group => {
     group.change("POST /dialects", add_dialect)
 
-    // The database checks each of the dialect's words when its inventory changes.
+    // It may wait for minutes, behind a copy or a change of its dialect.
     turns.change(edit group, "POST /dialects/:dialect_id/sounds", add_sounds, whole_dialect)
   })
 }

@@ -124,6 +124,20 @@ pub fn database_refusal(statement: Sql) -> Text {
   "it wasn't refused"
 }
 
+// Holds the locks that a statement and its commit's checks take, as a long change on another server
+// would.
+pub fn hold(statement: Sql, time: Duration) {
+  var database = test_db.of_scene()
+  database.idle_transaction_timeout = none
+  with db.Pool = db.new_pool(), Db = database {
+    db.transaction_no_retry(tx => {
+      _ = tx.execute_and_count(db.unchecked(statement))
+      _ = tx.execute_and_count(db.unchecked("set constraints all immediate"))
+      scenarios.wait(time)
+    })
+  }
+}
+
 pub fn post_recording(
   client: TestClient,
   word: Int,

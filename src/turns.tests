@@ -2,10 +2,9 @@
 import keys
 import sql
 import tasks
-import server/db { Db }
 import server/scenarios { Reply, TestClient, wait }
 import server/test_db
-import ./scenes { add_dialect, add_lead, add_words, with_server }
+import ./scenes { add_dialect, add_lead, add_words, hold, with_server }
 
 with scenarios
 with keys.Keys, KeyChecks = scenes.server_keys()
@@ -18,20 +17,6 @@ fn set_up() -> TestClient {
   for name in ["Boston", "Leeds"] { add_dialect(lee, name, "n ɑ ɔ") }
   add_words(lee, ["on: ˈɑ n, ˈɔ n"])
   lee
-}
-
-// Holds the locks that a statement and its commit's checks take, as a long change on another server
-// would.
-fn hold(statement: Sql, time: Duration) {
-  var database = test_db.of_scene()
-  database.idle_transaction_timeout = none
-  with db.Pool = db.new_pool(), Db = database {
-    db.transaction_no_retry(tx => {
-      _ = tx.execute_and_count(db.unchecked(statement))
-      _ = tx.execute_and_count(db.unchecked("set constraints all immediate"))
-      wait(time)
-    })
-  }
 }
 
 const bostons_lock: Sql = "update dialect set name = name where id = 1"

@@ -1,0 +1,129 @@
+// The two rules that span tables, against writes that go past the server.
+import keys
+import sql
+import tasks
+import server/db { Db }
+import server/scenarios { wait }
+import server/test_db
+import ./scenes { with_server }
+
+with scenarios
+with keys.Keys, KeyChecks = scenes.server_keys()
+
+const inventory: Str = "word_uses_inventory"
+const variant: Str = "recording_is_of_a_variant"
+
+// Dialect 1 doesn't use ə, and dialect 2 has only k. Recording 1 is of word 4's "ˈɑ n".
+fn set_up() { scenes.add_dialect(scenes.set_up_boston(), "Leeds", "k") }
+
+// Sends the statements in one transaction, and returns the reason if that's refused.
+fn refusal_of(statements: [Sql], is_serializable: Bool = false) -> Text? {
+  with db.Pool = db.new_pool(), Db = test_db.of_scene() {
+    if is_serializable {
+      db.serializable(tx => send(edit tx, statements)) catch e { return e.operator_message() }
+    } else {
+      db.read_committed(tx => send(edit tx, statements)) catch e { return e.operator_message() }
+    }
+  }
+
+  none
+}
+
+fn send(edit tx: db.Tx, statements: [Sql]) {
+  for statement in statements { _ = tx.execute_and_count(db.unchecked(statement)) }
+}
+
+fn breaks(rule: Str, statements: [Sql]) -> Bool {
+  refusal_of(statements) is some(reason) and reason.contains(rule)
+}
+
+const add_word_with_schwa: Sql =
+  "insert into word (dialect_id, spelling, pronunciations) values (1, 'a', array['n', 'ˌə'])"
+
+const delete_schwa: Sql = "delete from sound where symbol = 'ə'"
+const record_second_variant: Sql = """
+  insert into recording (dialect_id, word_id, location, pronunciation) values (1, 4, 'on.wav', 'ˈɔ n')
+  """
+
+const delete_second_variant: Sql =
+  "update word set pronunciations = array['ˈɑ n'], version = 2 where id = 4"
+
+test "no write of a word or a sound leaves a word outside its inventory" {
+  with_server(() => {
+    set_up()
+    expect breaks(inventory, [delete_schwa, add_word_with_schwa])
+    expect breaks(inventory, [add_word_with_schwa, delete_schwa])
+    expect breaks(inventory, ["update word set dialect_id = 2 where id = 1"])
+    expect breaks(inventory, ["update sound set symbol = 'd' where symbol = 't'"])
+    expect breaks(inventory, ["update sound set dialect_id = 2 where symbol = 't'"])
+    expect breaks(inventory, [
+      "update word set pronunciations = array['x'], version = 2 where id = 1",
+      "update word set id = 99 where id = 1",
+    ])
+    expect refusal_of(["truncate sound"]) is not none
+    expect refusal_of(["truncate word cascade"]) is not none
+  })
+}
+
+test "no write of a word or a recording links a recording to what isn't a variant" {
+  with_server(() => {
+    set_up()
+    expect breaks(variant, [delete_second_variant, record_second_variant])
+    expect breaks(variant, [record_second_variant, delete_second_variant])
+    expect breaks(variant, ["update recording set word_id = 1"])
+    expect breaks(variant, [
+      "update recording set pronunciation = 'n', needs_check = true",
+      "update recording set id = 99",
+    ])
+    expect breaks(variant, [
+      """
+        with gone as (delete from word where id = 4 returning id)
+        insert into word (id, dialect_id, spelling, pronunciations) select id, 1, 'an', array['n'] from gone
+        """,
+    ])
+  })
+}
+
+test "a rule may be broken until the commit" {
+  with_server(() => {
+    set_up()
+    expect refusal_of([
+      "delete from sound where symbol = 't'",
+      "update word set pronunciations = array['x'], version = 2 where id = 4",
+      "update word set pronunciations = array['d'], version = 3 where id = 4",
+      "update recording set pronunciation = 'd', needs_check = true",
+      "insert into sound values (1, 'd'), (1, 't')",
+    ]) is none
+  })
+}
+
+test "of two writes that break a rule only together, just one is saved, at any isolation level" {
+  (first, second) = each(
+    (add_word_with_schwa, delete_schwa),
+    (delete_schwa, add_word_with_schwa),
+    (record_second_variant, delete_second_variant),
+    (delete_second_variant, record_second_variant),
+  )
+
+  is_serializable = each(false, true)
+  with_server(() => {
+    set_up()
+
+    // The second is sent once the first has been checked, and before that commits.
+    pause: Sql = "select pg_advisory_xact_lock(1)"
+    (_, first_reason, reason) = tasks.all(
+      () => scenes.hold(pause, 3s),
+      () => {
+        wait(1s)
+        refusal_of([first, "set constraints all immediate", pause])
+      },
+      () => {
+        wait(2s)
+        refusal_of([second], is_serializable)
+      },
+    )
+
+    expect first_reason is none
+    expect reason is some(broken) and (broken.contains(inventory) or broken.contains(variant))
+  })
+}
