@@ -81,21 +81,27 @@ def check_two_dialects():
         for _ in range(WORDS // 10_000):
             call(f"{large}/imports", new_words(10_000))
 
-    def merge_as_previewed():
-        seen = call(f"{large}/previews", merge("i", "ɪ"))["fingerprint"]
-        call(f"{large}/changes", {**merge("i", "ɪ"), "fingerprint": seen})
+    def merge_as_previewed(path):
+        seen = call(f"{path}/previews", merge("i", "ɪ"))["fingerprint"]
+        call(f"{path}/changes", {**merge("i", "ɪ"), "fingerprint": seen})
+
+    # These words share so many variants that a fingerprint takes seconds to work out.
+    dense, variants = add_dialect("York"), lambda: [" ".join(rng.choices("iɪ", k=8)) for _ in range(20)]
+    call(f"{dense}/imports", {"words": [{**new_word(), "pronunciations": variants()} for _ in range(1500)]})
 
     waits = [
         longest_wait(small, "Importing", import_all),
         longest_wait(small, "A copy", lambda: call(f"{large}/copies", {"name": "Denver"})),
         longest_wait(small, "A merge", lambda: call(f"{large}/changes", merge("ɑ", "ɔ"))),
-        longest_wait(small, "A merge with its preview", merge_as_previewed),
+        longest_wait(small, "A merge with its preview", lambda: merge_as_previewed(large)),
+        longest_wait(small, "A merge of dense words", lambda: merge_as_previewed(dense)),
     ]
     assert max(waits) < 0.5
 
 
+# With one core, no write can miss a computation that holds its core.
 program = os.environ.get("PROGRAM", "tmp/main")
-server = subprocess.Popen([program], env={**os.environ, "ADMIN_TOKEN": TOKEN, "PORT": PORT})
+server = subprocess.Popen([program], env={**os.environ, "ADMIN_TOKEN": TOKEN, "PORT": PORT, "STET_CORES": "1"})
 try:
     wait_until_up()
     check_two_dialects()
