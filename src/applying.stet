@@ -11,7 +11,7 @@ import ./batches { Batches }
 import ./changes { Change }
 import ./dialects
 import ./plans { Plan, Tally }
-import ./previews
+import ./previews { Foreseen }
 import ./recordings { Recording }
 import ./turns
 import ./words { WordRow }
@@ -19,7 +19,7 @@ import ./words { WordRow }
 pub fn add_routes(edit router: http.Router<Text>) {
   // The largest change that a preview takes still has room for a revision and a fingerprint.
   limits = http.Options { ..dialects.whole_dialect, max_body: 65_536 + 256 }
-  turns.change(edit router, "POST /dialects/:dialect_id/changes", apply, limits)
+  turns.change_after(edit router, "POST /dialects/:dialect_id/changes", foresee, apply, limits)
 }
 
 // With a `revision`, the change is only made if the dialect is still at that one. With a
@@ -27,7 +27,27 @@ pub fn add_routes(edit router: http.Router<Text>) {
 data Request is Json { change: Change, revision: Int? = none, fingerprint: Text? = none }
 data Applied is Json { revision: Int, counts: Tally }
 
-fn apply(lead: Lead, edit tx: Tx, dialect_id: Id<Dialects>, request: Request) -> Applied {
+// Returns none if the request won't need a fingerprint.
+fn foresee(call: http.Request, dialect_id: Id<Dialects>, request: Request) -> Foreseen? {
+  claim if request.fingerprint is none { previews.foresee never called }
+
+  if request.fingerprint is none { return none }
+  plans.check_form(request.change)
+  if request.revision is some(seen)
+      and seen != db.snapshot(tx => dialects.find(edit tx, dialect_id)).revision {
+    return none
+  }
+
+  previews.foresee(call, dialect_id, request.change)
+}
+
+fn apply(
+  lead: Lead,
+  edit tx: Tx,
+  foreseen: Foreseen?,
+  dialect_id: Id<Dialects>,
+  request: Request,
+) -> Applied {
   // It's the caller's change that's checked and planned, once this dialect's lock is held.
   claim before plans.check_change(_, id, _) {
     id == dialect_id and access.begin_edit(id: dialect_id) returned _
@@ -38,10 +58,10 @@ fn apply(lead: Lead, edit tx: Tx, dialect_id: Id<Dialects>, request: Request) ->
   }
 
   // No word is saved unless the caller's fingerprint is the one that's found under that lock.
-  claim before previews.fingerprint_now(_, id, change) {
+  claim before previews.fingerprint_now(_, id, revision, change, _) {
     id == dialect_id
       and change == request.change
-      and access.begin_edit(id: dialect_id) returned _
+      and (last access.begin_edit(id: dialect_id) returned held and revision == held.revision - 1)
       and not save called
   }
 
@@ -66,14 +86,15 @@ fn apply(lead: Lead, edit tx: Tx, dialect_id: Id<Dialects>, request: Request) ->
 
   plans.check_form(request.change)
   editing = access.begin_edit(edit tx, dialect_id)
-  if request.revision is some(seen) and seen != editing.revision - 1 {
+  revision_before = editing.revision - 1
+  if request.revision is some(seen) and seen != revision_before {
     fail error.conflict("The dialect has changed since that revision.", code: "stale")
   }
 
   change = request.change
   plans.check_change(edit tx, dialect_id, change)
   if request.fingerprint is some(seen)
-      and seen != previews.fingerprint_now(edit tx, dialect_id, change) {
+      and seen != previews.fingerprint_now(edit tx, dialect_id, revision_before, change, foreseen) {
     fail error.conflict("A preview of that change now has another fingerprint.", code: "stale")
   }
 

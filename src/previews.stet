@@ -107,11 +107,48 @@ fn preview(
   }
 }
 
-// Returns the fingerprint that a preview would have, as this transaction sees the dialect.
-pub fn fingerprint_now(edit tx: Tx, dialect_id: Id<Dialects>, change: Change) -> Text {
+// The fingerprint that a preview of a change has, for as long as its dialect is at one revision.
+pub type Foreseen { dialect_id: Id<Dialects>, revision: Int, change: Change, fingerprint: Text }
+
+pub fn foresee(call: http.Request, dialect_id: Id<Dialects>, change: Change) -> Foreseen {
   claim before survey(_, id, surveyed) { id == dialect_id and surveyed == change }
   claim if succeeds {
-    any survey(_, _, _) returned found { result == found.fingerprint(dialect_id, change) }
+    any survey(_, _, _) returned found {
+      result.dialect_id == dialect_id
+        and result.revision == found.preview.revision
+        and result.change == change
+        and result.fingerprint == found.fingerprint(dialect_id, change)
+    }
+  }
+
+  surveyed = db.snapshot(tx => survey(edit tx, dialect_id, change))
+  fingerprint = call.compute(() => surveyed.fingerprint(dialect_id, change))
+  prove fingerprint == surveyed.fingerprint(dialect_id, change)
+  prove any survey(_, _, _) returned found { found == surveyed }
+  Foreseen { dialect_id, revision: surveyed.preview.revision, change, fingerprint }
+}
+
+// Returns the fingerprint that a preview would have, as this transaction sees the dialect, which is
+// at `revision`. It's only worked out again if another server has edited that since it was
+// foreseen.
+pub fn fingerprint_now(
+  edit tx: Tx,
+  dialect_id: Id<Dialects>,
+  revision: Int,
+  change: Change,
+  foreseen: Foreseen?,
+) -> Text {
+  claim before survey(_, id, surveyed) { id == dialect_id and surveyed == change }
+  claim if succeeds {
+    foreseen == Foreseen { dialect_id, revision, change, fingerprint: result }
+      or any survey(_, _, _) returned found { result == found.fingerprint(dialect_id, change) }
+  }
+
+  if foreseen is some(known)
+      and known.dialect_id == dialect_id
+      and known.revision == revision
+      and known.change == change {
+    return known.fingerprint
   }
 
   survey(edit tx, dialect_id, change).fingerprint(dialect_id, change)

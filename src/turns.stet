@@ -28,8 +28,7 @@ pub fn change<W: Caller<Text>, A: record of Input, O: row_ids.Searchable + Outco
   from handler
 
   router.with(limits, group => group.writes(route.planned, call => {
-    dialect_id = call.sent().read<Id<Dialects>>("dialect_id")
-    in_turn("writes of {dialect_id.value}", at_once: 1, () => {
+    among_writes(call.sent(), () => {
       verbs.change_once<http.Router<Text>, W, A, O>(
         call,
         repeats.key_sent(call),
@@ -38,6 +37,36 @@ pub fn change<W: Caller<Text>, A: record of Input, O: row_ids.Searchable + Outco
       )
     })
   }))
+}
+
+// Like `change`, for one that needs a long computation. In a transaction, that would hold up all
+// else on its core. So `prepare` runs just before, in the same turn. If it fails, the handler is
+// given none, and makes its own refusals in their usual order.
+pub fn change_after<W: Caller<Text>, A: record of Input, P: Owned, O: row_ids.Searchable + Outcome of db.Recorded>(
+  edit router: http.Router<Text>,
+  route: Route<W, A>,
+  prepare: concurrent fn(http.Request, ..A) -> P? fails error.Error,
+  handler: pure fn(W, edit Tx, P?, ..A) -> O fails error.Error | json.Error allowing marks.InTx,
+  limits: http.Options,
+) {
+  from prepare, handler
+
+  router.with(limits, group => group.writes(route.planned, call => {
+    among_writes(call.sent(), () => {
+      prepared = prepare(call.request, ..call.inputs<A>()) catch _ { none }
+      verbs.change_once<http.Router<Text>, W, A, O>(
+        call,
+        repeats.key_sent(call),
+        :optional,
+        (caller, edit tx) => handler(caller, edit tx, prepared, ..call.inputs<A>()),
+      )
+    })
+  }))
+}
+
+fn among_writes<R: Owned, E>(sent: http.Sent, write: fn() -> R fails E) -> R {
+  dialect_id = sent.read<Id<Dialects>>("dialect_id")
+  in_turn("writes of {dialect_id.value}", at_once: 1, write)
 }
 
 // A preview takes no lock, but keeps a connection while it reads the whole dialect.

@@ -145,7 +145,7 @@ fn rows_of_others() -> List<List<Text?>> {
 }
 
 // A row that two dialects could both write is one that either could have to wait for.
-test "no kind of write touches a row that isn't its own dialect's" {
+test "each kind of write raises its dialect's revision, and touches no row that isn't that dialect's" {
   (method, path, body) = writes[each(0..writes.size)]
   with_server(() => {
     lee = set_up()
@@ -155,9 +155,10 @@ test "no kind of write touches a row that isn't its own dialect's" {
       expect scenes.post_recording(lee, 1, "ˈɔ n").status() == 201
     }
 
-    before = rows_of_others()
+    (before, revision) = (rows_of_others(), lee.get("/dialects/1").int_at("revision"))
     expect lee.call(method, "/dialects/1/{path}", body).status() < 300
     expect rows_of_others() == before
+    expect lee.get("/dialects/1").int_at("revision") == revision + Int(path != "copies")
   })
 }
 
@@ -206,6 +207,25 @@ test "a change waits for another server's edit, and then compares its fingerprin
     )
 
     expect applied.text_at("code") == "stale"
+  })
+}
+
+test "a fingerprint outlasts another server's edit that it waited for, but not its change" {
+  an_edit: Sql = "update dialect set revision = revision + 1 where id = 1"
+  a_change: Sql = "update dialect set revision = revision + 1, applied_changes = 1 where id = 1"
+  (elsewhere, status) = each((an_edit, 200), (a_change, 409))
+  with_server(() => {
+    (lee, change) = (set_up(), scenes.merge("ɑ", "ɔ", "ɑ"))
+    seen = scenes.preview(lee, change).text_at("fingerprint")
+    (_, applied) = tasks.all(
+      () => hold(elsewhere, 2s),
+      () => {
+        wait(1s)
+        scenes.apply_previewed(lee, change, seen)
+      },
+    )
+
+    expect applied.status() == status
   })
 }
 
