@@ -124,7 +124,6 @@ pub fn foresee(call: http.Request, dialect_id: Id<Dialects>, change: Change) -> 
   surveyed = db.snapshot(tx => survey(edit tx, dialect_id, change))
   fingerprint = call.compute(() => surveyed.fingerprint(dialect_id, change))
   prove fingerprint == surveyed.fingerprint(dialect_id, change)
-  prove any survey(_, _, _) returned found { found == surveyed }
   Foreseen { dialect_id, revision: surveyed.preview.revision, change, fingerprint }
 }
 

@@ -369,6 +369,7 @@ proof fn stretch_keeps_its_mark(rule: Rule, stretch: [Phone]) {
   if stress is :unstressed {
     prove marks_of(stretch).is_empty()
   } else {
+    // The stretch has just this one mark, and so has what's written, at `stress_at`.
     prove marks_of(stretch).has(stress)
     prove marks_of(stretch) == [stress]
     at = rule.stress_at else 0
