@@ -5,6 +5,7 @@ import ./phones { Phone, Pronunciation, Symbol }
 import ./replacements { Reason, Replacement }
 import ./splits { Split }
 
+// A fingerprint hashes a change's JSON, so reordering or adding a field may change fingerprints.
 pub type Change = merge(Merge) | split(Split) | remove(Removal) | replace(Replacement)
 pub Change is Json { tag = :member("type") }
 

@@ -39,6 +39,25 @@ test "a fingerprint is the same on every page, for every caller, and after a res
   })
 }
 
+// A lead may preview a change before an upgrade, and send it afterward.
+test "each kind of change has the fingerprint that earlier builds gave it" {
+  split = `{"type":"split","sound":"ɔ","otherwise":"o","rules":[{"into":"ɑ","stress":["primary"],`
+    + `"left":{"sounds":["#","k"]},"right":{"stress":["unstressed"]}}]}`
+  replace = scenes.replacing([
+    rule("ɔ t", "ɑ", `"stress":["primary","secondary"],"right":{"sounds":["#"]},"stress_at":0`),
+  ])
+  with_server(() => {
+    lee = set_up_london()
+    changes = [into_ah(), scenes.removal("ɔ"), split, replace]
+    expect changes.map(change => fingerprint(lee, change)) == [
+      "959464c1f701dd78c94a9522b18cb09383019eeb474199a939923468c472fd92",
+      "d3ad90844a0f169ac200d323e40481314c6e648cbc476145dfd9480e0bc0398c",
+      "b6aeb05685c6fb96d9017756d29b1bca8f49dd373b05069386feca4a409d388a",
+      "a928e16101711c0ddcb0ec24454fc56a0178b8ba4c79765535bfb5048047f168",
+    ]
+  })
+}
+
 test "a fingerprint follows the words in a pair, and not their locks, recordings or versions" {
   with_server(() => {
     lee = set_up_boston()

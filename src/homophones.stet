@@ -5,6 +5,8 @@ import json { Json }
 // One of a word's variants. `after` is none if the change drops it.
 pub data Shift { before: Text, after: Text? }
 
+// A fingerprint hashes this JSON, with that of the shifts. So renaming, adding or reordering a
+// field of either would change fingerprints.
 pub data Entry is Json { id: Int, spelling: Text, shifts: List<Shift> }
 
 // `first` and `second` are positions among the entries, and `shared` is how both would be said.
