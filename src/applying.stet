@@ -10,8 +10,8 @@ import ./access { Dialects, Editing, Lead }
 import ./batches { Batches }
 import ./changes { Change }
 import ./dialects
+import ./fingerprints { Fingerprint }
 import ./plans { Plan, Tally }
-import ./previews { Foreseen }
 import ./recordings { Recording }
 import ./turns
 import ./words { WordRow }
@@ -27,9 +27,9 @@ pub fn add_routes(edit router: http.Router<Text>) {
 data Request is Json { change: Change, revision: Int? = none, fingerprint: Text? = none }
 data Applied is Json { revision: Int, counts: Tally }
 
-// Returns none if the request won't need a fingerprint.
-fn foresee(call: http.Request, dialect_id: Id<Dialects>, request: Request) -> Foreseen? {
-  claim if request.fingerprint is none { previews.foresee never called }
+// Works out the fingerprint just before `apply`'s transaction, unless that won't need it.
+fn foresee(call: http.Request, dialect_id: Id<Dialects>, request: Request) -> Fingerprint? {
+  claim if request.fingerprint is none { fingerprints.survey_and_hash never called }
 
   if request.fingerprint is none { return none }
   plans.check_form(request.change)
@@ -38,13 +38,14 @@ fn foresee(call: http.Request, dialect_id: Id<Dialects>, request: Request) -> Fo
     return none
   }
 
-  previews.foresee(call, dialect_id, request.change)
+  (_, fingerprint) = fingerprints.survey_and_hash(call, dialect_id, request.change)
+  fingerprint
 }
 
 fn apply(
   lead: Lead,
   edit tx: Tx,
-  foreseen: Foreseen?,
+  foreseen: Fingerprint?,
   dialect_id: Id<Dialects>,
   request: Request,
 ) -> Applied {
@@ -58,7 +59,7 @@ fn apply(
   }
 
   // No word is saved unless the caller's fingerprint is the one that's found under that lock.
-  claim before previews.fingerprint_now(_, id, revision, change, _) {
+  claim before fingerprints.current(_, id, revision, change, _) {
     id == dialect_id
       and change == request.change
       and (last access.begin_edit(id: dialect_id) returned held and revision == held.revision - 1)
@@ -66,12 +67,10 @@ fn apply(
   }
 
   claim before save(_, _, _) {
-    if request.fingerprint is some(seen) {
-      last previews.fingerprint_now returned now and now == seen
-    }
+    if request.fingerprint is some(seen) { last fingerprints.current returned now and now == seen }
   }
 
-  claim if request.fingerprint is none { previews.fingerprint_now never called }
+  claim if request.fingerprint is none { fingerprints.current never called }
 
   // Each change that's made is counted, so that its fingerprint lets no other through.
   claim if succeeds { Editing.count_change returned _ }
@@ -94,7 +93,7 @@ fn apply(
   change = request.change
   plans.check_change(edit tx, dialect_id, change)
   if request.fingerprint is some(seen)
-      and seen != previews.fingerprint_now(edit tx, dialect_id, revision_before, change, foreseen) {
+      and seen != fingerprints.current(edit tx, dialect_id, revision_before, change, foreseen) {
     fail error.conflict("A preview of that change now has another fingerprint.", code: "stale")
   }
 
