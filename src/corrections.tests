@@ -4,7 +4,7 @@ import tasks
 import server/scenarios { Reply, TestClient }
 import ./scenes {
   add_words, check, correct, database_refusal, delete_variant, everything, join, listed_recordings,
-  listed_words, with_server,
+  listed_words, refusal, with_server,
 }
 
 with scenarios
@@ -41,10 +41,6 @@ fn set_up() -> (TestClient, TestClient) {
 
 fn revision(client: TestClient) -> Int { client.get("/dialects/1").int_at("revision") }
 fn shown(client: TestClient, word: Int) -> Text { client.get("/dialects/1/words/{word}").body }
-
-fn is_refused(reply: Reply, code: Str) -> Bool {
-  reply.status() == 409 and reply.text_at("code") == code
-}
 
 data Linked is json.Json { location: Text, pronunciation: Text?, needs_check: Bool }
 
@@ -94,11 +90,11 @@ test "a word can't take another's spelling, by the route or past it" {
     add_words(ann, ["café: k ə"])
     before = everything(ann)
     for spelling in ["receive", " cafe\u{301}"] {
-      expect is_refused(correct(ann, recieve, spelling), "word_exists")
+      expect refusal(correct(ann, recieve, spelling)) == "409 word_exists"
     }
 
     unjoined = ann.put("/dialects/1/words/1/spelling", `{"spelling":"receive","join":false}`)
-    expect is_refused(unjoined, "word_exists")
+    expect refusal(unjoined) == "409 word_exists"
     twice = database_refusal("update word set spelling = 'receive' where id = 1")
     expect twice.contains("word_spelling_dialect_id_key")
     expect everything(ann) == before
@@ -111,8 +107,8 @@ test "a locked word keeps its spelling, by the route or past it" {
     scenes.lock(ann, caugt)
     before = everything(ann)
     for caller in [ann, lee] {
-      expect is_refused(correct(caller, caugt, "caught"), "locked")
-      expect is_refused(join(caller, caugt, "cot"), "locked")
+      expect refusal(correct(caller, caugt, "caught")) == "409 locked"
+      expect refusal(join(caller, caugt, "cot")) == "409 locked"
     }
 
     expect correct(ann, caugt, "cot").text_at("code") == "word_exists"
@@ -193,7 +189,7 @@ test "a join makes at most 20 variants" {
     if shared == 5 {
       expect entry.json_at("pronunciations") == json.encode(variants)
     } else {
-      expect is_refused(entry, "too_many") and everything(ann) == before
+      expect refusal(entry) == "409 too_many" and everything(ann) == before
     }
   })
 }
@@ -207,12 +203,12 @@ test "a locked word takes in another only if it stays just as it is" {
     }
 
     scenes.lock(ann, cot)
-    expect is_refused(join(ann, 6, "cot"), "locked")
+    expect refusal(join(ann, 6, "cot")) == "409 locked"
 
     // It would now gain no variant, but would have to skip a version.
     expect delete_variant(ann, 6, "k ə t").status() == 200
     (before, locked) = (everything(ann), shown(ann, cot))
-    expect is_refused(join(ann, 6, "cot"), "locked") and everything(ann) == before
+    expect refusal(join(ann, 6, "cot")) == "409 locked" and everything(ann) == before
 
     expect ann.delete("/dialects/1/recordings/6").status() == 204
     for word in [5, 6] { expect join(ann, word, "cot").body == locked }
@@ -236,7 +232,7 @@ test "a check that has gone stale doesn't pass after a join, or after later edit
     expect scenes.apply(lee, scenes.merge("ɑ", "ɔ", "ɑ")).status() == 200
     var entry = join(ann, 6, "caught")
     for variant in ["r", "s", "v"] {
-      expect is_refused(check(ann, 5, "k ˈɑ t", seen), "stale")
+      expect refusal(check(ann, 5, "k ˈɑ t", seen)) == "409 stale"
       entry = scenes.add_variant(ann, 5, variant)
     }
 

@@ -1,6 +1,6 @@
 import keys
 import server/scenarios
-import ./scenes { add_lead, add_linguist, with_server }
+import ./scenes { add_lead, add_linguist, refusal, with_server }
 
 with scenarios
 with Keys, keys.KeyChecks = scenes.server_keys()
@@ -38,7 +38,7 @@ test "a dialect's name is trimmed and put in NFC, so one that looks the same is 
     lee = add_lead()
     scenes.add_dialect(lee, "Québec", "k")
     second = lee.post(path, `{"name":"Québec"}`)
-    expect second.status() == 409 and second.text_at("code") == "name_taken"
+    expect refusal(second) == "409 name_taken"
     for body in [`{"name":"Québec "}`, `{"name":"Que\u0301bec"}`] {
       refused = lee.post(path, body)
       expect refused.status() == 409 and refused.body == second.body

@@ -3,7 +3,7 @@ import tasks
 import server/scenarios { Reply, TestClient }
 import ./replacements { rule }
 import ./scenes {
-  add_words, apply_previewed, everything, listed_pairs, merge, preview, set_up_boston,
+  add_words, apply_previewed, everything, listed_pairs, merge, preview, refusal, set_up_boston,
   set_up_london, with_server,
 }
 
@@ -17,8 +17,6 @@ fn add_yod() -> Text { scenes.replacing([rule("u", "j u", `"stress_at":1`)]) }
 fn fingerprint(client: TestClient, change: Str = into_ah()) -> Text {
   preview(client, change).text_at("fingerprint")
 }
-
-fn is_stale(reply: Reply) -> Bool { reply.status() == 409 and reply.text_at("code") == "stale" }
 
 fn apply_with_both(lee: TestClient, seen: Str, revision: Int) -> Reply {
   body = "\{\"change\":{into_ah()},\"fingerprint\":\"{seen}\",\"revision\":{revision}}"
@@ -119,7 +117,7 @@ test "work on words that are in no pair doesn't stop a change that sends its fin
     add_words(lee, ["nut: n ˈə t", "awk: ˈɔ k"])
     expect scenes.post_recording(lee, 2, "k ˈɔ t").status() == 201
     expect fingerprint(lee) == seen
-    expect is_stale(apply_with_both(lee, seen, previewed.int_at("revision")))
+    expect refusal(apply_with_both(lee, seen, previewed.int_at("revision"))) == "409 stale"
     expect apply_previewed(lee, into_ah(), seen).int_at("counts.rewritten_words") == 3
   })
 }
@@ -130,9 +128,9 @@ test "a new pair makes a fingerprint stale, and the refusal changes nothing" {
     seen = fingerprint(lee)
     add_words(lee, ["naught: n ˈɔ t"])
     (before, revision) = (everything(lee), lee.get("/dialects/1").int_at("revision"))
-    expect is_stale(apply_previewed(lee, into_ah(), seen))
-    expect is_stale(apply_previewed(lee, into_ah(), ""))
-    expect is_stale(apply_with_both(lee, seen, revision))
+    expect refusal(apply_previewed(lee, into_ah(), seen)) == "409 stale"
+    expect refusal(apply_previewed(lee, into_ah(), "")) == "409 stale"
+    expect refusal(apply_with_both(lee, seen, revision)) == "409 stale"
     expect everything(lee) == before
 
     fresh = preview(lee, into_ah(), "?limit=1").text_at("fingerprint")
@@ -150,15 +148,14 @@ test "a fingerprint is for one change of one dialect, and is stale ahead of a lo
   with_server(() => {
     lee = set_up_boston()
     seen = fingerprint(lee)
-    expect is_stale(apply_previewed(lee, merge("ɑ", "ɔ", "ɔ"), seen))
+    expect refusal(apply_previewed(lee, merge("ɑ", "ɔ", "ɔ"), seen)) == "409 stale"
     expect lee.post("/dialects/1/copies", `{"name":"Denver"}`).status() == 201
-    expect is_stale(apply_previewed(lee, into_ah(), seen, dialect: 2))
+    expect refusal(apply_previewed(lee, into_ah(), seen, dialect: 2)) == "409 stale"
 
     scenes.lock(lee, 2)
-    refused = apply_previewed(lee, into_ah(), seen)
-    expect refused.status() == 409 and refused.text_at("code") == "locked"
+    expect refusal(apply_previewed(lee, into_ah(), seen)) == "409 locked"
     expect scenes.add_variant(lee, 1, "k ə t").status() == 200
-    expect is_stale(apply_previewed(lee, into_ah(), seen))
+    expect refusal(apply_previewed(lee, into_ah(), seen)) == "409 stale"
   })
 }
 
@@ -166,7 +163,7 @@ test "a fingerprint is stale ahead of a stranded word, but after a change that m
   with_server(() => {
     lee = set_up_boston()
     (seen, removal) = (fingerprint(lee), scenes.removal("k"))
-    expect is_stale(apply_previewed(lee, removal, seen))
+    expect refusal(apply_previewed(lee, removal, seen)) == "409 stale"
     own = preview(lee, removal).text_at("fingerprint")
     expect apply_previewed(lee, removal, own).text_at("code") == "last_pronunciation"
 
@@ -213,10 +210,10 @@ test "a replace that's sent twice with one fingerprint is made once, even across
     lee = set_up_london()
     (seen, revision) = (fingerprint(lee, add_yod()), lee.get("/dialects/1").int_at("revision"))
     expect apply_previewed(lee, add_yod(), seen).status() == 200
-    expect is_stale(apply_previewed(lee, add_yod(), seen))
+    expect refusal(apply_previewed(lee, add_yod(), seen)) == "409 stale"
     scenarios.kill()
     scenarios.start([])
-    expect is_stale(apply_previewed(lee, add_yod(), seen))
+    expect refusal(apply_previewed(lee, add_yod(), seen)) == "409 stale"
     expect tune(lee) == "tune: t j ˈu n" and scenes.listed_versions(lee)[3] == 2
     expect lee.get("/dialects/1").int_at("revision") == revision + 1
 
@@ -256,9 +253,14 @@ test "a change that rewrites nothing still makes every earlier fingerprint stale
     lee = set_up_london()
     previewed = [into_ah(), add_yod()].map(change => (copy change, fingerprint(lee, change)))
     expect scenes.apply(lee, scenes.removal("r")).int_at("counts.rewritten_words") == 0
-    for (change, seen) in previewed { expect is_stale(apply_previewed(lee, change, seen)) }
+    for (change, seen) in previewed {
+      expect refusal(apply_previewed(lee, change, seen)) == "409 stale"
+    }
+
     expect lee.post("/dialects/1/sounds", `{"sounds":["r"]}`).status() == 200
-    for (change, seen) in previewed { expect is_stale(apply_previewed(lee, change, seen)) }
+    for (change, seen) in previewed {
+      expect refusal(apply_previewed(lee, change, seen)) == "409 stale"
+    }
   })
 }
 
@@ -269,7 +271,8 @@ test "new sounds, a copy, a refused change and a change elsewhere leave a finger
     expect lee.post("/dialects/1/sounds", `{"sounds":["s"]}`).status() == 200
     expect lee.post("/dialects/1/copies", `{"name":"Denver"}`).status() == 201
     expect scenes.apply(lee, scenes.removal("r"), dialect: 2).status() == 200
-    expect is_stale(lee.post("/dialects/1/changes", "\{\"change\":{add_yod()},\"revision\":1}"))
+    expect refusal(lee.post("/dialects/1/changes", "\{\"change\":{add_yod()},\"revision\":1}"))
+      == "409 stale"
     expect scenes.apply(lee, scenes.removal("k")).text_at("code") == "last_pronunciation"
     expect apply_previewed(lee, into_ah(), seen).status() == 200
     expect apply_previewed(lee, into_ah(), seen).text_at("code") == "unknown_sound"
@@ -287,7 +290,7 @@ test "a removal is stale if it would drop a variant that its preview didn't coun
     seen = fingerprint(lee, removal)
     expect scenes.add_variant(lee, car, "k ˈɑ r").status() == 200
     expect scenes.post_recording(lee, car, "k ˈɑ r").status() == 201
-    expect is_stale(apply_previewed(lee, removal, seen))
+    expect refusal(apply_previewed(lee, removal, seen)) == "409 stale"
     expect scenes.listed_words(lee).has("car: k ˈɑ, k ˈɑ r")
     expect scenes.listed_recordings(lee) == ["k ˈɑ r"]
 
@@ -308,7 +311,7 @@ test "a variant that a replace would drop makes it stale, and one that it would 
     (lee, drop_r) = (set_up_london(), scenes.replacing([rule("r", "")]))
     seen = fingerprint(lee, drop_r)
     expect scenes.add_variant(lee, on, "r").status() == 200
-    expect is_stale(apply_previewed(lee, drop_r, seen))
+    expect refusal(apply_previewed(lee, drop_r, seen)) == "409 stale"
 
     // The word is then unclear, so it drops nothing.
     expect scenes.add_variant(lee, on, "ˈr").status() == 200
@@ -330,12 +333,12 @@ test "a new word that would be stranded makes a fingerprint stale, even if it's 
     (lee, removal) = (set_up_london(), scenes.removal("r"))
     seen = fingerprint(lee, removal)
     add_words(lee, ["rah: r ˈɑ"])
-    expect is_stale(apply_previewed(lee, removal, seen))
+    expect refusal(apply_previewed(lee, removal, seen)) == "409 stale"
     fresh = fingerprint(lee, removal)
     expect apply_previewed(lee, removal, fresh).text_at("code") == "last_pronunciation"
 
     scenes.lock(lee, 6)
-    expect is_stale(apply_previewed(lee, removal, seen))
+    expect refusal(apply_previewed(lee, removal, seen)) == "409 stale"
     expect apply_previewed(lee, removal, fresh).text_at("code") == "locked"
   })
 }

@@ -4,7 +4,9 @@ import json
 import keys
 import server/scenarios { Reply, TestClient }
 import ./replacements
-import ./scenes { listed_pairs, listed_recordings, listed_sounds, listed_words, with_server }
+import ./scenes {
+  listed_pairs, listed_recordings, listed_sounds, listed_words, refusal, with_server,
+}
 
 with scenarios
 with keys.Keys, KeyChecks = scenes.server_keys()
@@ -414,8 +416,7 @@ test "a late check counts just if its word's pronunciations haven't changed sinc
         expect checked.status() == 200 and not outdated.has(at)
         model.recordings[at] = Recording { word, variant: heard }
       } else {
-        expect checked.status() == 409
-        expect checked.text_at("code") == "stale"
+        expect refusal(checked) == "409 stale"
       }
     }
 

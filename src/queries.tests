@@ -1,17 +1,11 @@
 import keys
 import server/scenarios { Reply, TestClient }
-import ./scenes { everything, set_up_london, with_server }
+import ./scenes { everything, refusal, set_up_london, with_server }
 
 with scenarios
 with keys.Keys, KeyChecks = scenes.server_keys()
 
 const merging: Str = `{"change":{"type":"merge","sounds":["ɑ","ɔ"],"into":"ɑ"}}`
-
-fn is_unknown(reply: Reply, name: Str) -> Bool {
-  reply.status() == 400
-    and reply.text_at("code") == "unknown_name"
-    and reply.text_at("field") == name
-}
 
 test "a guard or a filter that's in the wrong place is refused, and not ignored" {
   with_server(() => {
@@ -25,7 +19,7 @@ test "a guard or a filter that's in the wrong place is refused, and not ignored"
       ("GET", "recordings?needs-check=true", "", "needs-check"),
     ]
     for (method, path, body, name) in misplaced {
-      expect is_unknown(lee.call(method, "/dialects/1/{path}", body), name)
+      expect refusal(lee.call(method, "/dialects/1/{path}", body)) == "400 unknown_name: {name}"
       expect scenarios.anonymous().call(method, "/dialects/1/{path}", body).status() == 401
     }
 
@@ -83,7 +77,7 @@ test "no route ignores a name in its query: it reads it, or refuses it as unknow
         expect refused.contains("unknown_name") == not route.takes.words().has(name)
       }
 
-      expect is_unknown(route.send(scenes.admin(), "zork&aardvark=1"), "zork")
+      expect refusal(route.send(scenes.admin(), "zork&aardvark=1")) == "400 unknown_name: zork"
       expect route.send(scenarios.anonymous(), "zork=1").status() == 401
     }
 
@@ -99,7 +93,7 @@ test "a name is judged once it's decoded, and an empty query has none" {
     expect lee.get("/dialects/1/words/3{each("?", "?&&")}").status() == 200
     expect lee.call("HEAD", "/dialects/1/words?limit=1", "").status() == 200
     expect lee.call("HEAD", "/dialects/1/words?sound=t", "").status() == 400
-    expect is_unknown(lee.get("/dialects/1/words?%C9%94+%7B1%7D=1"), "ɔ \{1}")
+    expect refusal(lee.get("/dialects/1/words?%C9%94+%7B1%7D=1")) == "400 unknown_name: ɔ \{1}"
     for odd in ["=cot", "%ff=1", "%zz", "a%0Ab", "spelling%00=cot", "x".repeat(5000)[..]] {
       expect lee.get("/dialects/1/words?{odd}").text_at("code") == "unknown_name"
     }

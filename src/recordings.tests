@@ -2,7 +2,7 @@ import keys
 import server/scenarios
 import ./scenes {
   add_dialect, add_lead, add_words, check, database_refusal, delete_variant, listed_recordings,
-  listed_versions, post_recording, with_server,
+  listed_versions, post_recording, refusal, with_server,
 }
 
 with scenarios
@@ -96,7 +96,7 @@ test "a check that was made before a merge doesn't clear the merge's mark" {
 
     for (heard, version) in [("ˈɑ n", 1), ("ˈɔ n", 1), ("ˈɑ n", 3), ("ˈɑ n", 0), ("ˈɑ n", -2)] {
       late = check(lee, 1, heard, version)
-      expect late.status() == 409 and late.text_at("code") == "stale"
+      expect refusal(late) == "409 stale"
     }
 
     unversioned = lee.post("/dialects/1/recordings/1/check", `{"pronunciation":"ˈɑ n"}`)
@@ -131,14 +131,14 @@ test "a word's version rises when its pronunciations are altered, and with nothi
 test "the database refuses a version that doesn't count the word's alterations" {
   with_server(() => {
     _ = scenes.set_up_boston()
-    for refusal in [
+    for reason in [
       database_refusal("update word set pronunciations = array['ˈɔ n', 'ˈɑ n'] where id = 4"),
       database_refusal("update word set pronunciations = array['n'], version = 3 where id = 1"),
       database_refusal("update word set version = 2"),
       database_refusal("update word set version = 3, skipped_versions = 1"),
       database_refusal("update word set version = 0, skipped_versions = -1"),
     ] {
-      expect refusal.contains("version_counts_alterations")
+      expect reason.contains("version_counts_alterations")
     }
   })
 }

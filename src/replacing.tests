@@ -5,7 +5,7 @@ import tasks
 import server/scenarios { Reply, TestClient }
 import ./replacements { rule }
 import ./scenes {
-  add_words, apply, listed_pairs, listed_recordings, listed_sounds, listed_words, preview,
+  add_words, apply, listed_pairs, listed_recordings, listed_sounds, listed_words, preview, refusal,
   replacing, with_server,
 }
 
@@ -60,8 +60,6 @@ fn listed_unclear(previewed: Reply) -> List<Text> {
   json.decode<List<Unclear>>(previewed.json_at("unclear"))
     .map(word => "{word.spelling}: {word.pronunciation} ({word.reason})")
 }
-
-fn refusal(reply: Reply) -> Text { "{reply.status()} {reply.text_at("code")}" }
 
 test "r is dropped after a vowel, even by a rule that's listed twice" {
   rules = each(r_rules(), r_rules() + r_rules()[..1])

@@ -115,6 +115,15 @@ pub fn everything(client: TestClient, dialect: Int = 1) -> List<Text> {
   ["", "/words", "/recordings"].map(path => client.get("/dialects/{dialect}{path}").body)
 }
 
+data Refused is json.Json { code: Text, field: Text? }
+
+// Returns a refusal's status, its code and any field, as in "409 stale" or "400 unknown_name:
+// limit".
+pub fn refusal(reply: Reply) -> Text {
+  refused = json.try_decode<Refused>(reply.body) else return "{reply.status()} with no code"
+  "{reply.status()} {refused.code}{refused.field.map(field => ": {field}") else ""}"
+}
+
 // Sends a write past the server, and returns the database's reason for refusing it.
 pub fn database_refusal(statement: Sql) -> Text {
   with db.Pool = db.new_pool(), Db = test_db.of_scene() {

@@ -4,7 +4,7 @@ import sql
 import tasks
 import server/scenarios { Reply, TestClient, wait }
 import server/test_db
-import ./scenes { add_dialect, add_lead, add_words, hold, with_server }
+import ./scenes { add_dialect, add_lead, add_words, hold, refusal, with_server }
 
 with scenarios
 with keys.Keys, KeyChecks = scenes.server_keys()
@@ -178,7 +178,7 @@ test "an edit that waits for 30 seconds is refused, and can be sent again" {
     )
 
     expect removed == 200
-    expect late.status() == 503 and late.text_at("code") == "busy"
+    expect refusal(late) == "503 busy"
     add_words(lee, ["ah: ɑ"])
   })
 }

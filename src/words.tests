@@ -3,7 +3,7 @@ import tasks
 import server/scenarios
 import ./scenes {
   add_dialect, add_lead, add_linguist, add_words, database_refusal, listed_words, post_word,
-  with_server,
+  refusal, with_server,
 }
 
 with scenarios
@@ -30,7 +30,7 @@ test "a word needs a pronunciation, in its own dialect's sounds" {
     add_dialect(lee, "Boston", "k æ t")
     add_dialect(lee, "Leeds", "k a t")
     refused = post_word(lee, "cat", "k ˈæ t, k ˈa t")
-    expect refused.status() == 422 and refused.text_at("code") == "unknown_sound"
+    expect refusal(refused) == "422 unknown_sound"
     expect refused.text_at("error") == `The dialect's inventory has no sound "a".`
     expect post_word(lee, "cat", "").status() == 400
     expect lee.post("/dialects/1/words", `{"spelling":"cat","pronunciations":[]}`).status() == 400
