@@ -58,10 +58,10 @@ test "a change that names a revision is refused once the dialect has moved on" {
   with_server(() => {
     lee = set_up()
     change = merge("ɑ", "ɔ", "ɒ")
-    revision = lee.get("/dialects/1").int_at("revision")
-    stale = lee.post("/dialects/1/changes", "\{\"change\":{change},\"revision\":{revision - 1}}")
+    revision = scenes.revision_of(lee)
+    stale = scenes.apply(lee, change, revision: revision - 1)
     expect stale.text_at("code") == "stale"
-    fresh = lee.post("/dialects/1/changes", "\{\"change\":{change},\"revision\":{revision}}")
+    fresh = scenes.apply(lee, change, revision: revision)
     expect fresh.int_at("revision") == revision + 1
     expect listed_sounds(lee) == "k n t ɒ ə"
   })
@@ -137,10 +137,10 @@ test "a check that races a merge never clears its mark, though its variant stays
 test "of two changes that name one revision, just one is made" {
   with_server(() => {
     lee = set_up()
-    revision = lee.get("/dialects/1").int_at("revision")
+    revision = scenes.revision_of(lee)
     changes = [merge("ɑ", "ɔ", "ɒ"), merge("k", "t", "ʔ")]
     statuses = simulate(only: [], () => tasks.map_index(2, i => {
-      lee.post("/dialects/1/changes", "\{\"change\":{changes[i]},\"revision\":{revision}}").status()
+      scenes.apply(lee, changes[i], revision: revision).status()
     }))
 
     expect (statuses[0], statuses[1], listed_words(lee)[0][..]) is (200, 409, "cot: k ˈɒ t")

@@ -77,9 +77,9 @@ test "a fingerprint covers the words of the last batch" {
     (lee, change) = (set_up(), merge("ɑ", "ɔ", "ɒ"))
     seen = scenes.preview(lee, change, "?limit=1").text_at("fingerprint")
     expect scenes.add_variant(lee, last_word, "n n").status() == 200
-    expect scenes.apply_previewed(lee, change, seen).text_at("code") == "stale"
+    expect scenes.apply(lee, change, fingerprint: seen).text_at("code") == "stale"
     expect scenes.delete_variant(lee, last_word, "n n").status() == 200
-    expect scenes.apply_previewed(lee, change, seen).int_at("counts.rewritten_words") == 4
+    expect scenes.apply(lee, change, fingerprint: seen).int_at("counts.rewritten_words") == 4
   })
 }
 
@@ -87,7 +87,7 @@ test "a lock in the last batch undoes the earlier ones, in a copy too" {
   with_server(() => {
     lee = set_up()
     scenes.lock(lee, last_word)
-    expect lee.post("/dialects/1/copies", `{"name":"Denver"}`).status() == 201
+    expect scenes.post_copy(lee).status() == 201
     for dialect in [1, 2] {
       expect scenes.apply(lee, merge("ɑ", "ɔ", "ɒ"), dialect).text_at("code") == "locked"
       expect listed_recordings(lee, dialect) == ["ɔ", "ɔ", "ɔ", "ɑ"]
@@ -118,7 +118,7 @@ test "a copy and a change go on after a batch that ends early" {
       expect added == batch_recordings + 1
     }
 
-    expect lee.post("/dialects/1/copies", `{"name":"Denver"}`).status() == 201
+    expect scenes.post_copy(lee).status() == 201
     merged = scenes.apply(lee, merge("ɑ", "ɔ", "ɑ"), dialect: 2)
     expect merged.int_at("counts.marked_recordings") == batch_recordings + 2
     expect scenes.listed_words(lee, 2) == ["awe: ɑ", "on: ɑ n"]

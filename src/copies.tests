@@ -3,7 +3,7 @@ import tasks
 import server/scenarios
 import ./scenes {
   add_lead, add_linguist, add_words, listed_recordings, listed_sounds, listed_words, merge,
-  with_server,
+  post_copy, with_server,
 }
 
 with scenarios
@@ -20,11 +20,10 @@ test "a copy has the sounds, words, locks and recordings, and then goes its own 
       _ = scenes.post_recording(ann, word, variant)
     }
 
-    body = `{"name":"Denver"}`
-    expect ann.post("/dialects/1/copies", body).status() == 403
-    expect lee.post("/dialects/9/copies", body).status() == 404
-    expect lee.post("/dialects/1/copies", body).int_at("id") == 2
-    expect lee.post("/dialects/1/copies", body).text_at("code") == "name_taken"
+    expect post_copy(ann).status() == 403
+    expect post_copy(lee, dialect: 9).status() == 404
+    expect post_copy(lee).int_at("id") == 2
+    expect post_copy(lee).text_at("code") == "name_taken"
     expect listed_words(ann, 2) == entries and listed_sounds(ann, 2) == "k n t ɑ ɔ"
     expect scenes.apply(lee, merge("ɑ", "ɔ", "ɔ"), dialect: 2).text_at("code") == "locked"
 
@@ -44,7 +43,7 @@ test "a copy that's made during a merge is from wholly before it or wholly after
       only: [],
       () => tasks.all(
         () => scenes.apply(lee, merge("ɑ", "ɔ", "ɒ")).status(),
-        () => lee.post("/dialects/1/copies", `{"name":"Denver"}`).status(),
+        () => post_copy(lee).status(),
       ),
     )
 

@@ -1,10 +1,10 @@
 import json
 import keys
 import tasks
-import server/scenarios { Reply, TestClient }
+import server/scenarios { TestClient }
 import ./scenes {
   add_words, check, correct, database_refusal, delete_variant, everything, join, listed_recordings,
-  listed_words, refusal, with_server,
+  listed_words, refusal, revision_of, with_server,
 }
 
 with scenarios
@@ -39,7 +39,6 @@ fn set_up() -> (TestClient, TestClient) {
   (lee, ann)
 }
 
-fn revision(client: TestClient) -> Int { client.get("/dialects/1").int_at("revision") }
 fn shown(client: TestClient, word: Int) -> Text { client.get("/dialects/1/words/{word}").body }
 
 data Linked is json.Json { location: Text, pronunciation: Text?, needs_check: Bool }
@@ -55,7 +54,7 @@ fn recordings_of(client: TestClient, word: Int) -> List<Text> {
 test "a corrected word keeps its id, pronunciations, version and recordings" {
   with_server(() => {
     (_, ann) = set_up()
-    (before, recordings) = (revision(ann), ann.get("/dialects/1/recordings").body)
+    (before, recordings) = (revision_of(ann), ann.get("/dialects/1/recordings").body)
     corrected = if each(false, true) {
       join(ann, caugt, " caught ")
     } else {
@@ -64,7 +63,7 @@ test "a corrected word keeps its id, pronunciations, version and recordings" {
 
     expect corrected.status() == 200
     expect corrected.body == `{"id":4,"spelling":"caught","pronunciations":["k ˈɔ t"],"version":1}`
-    expect ann.get("/dialects/1/recordings").body == recordings and revision(ann) == before + 1
+    expect ann.get("/dialects/1/recordings").body == recordings and revision_of(ann) == before + 1
 
     expect ann.get("/dialects/1/words?spelling=caught").json_at("items") == "[{corrected.body}]"
     expect ann.get("/dialects/1/words?spelling=caugt").int_at("items.size") == 0
@@ -75,9 +74,9 @@ test "a corrected word keeps its id, pronunciations, version and recordings" {
 test "a word may be given its own spelling, and case counts" {
   with_server(() => {
     (_, ann) = set_up()
-    (before, word) = (revision(ann), shown(ann, cot))
+    (before, word) = (revision_of(ann), shown(ann, cot))
     same = correct(ann, cot, "cot")
-    expect same.status() == 200 and same.body == word and revision(ann) == before + 1
+    expect same.status() == 200 and same.body == word and revision_of(ann) == before + 1
     expect join(ann, cot, "cot").body == word
     expect correct(ann, cot, "Cot").text_at("spelling") == "Cot"
     expect listed_words(ann)[2] == "Cot: k ˈɑ t"
@@ -123,7 +122,7 @@ test "a locked word keeps its spelling, by the route or past it" {
 test "a correction stays within its dialect" {
   with_server(() => {
     (lee, ann) = set_up()
-    expect lee.post("/dialects/1/copies", `{"name":"Denver"}`).status() == 201
+    expect scenes.post_copy(lee).status() == 201
     add_words(ann, ["caught: k ˈɑ t"], dialect: 2)
     copied = everything(ann, dialect: 2)
     expect correct(ann, caugt, "caught").int_at("id") == caugt
@@ -141,13 +140,13 @@ test "correcting a word that's in a pair makes a fingerprint stale, and correcti
   with_server(() => {
     (lee, ann) = set_up()
     merge = scenes.merge("ɑ", "ɔ", "ɑ")
-    seen = scenes.preview(lee, merge).text_at("fingerprint")
+    seen = scenes.fingerprint_of(lee, merge)
     expect correct(ann, caugt, "caught").status() == 200
-    expect scenes.apply_previewed(lee, merge, seen).text_at("code") == "stale"
+    expect scenes.apply(lee, merge, fingerprint: seen).text_at("code") == "stale"
 
-    seen_again = scenes.preview(lee, merge).text_at("fingerprint")
+    seen_again = scenes.fingerprint_of(lee, merge)
     expect correct(ann, recieve, "reseive").status() == 200
-    expect scenes.apply_previewed(lee, merge, seen_again).status() == 200
+    expect scenes.apply(lee, merge, fingerprint: seen_again).status() == 200
     expect listed_words(ann)[3] == "caught: k ˈɑ t" and listed_recordings(ann)[3] == "k ˈɑ t?"
   })
 }
@@ -157,11 +156,11 @@ test "correcting a word that's in a pair makes a fingerprint stale, and correcti
 test "a join gives the rightly spelled word the other's variants and recordings" {
   with_server(() => {
     (_, ann) = set_up()
-    before = revision(ann)
+    before = revision_of(ann)
     entry = join(ann, recieve, "receive")
     expect entry.status() == 200 and entry.body == shown(ann, receive)
     expect entry.json_at("pronunciations") == `["r ɪ s ˈi v","r i s ˈi v","r ə s ˈi v"]`
-    expect entry.int_at("version") == 2 and revision(ann) == before + 1
+    expect entry.int_at("version") == 2 and revision_of(ann) == before + 1
     expect ann.get("/dialects/1/words/{recieve}").status() == 404 and listed_words(ann).size == 3
     expect recordings_of(ann, receive)
       == ["a.wav: r i s ˈi v", "b.wav: r ɪ s ˈi v", "c.wav: r ɪ s ˈi v"]
@@ -287,14 +286,14 @@ test "a join is whole and is made once, whatever fails before it's sent again" {
   set_time_limit(120s)
   with_server(() => {
     (_, linguist) = set_up()
-    (ann, before) = (linguist.with_header("idempotency-key", "the join"), revision(linguist))
+    (ann, before) = (linguist.with_header("idempotency-key", "the join"), revision_of(linguist))
     _ = simulate(() => join(ann, recieve, "receive"))
-    left = (listed_words(ann).size, recordings_of(ann, receive).size, revision(ann) - before)
+    left = (listed_words(ann).size, recordings_of(ann, receive).size, revision_of(ann) - before)
     expect left is (4, 1, 0) | (3, 3, 1)
 
     // If its connection went silent, the first try holds the key until the database ends it.
     scenarios.wait(30s)
     expect join(ann, recieve, "receive").int_at("pronunciations.size") == 3
-    expect recordings_of(ann, receive).size == 3 and revision(ann) == before + 1
+    expect recordings_of(ann, receive).size == 3 and revision_of(ann) == before + 1
   })
 }

@@ -32,18 +32,16 @@ fn set_up_team(name: Str, joins: Bool) -> Customer {
       \{"into":"a","left":\{"sounds":["#"]},"right":\{"sounds":["b"]}},
       \{"into":"e","left":\{"sounds":["a"]}}]}
     """
-  previewed = linguist.post("{path}/previews?after=0-0&limit=5", "\{\"change\":{split}}")
-  expect previewed.status() == 200
+  expect scenes.preview(linguist, split, "?after=0-0&limit=5", dialect).status() == 200
   _ = lead.post("{path}/sounds", `{"sounds":["e","f"]}`)
   expect scenes.apply(lead, scenes.removal("f"), dialect).status() == 200
   expect scenes.apply(lead, scenes.merge("c", "d", "d"), dialect).status() == 200
   replace = scenes.replacing([rule("b b", "b d", `"left":{"sounds":["d"]},"stress_at":1`)])
-  expect linguist.post("{path}/previews", "\{\"change\":{replace}}").status() == 200
+  expect scenes.preview(linguist, replace, dialect: dialect).status() == 200
   expect scenes.apply(lead, replace, dialect).status() == 200
-  revision = lead.get(path).int_at("revision")
-  seen = lead.post("{path}/previews", "\{\"change\":{split}}").json_at("fingerprint")
-  splitting = "\{\"change\":{split},\"revision\":{revision},\"fingerprint\":{seen}}"
-  expect lead.post("{path}/changes", splitting).status() == 200
+  revision = scenes.revision_of(lead, dialect)
+  seen = scenes.fingerprint_of(lead, split, dialect)
+  expect scenes.apply(lead, split, dialect, fingerprint: seen, revision: revision).status() == 200
 
   // The access test goes without this, since it would then leave many routes untried.
   if joins {

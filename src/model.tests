@@ -371,7 +371,7 @@ test "the server agrees with a plain model" (words: [Variants; 4], steps: Steps,
     }
 
     // A copy has all that's there, and a later change of the original leaves it alone.
-    expect lee.post("/dialects/1/copies", `{"name":"Denver"}`).status() == 201
+    expect scenes.post_copy(lee).status() == 201
     var copied = copy model
     for edit word in copied.words { word.version = 1 }
     model.try_change(lee, last)
@@ -442,7 +442,7 @@ test "a fingerprint is stale just if what it stands for has changed, and lets on
     var model = set_up(lee, one_sound_words + words)
     previewed = scenes.preview(lee, change.json())
     if change is :merge(kept, lost) and kept == lost {
-      expect scenes.apply_previewed(lee, change.json(), "none").text_at("code") == "same_sound"
+      expect scenes.apply(lee, change.json(), fingerprint: "none").text_at("code") == "same_sound"
       return
     }
 
@@ -457,7 +457,7 @@ test "a fingerprint is stale just if what it stands for has changed, and lets on
     }
 
     is_fresh = model.reviewed(change) == reviewed
-    applied = scenes.apply_previewed(lee, change.json(), seen)
+    applied = scenes.apply(lee, change.json(), fingerprint: seen)
     if is_fresh and latest.json_at("can_apply") == "true" {
       expect applied.status() == 200 and model.new_pairs(change) == listed_pairs(previewed)
       model.apply(change)
@@ -465,7 +465,7 @@ test "a fingerprint is stale just if what it stands for has changed, and lets on
       // No earlier fingerprint lets it through again, even once it makes sense again.
       restore_sounds(lee)
       for (earlier, _) in history {
-        expect scenes.apply_previewed(lee, change.json(), earlier).text_at("code") == "stale"
+        expect scenes.apply(lee, change.json(), fingerprint: earlier).text_at("code") == "stale"
       }
     } else {
       expect applied.status() == 409 and (applied.text_at("code") == "stale") == not is_fresh

@@ -54,13 +54,12 @@ table Route | field: Str {
 
 fn Route.send(self, lee: TestClient, name: Str) -> Reply {
   word = "\{\"spelling\":{json.quote(name)},\"pronunciations\":[\"k\"]}"
-  dialect = json.object().put("name", name).finish()
   match self {
     :word => lee.post("/dialects/1/words", word)
     :imported => lee.post("/dialects/1/imports", "\{\"words\":[{word}]}")
     :corrected => scenes.correct(lee, 1, name)
-    :dialect => lee.post("/dialects", dialect)
-    :copied => lee.post("/dialects/1/copies", dialect)
+    :dialect => lee.post("/dialects", json.object().put("name", name).finish())
+    :copied => scenes.post_copy(lee, name)
   }
 }
 
@@ -147,7 +146,7 @@ test "a dialect and a word from an older database keep their names, and can stil
       and scenes.listed_versions(lee) == [1]
     expect lee.get("/dialects/1/words?spelling=%EF%BB%BFcot").int_at("items.size") == 1
 
-    expect lee.post("/dialects/1/copies", `{"name":"Denver"}`).status() == 201
+    expect scenes.post_copy(lee).status() == 201
     merge = scenes.merge("ɑ", "ɔ", "ɑ")
     expect scenes.preview(lee, merge).text_at("examples.0.spelling") == "\u{feff}cot"
     for dialect in [1, 2] {

@@ -93,7 +93,7 @@ test "a preview refuses a change that makes no sense" {
 test "a preview that's made during an edit is true of the revision that it names" {
   with_server(() => {
     lee = set_up()
-    revision = lee.get("/dialects/1").int_at("revision")
+    revision = scenes.revision_of(lee)
     (previewed, added) = simulate(
       only: [],
       () => tasks.all(

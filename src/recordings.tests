@@ -123,7 +123,7 @@ test "a word's version rises when its pronunciations are altered, and with nothi
     expect scenes.add_variant(lee, 4, "ə n").int_at("version") == 2
     expect delete_variant(lee, 4, "ə n").int_at("version") == 3
     expect check(lee, 1, "ˈɑ n", version: 1).text_at("code") == "stale"
-    expect lee.post("/dialects/1/copies", `{"name":"Denver"}`).status() == 201
+    expect scenes.post_copy(lee).status() == 201
     expect listed_versions(lee) == [2, 1, 1, 3] and listed_versions(lee, 2) == [1, 1, 1, 1]
   })
 }

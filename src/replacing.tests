@@ -152,7 +152,7 @@ test "a word in which two stretches overlap is in the way, and is listed as lock
     expect previewed.json_at("can_apply") == "false" and previewed.json_at("locked") == "[]"
     expect refusal(apply(lee, change)) == "409 unclear"
     expect listed_words(lee) == entries and listed_sounds(lee) == sounds
-    expect lee.get("/dialects/1").int_at("revision") == previewed.int_at("revision")
+    expect scenes.revision_of(lee) == previewed.int_at("revision")
 
     scenes.lock(lee, 1)
     locked = preview(lee, change)
@@ -218,12 +218,12 @@ test "a lock or a stale fingerprint stops a replace" {
     expect refusal(apply(lee, change)) == "409 locked"
 
     expect lee.delete("/dialects/1/words/1/lock").status() == 200
-    seen = preview(lee, change).text_at("fingerprint")
+    seen = scenes.fingerprint_of(lee, change)
     add_words(lee, ["cart: k ˈɑ r t"])
-    expect refusal(scenes.apply_previewed(lee, change, seen)) == "409 stale"
+    expect refusal(scenes.apply(lee, change, fingerprint: seen)) == "409 stale"
     fresh = preview(lee, change)
     expect listed_pairs(fresh) == ["father=farther", "cot=cart", "caught=court"]
-    expect scenes.apply_previewed(lee, change, fresh.text_at("fingerprint")).status() == 200
+    expect scenes.apply(lee, change, fingerprint: fresh.text_at("fingerprint")).status() == 200
   })
 }
 

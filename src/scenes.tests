@@ -39,6 +39,14 @@ pub fn add_dialect(lead: TestClient, name: Str, sounds: Str) {
   expect lead.post("/dialects", body).status() == 201
 }
 
+pub fn post_copy(client: TestClient, name: Str = "Denver", dialect: Int = 1) -> Reply {
+  client.post("/dialects/{dialect}/copies", json.object().put("name", name).finish())
+}
+
+pub fn revision_of(client: TestClient, dialect: Int = 1) -> Int {
+  client.get("/dialects/{dialect}").int_at("revision")
+}
+
 // Returns the lead of dialect 1, where merging ɑ and ɔ makes one pair, "cot" and "caught". Word 4
 // is "on", and recording 1 is of its "ˈɑ n".
 pub fn set_up_boston() -> TestClient {
@@ -174,22 +182,26 @@ pub fn merge(first: Str, second: Str, into: Str) -> Text {
   json.object().put("type", "merge").put("sounds", [first, second]).put("into", into).finish()
 }
 
-pub fn apply(client: TestClient, change: Str, dialect: Int = 1) -> Reply {
-  client.post("/dialects/{dialect}/changes", "\{\"change\":{change}}")
-}
-
-pub fn apply_previewed(
+// `fingerprint` and `revision` are the guards to send with the change.
+pub fn apply(
   client: TestClient,
   change: Str,
-  fingerprint: Str,
   dialect: Int = 1,
+  fingerprint: Str? = none,
+  revision: Int? = none,
 ) -> Reply {
-  body = "\{\"change\":{change},\"fingerprint\":{json.quote(fingerprint)}}"
-  client.post("/dialects/{dialect}/changes", body)
+  var members = "\"change\":{change}"
+  if fingerprint is some(seen) { members.add(",\"fingerprint\":{json.quote(seen)}") }
+  if revision is some(seen) { members.add(",\"revision\":{seen}") }
+  client.post("/dialects/{dialect}/changes", "\{{members}}")
 }
 
-pub fn preview(client: TestClient, change: Str, query: Str = "") -> Reply {
-  client.post("/dialects/1/previews{query}", "\{\"change\":{change}}")
+pub fn preview(client: TestClient, change: Str, query: Str = "", dialect: Int = 1) -> Reply {
+  client.post("/dialects/{dialect}/previews{query}", "\{\"change\":{change}}")
+}
+
+pub fn fingerprint_of(client: TestClient, change: Str, dialect: Int = 1) -> Text {
+  preview(client, change, dialect: dialect).text_at("fingerprint")
 }
 
 data Named { spelling: Text }

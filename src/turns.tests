@@ -155,10 +155,10 @@ test "each kind of write raises its dialect's revision, and touches no row that 
       expect scenes.post_recording(lee, 1, "ˈɔ n").status() == 201
     }
 
-    (before, revision) = (rows_of_others(), lee.get("/dialects/1").int_at("revision"))
+    (before, revision) = (rows_of_others(), scenes.revision_of(lee))
     expect lee.call(method, "/dialects/1/{path}", body).status() < 300
     expect rows_of_others() == before
-    expect lee.get("/dialects/1").int_at("revision") == revision + Int(path != "copies")
+    expect scenes.revision_of(lee) == revision + Int(path != "copies")
   })
 }
 
@@ -197,12 +197,12 @@ test "a change waits for another server's edit, and then compares its fingerprin
   with_server(() => {
     (lee, change) = (set_up(), scenes.merge("ɑ", "ɔ", "ɑ"))
     add_words(lee, ["ah: ɑ"])
-    seen = scenes.preview(lee, change).text_at("fingerprint")
+    seen = scenes.fingerprint_of(lee, change)
     (_, applied) = tasks.all(
       () => hold(edit_elsewhere, 2s),
       () => {
         wait(1s)
-        scenes.apply_previewed(lee, change, seen)
+        scenes.apply(lee, change, fingerprint: seen)
       },
     )
 
@@ -216,12 +216,12 @@ test "a fingerprint outlasts another server's edit that it waited for, but not i
   (elsewhere, status) = each((an_edit, 200), (a_change, 409))
   with_server(() => {
     (lee, change) = (set_up(), scenes.merge("ɑ", "ɔ", "ɑ"))
-    seen = scenes.preview(lee, change).text_at("fingerprint")
+    seen = scenes.fingerprint_of(lee, change)
     (_, applied) = tasks.all(
       () => hold(elsewhere, 2s),
       () => {
         wait(1s)
-        scenes.apply_previewed(lee, change, seen)
+        scenes.apply(lee, change, fingerprint: seen)
       },
     )
 
