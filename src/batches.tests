@@ -1,19 +1,16 @@
 // A dialect of more than two batches, with what matters on either side of each boundary.
-import json
 import keys
 import server/db { Db }
 import server/scenarios { TestClient }
 import server/test_db
 import ./replacements { rule }
-import ./scenes { listed_pairs, listed_recordings, listed_sounds, merge, with_server }
+import ./scenes { ids_in, listed_pairs, listed_recordings, listed_sounds, merge, with_server }
 
 with scenarios
 with keys.Keys, KeyChecks = scenes.server_keys()
 
 const last_word = 2 * batch_size + 1
 const boundary_words: List<Int> = [1, batch_size, batch_size + 1, last_word]
-
-data NewWord is json.Json { spelling: Text, pronunciations: List<Text> }
 
 // The last word is "ɑ", the others at a boundary are "ɔ", and all the rest are "n".
 fn pronunciation_of(word: Int) -> Text {
@@ -24,11 +21,8 @@ fn pronunciation_of(word: Int) -> Text {
 fn set_up() -> TestClient {
   lee = scenes.add_lead()
   scenes.add_dialect(lee, "Boston", "n ɑ ɔ")
-  words = List.filled_by(last_word, at => {
-    NewWord { spelling: "w{at + 1}", pronunciations: [pronunciation_of(at + 1)] }
-  })
-
-  expect lee.post("/dialects/1/imports", json.object().put("words", words).finish()).status() == 201
+  entries = List.filled_by(last_word, at => "w{at + 1}: {pronunciation_of(at + 1)}")
+  expect scenes.post_import(lee, entries).status() == 201
   for word in boundary_words {
     expect scenes.post_recording(lee, word, pronunciation_of(word)).status() == 201
   }
@@ -36,20 +30,16 @@ fn set_up() -> TestClient {
   lee
 }
 
-data Listed is json.Json { id: Int }
-
-fn ids_in(list: Str) -> List<Int> { json.decode<List<Listed>>(list).map(word => word.id) }
-
 test "a preview has the pairs, and the words in the way, from every batch" {
   with_server(() => {
     lee = set_up()
     stranding = scenes.preview(lee, scenes.removal("ɔ"))
-    expect ids_in(stranding.json_at("stranded")) == boundary_words[..3]
+    expect ids_in(stranding, "stranded") == boundary_words[..3]
     expect stranding.json_at("can_apply") == "false"  // Though the last batch is clear.
 
     for word in boundary_words { scenes.lock(lee, word) }
     merging = scenes.preview(lee, merge("ɑ", "ɔ", "ɒ"))
-    expect ids_in(merging.json_at("locked")) == boundary_words
+    expect ids_in(merging, "locked") == boundary_words
     expect listed_pairs(merging) == boundary_words[..3].map(word => "w{word}=w{last_word}")
 
     many = scenes.preview(lee, merge("n", "ɑ", "ɑ"))
@@ -63,7 +53,7 @@ test "a replace's counts and unclear words are from every batch, and the last un
     lee = set_up()
     previewed =
       scenes.preview(lee, scenes.replacing([rule("ɔ", "n"), rule("ɔ", ""), rule("n", "")]))
-    expect ids_in(previewed.json_at("unclear")) == boundary_words[..3]
+    expect ids_in(previewed, "unclear") == boundary_words[..3]
     expect previewed.json_at("words_per_rule") == "[3,3,{last_word - boundary_words.size}]"
 
     late = scenes.replacing([rule("ɔ", "ɒ"), rule("ɑ", "n"), rule("ɑ", "")])

@@ -41,14 +41,10 @@ fn set_up() -> (TestClient, TestClient) {
 
 fn shown(client: TestClient, word: Int) -> Text { client.get("/dialects/1/words/{word}").body }
 
-data Linked is json.Json { location: Text, pronunciation: Text?, needs_check: Bool }
-
 // Each is as in "a.wav: k ˈɑ t", followed by a "?" if it needs another check.
 fn recordings_of(client: TestClient, word: Int) -> List<Text> {
-  listed = client.get("/dialects/1/recordings?word_id={word}").json_at("items")
-  json.decode<List<Linked>>(listed).map(item => {
-    "{item.location}: {item.pronunciation else "nothing"}{if item.needs_check { "?" } else { "" }}"
-  })
+  scenes.get_recordings(client, query: "?word_id={word}")
+    .map(recording => "{recording.location}: {recording.link()}")
 }
 
 test "a corrected word keeps its id, pronunciations, version and recordings" {

@@ -1,34 +1,24 @@
 import keys
-import server/scenarios { Reply, TestClient }
-import ./scenes { add_dialect, add_lead, add_words, listed_words, merge, with_server }
+import server/scenarios
+import ./scenes { add_dialect, add_lead, add_words, listed_words, merge, post_import, with_server }
 
 with scenarios
 with keys.Keys, KeyChecks = scenes.server_keys()
-
-data SentWord is Json { spelling: Text, pronunciations: List<Text> }
-
-fn post_import(client: TestClient, entries: [(Text, Text)]) -> Reply {
-  sent = entries.map(((spelling, variants)) => {
-    SentWord { spelling, pronunciations: variants.split(',').map(variant => Text(variant)) }
-  })
-
-  client.post("/dialects/1/imports", json.object().put("words", sent).finish())
-}
 
 test "an import adds all of its words or none, and says which is at fault" {
   with_server(() => {
     lee = add_lead()
     add_dialect(lee, "Boston", "k t ɑ ɔ")
     add_words(lee, ["cot: k ˈɑ t"])
-    (spelling, variant, code) = each(
-      ("cot", "k ˈɑ t", "word_exists"),
-      ("awe", "ˈɑ", "word_exists"),
-      ("cat", "k ˈæ t", "unknown_sound"),
+    (entry, code) = each(
+      ("cot: k ˈɑ t", "word_exists"),
+      ("awe: ˈɑ", "word_exists"),
+      ("cat: k ˈæ t", "unknown_sound"),
     )
-    refused = post_import(lee, [("awe", "ˈɔ"), (spelling, variant)])
+    refused = post_import(lee, ["awe: ˈɔ", entry])
     expect refused.text_at("code") == code and refused.text_at("field") == "words[1]"
 
-    expect post_import(lee, [("awe", "ˈɔ, ˈɔ"), ("ah", "ˈɑ")]).int_at("added") == 2
+    expect post_import(lee, ["awe: ˈɔ, ˈɔ", "ah: ˈɑ"]).int_at("added") == 2
     expect listed_words(lee) == ["cot: k ˈɑ t", "awe: ˈɔ", "ah: ˈɑ"]
   })
 }
@@ -37,13 +27,7 @@ test "a word list that begins with a byte order mark doesn't import a second wor
   with_server(() => {
     lee = scenes.set_up_boston()
     before = listed_words(lee)
-    refused = lee.post(
-      "/dialects/1/imports",
-      `{"words":[` + """
-        \{"spelling":"tot","pronunciations":["t ˈɑ t"]},
-        \{"spelling":"\\ufeffcot","pronunciations":["k ˈɑ t"]}]}
-        """,
-    )
+    refused = post_import(lee, ["tot: t ˈɑ t", "\u{feff}cot: k ˈɑ t"])
     expect listed_words(lee) == before
     expect refused.status() == 400 and refused.text_at("field") == "words[1].spelling"
   })
@@ -53,8 +37,8 @@ test "a change to more words than one batch is whole, or isn't made" {
   with_server(() => {
     lee = add_lead()
     add_dialect(lee, "Boston", "t ɑ ɔ")
-    filler = List.filled_by(1500, at => ("filler {at}", Text("t ˈɔ")))
-    _ = post_import(lee, [(Text("awe"), Text("ˈɔ"))] + filler + [(Text("ah"), Text("ˈɑ"))])
+    filler = List.filled_by(1500, at => "filler {at}: t ˈɔ")
+    _ = post_import(lee, [Text("awe: ˈɔ")] + filler + [Text("ah: ˈɑ")])
     scenes.lock(lee, 1502)
 
     change = merge("ɑ", "ɔ", "ɒ")

@@ -19,7 +19,7 @@ fn set_up_team(name: Str, joins: Bool) -> Customer {
   path = "/dialects/{dialect}"
 
   word = scenes.post_word(linguist, name, "a b, ˈb a, c", dialect).int_at("id")
-  _ = linguist.post("{path}/imports", `{"words":[{"spelling":"bee","pronunciations":["b b"]}]}`)
+  _ = scenes.post_import(linguist, ["bee: b b"], dialect)
   _ = linguist.post("{path}/words/{word}/pronunciations", `{"pronunciation":"b"}`)
   _ = linguist.delete("{path}/words/{word}/pronunciations?pronunciation=b")
   new_recording = "\{\"word_id\":{word},\"pronunciation\":\"a b\",\"location\":\"{name}.wav\"}"

@@ -1,11 +1,10 @@
 // Runs generated edits and changes on the server, and on a plain model that's written from SPEC.md
 // and NOTES.md. The model keeps sounds as letters, and uses none of the program's own rules.
-import json
 import keys
 import server/scenarios { Reply, TestClient }
 import ./replacements
 import ./scenes {
-  listed_pairs, listed_recordings, listed_sounds, listed_words, refusal, with_server,
+  ids_in, listed_pairs, listed_recordings, listed_sounds, listed_words, refusal, with_server,
 }
 
 with scenarios
@@ -184,15 +183,8 @@ fn Model.expect_listed(self, lee: TestClient, dialect: Int = 1) {
   })
 
   word_ids = ids_in(lee.get("/dialects/{dialect}/words"), "items")
-  linked = json.decode<List<Linked>>(lee.get("/dialects/{dialect}/recordings").json_at("items"))
+  linked = scenes.get_recordings(lee, dialect)
   expect linked.map(item => item.word_id) == @recordings.map(recording => word_ids[recording.word])
-}
-
-data Listed is json.Json { id: Int }
-data Linked is json.Json { word_id: Int }
-
-fn ids_in(previewed: Reply, name: Str) -> List<Int> {
-  json.decode<List<Listed>>(previewed.json_at(name)).map(word => word.id)
 }
 
 fn Model.try_change(edit self, lee: TestClient, change: Change) {

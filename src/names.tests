@@ -53,10 +53,9 @@ table Route | field: Str {
 }
 
 fn Route.send(self, lee: TestClient, name: Str) -> Reply {
-  word = "\{\"spelling\":{json.quote(name)},\"pronunciations\":[\"k\"]}"
   match self {
-    :word => lee.post("/dialects/1/words", word)
-    :imported => lee.post("/dialects/1/imports", "\{\"words\":[{word}]}")
+    :word => scenes.post_word(lee, name, "k")
+    :imported => scenes.post_import(lee, ["{name}: k"])
     :corrected => scenes.correct(lee, 1, name)
     :dialect => lee.post("/dialects", json.object().put("name", name).finish())
     :copied => scenes.post_copy(lee, name)

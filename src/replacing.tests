@@ -6,7 +6,7 @@ import server/scenarios { Reply, TestClient }
 import ./replacements { rule }
 import ./scenes {
   add_words, apply, listed_pairs, listed_recordings, listed_sounds, listed_words, preview, refusal,
-  replacing, with_server,
+  replacing, spellings_in, with_server,
 }
 
 with scenarios
@@ -46,12 +46,6 @@ fn r_rules() -> List<Text> {
     rule("ɪ r", "ɪ ə", before_no_vowel),
     rule("u r", "u ə", before_no_vowel),
   ]
-}
-
-data Named is json.Json { spelling: Text }
-
-fn spellings_in(previewed: Reply, list: Str) -> List<Text> {
-  json.decode<List<Named>>(previewed.json_at(list)).map(word => word.spelling)
 }
 
 data Unclear is json.Json { spelling: Text, pronunciation: Text, reason: Text }
@@ -220,10 +214,10 @@ test "a lock or a stale fingerprint stops a replace" {
     expect lee.delete("/dialects/1/words/1/lock").status() == 200
     seen = scenes.fingerprint_of(lee, change)
     add_words(lee, ["cart: k ˈɑ r t"])
-    expect refusal(scenes.apply(lee, change, fingerprint: seen)) == "409 stale"
+    expect refusal(apply(lee, change, fingerprint: seen)) == "409 stale"
     fresh = preview(lee, change)
     expect listed_pairs(fresh) == ["father=farther", "cot=cart", "caught=court"]
-    expect scenes.apply(lee, change, fingerprint: fresh.text_at("fingerprint")).status() == 200
+    expect apply(lee, change, fingerprint: fresh.text_at("fingerprint")).status() == 200
   })
 }
 

@@ -80,6 +80,18 @@ pub fn add_words(client: TestClient, entries: [Str], dialect: Int = 1) {
   }
 }
 
+data Entry is json.Json { spelling: Text, pronunciations: List<Text> }
+
+// The entries are in the form that `add_words` takes.
+pub fn post_import(client: TestClient, entries: [Str], dialect: Int = 1) -> Reply {
+  words = entries.map(entry => {
+    (spelling, variants) = entry.cut(':')
+    Entry { spelling, pronunciations: (variants else "").split(',').map(said => Text(said.trim())) }
+  })
+
+  client.post("/dialects/{dialect}/imports", json.object().put("words", words).finish())
+}
+
 pub fn add_variant(client: TestClient, word: Int, variant: Str) -> Reply {
   body = json.object().put("pronunciation", variant).finish()
   client.post("/dialects/1/words/{word}/pronunciations", body)
@@ -102,8 +114,6 @@ pub fn join(client: TestClient, word: Int, spelling: Str) -> Reply {
 pub fn lock(client: TestClient, word: Int) {
   expect client.put("/dialects/1/words/{word}/lock", "").status() == 200
 }
-
-data Entry is json.Json { spelling: Text, pronunciations: List<Text> }
 
 // Returns a dialect's entries, in the form that `add_words` takes.
 pub fn listed_words(client: TestClient, dialect: Int = 1) -> List<Text> {
@@ -170,12 +180,25 @@ pub fn check(client: TestClient, recording: Int, heard: Str, version: Int) -> Re
   client.post("/dialects/1/recordings/{recording}/check", body)
 }
 
-data Recording is json.Json { pronunciation: Text?, needs_check: Bool }
+pub data Recording is json.Json {
+  word_id: Int,
+  location: Text,
+  pronunciation: Text?,
+  needs_check: Bool,
+}
 
-// Returns what item recording is linked to, followed by a "?" if it needs another check.
+// Returns the variant that it's linked to, or "nothing", with a "?" after that if it needs a check.
+pub fn Recording.link(self) -> Text {
+  "{@pronunciation else "nothing"}{if @needs_check { "?" } else { "" }}"
+}
+
+pub fn get_recordings(client: TestClient, dialect: Int = 1, query: Str = "") -> List<Recording> {
+  json.decode<List<Recording>>(client.get("/dialects/{dialect}/recordings{query}").json_at("items"))
+}
+
+// Returns the link of each of a dialect's recordings, in order.
 pub fn listed_recordings(client: TestClient, dialect: Int = 1) -> List<Text> {
-  json.decode<List<Recording>>(client.get("/dialects/{dialect}/recordings").json_at("items"))
-    .map(item => "{item.pronunciation else "nothing"}{if item.needs_check { "?" } else { "" }}")
+  get_recordings(client, dialect).map(recording => recording.link())
 }
 
 pub fn merge(first: Str, second: Str, into: Str) -> Text {
@@ -204,7 +227,17 @@ pub fn fingerprint_of(client: TestClient, change: Str, dialect: Int = 1) -> Text
   preview(client, change, dialect: dialect).text_at("fingerprint")
 }
 
-data Named { spelling: Text }
+data Named is json.Json { id: Int, spelling: Text }
+
+// `list` names one of the reply's lists of words, such as "locked" or "items".
+pub fn ids_in(reply: Reply, list: Str) -> List<Int> {
+  json.decode<List<Named>>(reply.json_at(list)).map(word => word.id)
+}
+
+pub fn spellings_in(reply: Reply, list: Str) -> List<Text> {
+  json.decode<List<Named>>(reply.json_at(list)).map(word => word.spelling)
+}
+
 data Pair is json.Json { first: Named, second: Named }
 
 // Returns a preview's pairs, each as in "cot=caught".

@@ -2,9 +2,9 @@
 import keys
 import sql
 import tasks
-import server/scenarios { Reply, TestClient, wait }
+import server/scenarios { TestClient, wait }
 import server/test_db
-import ./scenes { add_dialect, add_lead, add_words, hold, refusal, with_server }
+import ./scenes { add_dialect, add_lead, add_words, hold, post_import, refusal, with_server }
 
 with scenarios
 with keys.Keys, KeyChecks = scenes.server_keys()
@@ -90,11 +90,6 @@ test "no kind of write holds up another dialect, however its own is numbered" {
   })
 }
 
-fn post_import(client: TestClient, dialect: Int, count: Size) -> Reply {
-  words = List.filled_by(count, n => "\{\"spelling\":\"new {n}\",\"pronunciations\":[\"n\"]}")
-  client.post("/dialects/{dialect}/imports", "\{\"words\":[{words.join(",")}]}")
-}
-
 test "an import doesn't wait for another dialect's many words to be committed" {
   many_words: Sql = """
     insert into word (dialect_id, spelling, pronunciations)
@@ -106,7 +101,8 @@ test "an import doesn't wait for another dialect's many words to be committed" {
       () => hold(many_words, 8s),
       () => {
         wait(1s)
-        expect post_import(lee.with_timeout(500ms), 2, 2000).end is :status(201)
+        entries = List.filled_by(2000, n => "new {n}: n")
+        expect post_import(lee.with_timeout(500ms), entries, dialect: 2).end is :status(201)
       },
     )
   })
@@ -127,7 +123,7 @@ test "dialect 1172 doesn't wait for dialect 929" {
       () => hold(one_word, 8s),
       () => {
         wait(1s)
-        expect post_import(lee.with_timeout(500ms), 1172, 1).end is :status(201)
+        expect post_import(lee.with_timeout(500ms), ["new: n"], dialect: 1172).end is :status(201)
       },
     )
   })
