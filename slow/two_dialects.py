@@ -9,39 +9,19 @@ of its own:
 """
 import concurrent.futures
 import itertools
-import json
 import os
 import random
-import subprocess
+import sys
 import time
-import urllib.error
-import urllib.request
+
+sys.path.insert(0, os.path.join(os.path.dirname(__file__), "..", "test"))
+from harness import add_dialect, call, copy_dialect, running_server
 
 WORDS = int(os.environ.get("WORDS", 200_000))
-PORT = os.environ.get("PORT", "8089")
-TOKEN = "a token for this script alone"
 VOWELS = "i ɪ ɛ æ ɑ ɔ ʊ u ə aɪ".split()
 CONSONANTS = "p t k b d g m n ŋ f v θ ð s z ʃ ʒ h l ɹ w j".split()
+SOUNDS = VOWELS + CONSONANTS
 rng, numbers = random.Random(1), itertools.count()
-
-
-def call(path, body=None):
-    sent = None if body is None else json.dumps(body).encode()
-    headers = {"authorization": f"Bearer {TOKEN}", "content-type": "application/json"}
-    request = urllib.request.Request(f"http://127.0.0.1:{PORT}{path}", sent, headers)
-    try:
-        return json.load(urllib.request.urlopen(request, timeout=600))
-    except urllib.error.HTTPError as refusal:
-        raise AssertionError((path, refusal.status, refusal.read())) from None
-
-
-def wait_until_up():
-    for _ in range(600):
-        try:
-            return call("/dialects")
-        except OSError:
-            time.sleep(0.1)
-    raise TimeoutError("the server didn't start")
 
 
 def new_word():
@@ -53,10 +33,6 @@ def new_words(count):
     return {"words": [new_word() for _ in range(count)]}
 
 
-def add_dialect(name):
-    return f"/dialects/{call('/dialects', {'name': name, 'sounds': VOWELS + CONSONANTS})['id']}"
-
-
 def longest_wait(small, name, work):
     """Adds one word to the small dialect, or 50, by turns, for as long as the work takes."""
     with concurrent.futures.ThreadPoolExecutor() as pool:
@@ -64,7 +40,7 @@ def longest_wait(small, name, work):
         while not working.done():
             route, body = ("imports", new_words(50)) if len(waits) % 2 else ("words", new_word())
             sent = time.monotonic()
-            call(f"{small}/{route}", body)
+            call("POST", f"{small}/{route}", body, 201)
             waits.append(time.monotonic() - sent)
             concurrent.futures.wait([working], 0.2)
         working.result()
@@ -73,26 +49,26 @@ def longest_wait(small, name, work):
 
 
 def check_two_dialects():
-    large, small = add_dialect("Boston"), add_dialect("Leeds")
-    call(f"{small}/imports", new_words(50))
+    large, small = add_dialect("Boston", SOUNDS, {}), add_dialect("Leeds", SOUNDS, {})
+    call("POST", f"{small}/imports", new_words(50), 201)
     merge = lambda kept, lost: {"change": {"type": "merge", "sounds": [kept, lost], "into": kept}}
 
     def import_all():
         for _ in range(WORDS // 10_000):
-            call(f"{large}/imports", new_words(10_000))
+            call("POST", f"{large}/imports", new_words(10_000), 201)
 
     def merge_as_previewed(path):
-        seen = call(f"{path}/previews", merge("i", "ɪ"))["fingerprint"]
-        call(f"{path}/changes", {**merge("i", "ɪ"), "fingerprint": seen})
+        seen = call("POST", f"{path}/previews", merge("i", "ɪ"))["fingerprint"]
+        call("POST", f"{path}/changes", {**merge("i", "ɪ"), "fingerprint": seen})
 
     # These words share so many variants that a fingerprint takes seconds to work out.
-    dense, variants = add_dialect("York"), lambda: [" ".join(rng.choices("iɪ", k=8)) for _ in range(20)]
-    call(f"{dense}/imports", {"words": [{**new_word(), "pronunciations": variants()} for _ in range(1500)]})
+    dense, variants = add_dialect("York", SOUNDS, {}), lambda: [" ".join(rng.choices("iɪ", k=8)) for _ in range(20)]
+    call("POST", f"{dense}/imports", {"words": [{**new_word(), "pronunciations": variants()} for _ in range(1500)]}, 201)
 
     waits = [
         longest_wait(small, "Importing", import_all),
-        longest_wait(small, "A copy", lambda: call(f"{large}/copies", {"name": "Denver"})),
-        longest_wait(small, "A merge", lambda: call(f"{large}/changes", merge("ɑ", "ɔ"))),
+        longest_wait(small, "A copy", lambda: copy_dialect(large, "Denver")),
+        longest_wait(small, "A merge", lambda: call("POST", f"{large}/changes", merge("ɑ", "ɔ"))),
         longest_wait(small, "A merge with its preview", lambda: merge_as_previewed(large)),
         longest_wait(small, "A merge of dense words", lambda: merge_as_previewed(dense)),
     ]
@@ -100,12 +76,6 @@ def check_two_dialects():
 
 
 # With one core, no write can miss a computation that holds its core.
-program = os.environ.get("PROGRAM", "tmp/main")
-server = subprocess.Popen([program], env={**os.environ, "ADMIN_TOKEN": TOKEN, "PORT": PORT, "STET_CORES": "1"})
-try:
-    wait_until_up()
+with running_server(STET_CORES="1"):
     check_two_dialects()
     print("passed")
-finally:
-    server.terminate()
-    server.wait()

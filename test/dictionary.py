@@ -3,34 +3,16 @@
 
 Each change is compared with a plain model that's written from the spec. WORDS sets the size.
 """
-import http.client
 import itertools
-import json
 import os
 import random
-import subprocess
-import time
 import urllib.parse
 
+from harness import add_dialect, call, copy_dialect, running_server
+
 WORDS = int(os.environ.get("WORDS", 20_000))
-PORT = int(os.environ["PORT"])
-TOKEN = "a token for this script alone"
 VOWELS = "i ɪ ɛ æ ɑ ɔ ʊ u ə aɪ".split()
 CONSONANTS = "p t k b d g m n s z ʃ l ɹ w".split()
-
-
-def call(method, path, body=None, status=200, escaped=False):
-    connection = http.client.HTTPConnection("127.0.0.1", PORT, timeout=600)
-    sent = None if body is None else json.dumps(body, ensure_ascii=escaped).encode()
-    headers = {"authorization": f"Bearer {TOKEN}", "content-type": "application/json"}
-    started = time.monotonic()
-    connection.request(method, path, sent, headers)
-    reply = connection.getresponse()
-    text = reply.read()
-    if (seconds := time.monotonic() - started) > 1:
-        print(f"{seconds:.1f} s: {method} {path}", flush=True)
-    assert reply.status == status, (method, path, reply.status, text[:300])
-    return json.loads(text)
 
 
 def listed(path):
@@ -40,14 +22,6 @@ def listed(path):
         items += page["items"]
         after = page.get("next")
     return items
-
-
-def add_dialect(name, sounds, dictionary, per_import=10_000):
-    path = f"/dialects/{call('POST', '/dialects', {'name': name, 'sounds': sounds}, 201)['id']}"
-    words = [{"spelling": word, "pronunciations": said} for word, said in dictionary.items()]
-    for start in range(0, len(words), per_import):
-        call("POST", f"{path}/imports", {"words": words[start : start + per_import]}, 201)
-    return path
 
 
 def made_up_variants(rng):
@@ -184,7 +158,7 @@ def check_dictionary():
         recording = {"word_id": word["id"], "pronunciation": word["pronunciations"][0]}
         call("POST", f"{original}/recordings", {**recording, "location": word["spelling"]}, 201)
 
-    path = f"/dialects/{call('POST', f'{original}/copies', {'name': 'Denver'}, 201)['id']}"
+    path = copy_dialect(original, "Denver")
     merge = {"type": "merge", "sounds": ["ɑ", "ɔ"], "into": "ɒ"}
     merged = check_change(path, dictionary, merge, lambda v: v.replace("ɑ", "ɒ").replace("ɔ", "ɒ"))
     for recording in listed(f"{path}/recordings"):
@@ -278,24 +252,10 @@ def check_crowd_that_is_already_alike():
     call("POST", f"{path}/changes", {"change": change, "fingerprint": page["fingerprint"]})
 
 
-def wait_until_up():
-    for _ in range(600):
-        try:
-            return call("GET", "/dialects")
-        except OSError:
-            time.sleep(0.1)
-    raise TimeoutError("the server didn't start")
-
-
-server = subprocess.Popen([os.environ["PROGRAM"]], env={**os.environ, "ADMIN_TOKEN": TOKEN})
-try:
-    wait_until_up()
+with running_server():
     check_dictionary()
     check_drawn_replaces()
     check_largest_requests()
     check_largest_values()
     check_crowd()
     check_crowd_that_is_already_alike()
-finally:
-    server.terminate()
-    server.wait()
