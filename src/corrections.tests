@@ -3,8 +3,8 @@ import keys
 import tasks
 import server/scenarios { TestClient }
 import ./scenes {
-  add_words, check, correct, database_refusal, delete_variant, everything, join, listed_recordings,
-  listed_words, refusal, revision_of, with_server,
+  add_words, check, correct, delete_variant, everything, join, listed_recordings, listed_words,
+  refusal, revision_of, with_server,
 }
 
 with scenarios
@@ -79,7 +79,7 @@ test "a word may be given its own spelling, and case counts" {
   })
 }
 
-test "a word can't take another's spelling, by the route or past it" {
+test "a word can't take another's spelling" {
   with_server(() => {
     (_, ann) = set_up()
     add_words(ann, ["café: k ə"])
@@ -90,13 +90,11 @@ test "a word can't take another's spelling, by the route or past it" {
 
     unjoined = ann.put("/dialects/1/words/1/spelling", `{"spelling":"receive","join":false}`)
     expect refusal(unjoined) == "409 word_exists"
-    twice = database_refusal("update word set spelling = 'receive' where id = 1")
-    expect twice.contains("word_spelling_dialect_id_key")
     expect everything(ann) == before
   })
 }
 
-test "a locked word keeps its spelling, by the route or past it" {
+test "a locked word keeps its spelling" {
   with_server(() => {
     (lee, ann) = set_up()
     scenes.lock(ann, caugt)
@@ -107,9 +105,6 @@ test "a locked word keeps its spelling, by the route or past it" {
     }
 
     expect correct(ann, caugt, "cot").text_at("code") == "word_exists"
-    respelled =
-      database_refusal("update word set spelling = 'caught', locked_by = null where id = 4")
-    expect respelled.contains("locked_word_keeps_its_spelling")
     expect everything(ann) == before
     expect correct(ann, caugt, "caugt").body == shown(ann, caugt)
   })

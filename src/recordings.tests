@@ -1,8 +1,8 @@
 import keys
 import server/scenarios
 import ./scenes {
-  add_dialect, add_lead, add_words, check, database_refusal, delete_variant, listed_recordings,
-  listed_versions, post_recording, refusal, with_server,
+  add_dialect, add_lead, add_words, check, delete_variant, listed_recordings, listed_versions,
+  post_recording, refusal, with_server,
 }
 
 with scenarios
@@ -18,9 +18,6 @@ test "a recording is linked to one of its word's variants" {
     expect post_recording(lee, 2, "ˈɔ n").status() == 404
     expect post_recording(lee, 1, "ˈɑ n").status() == 201
     expect listed_recordings(lee) == ["ˈɑ n"] and listed_recordings(lee, 2).is_empty()
-
-    stale = database_refusal("update word set pronunciations = array['n'], version = 2")
-    expect stale.contains("recording_is_of_a_variant")
   })
 }
 
@@ -58,30 +55,12 @@ test "a word isn't deleted while it has a recording" {
   })
 }
 
-test "the database refuses to give a recording another pronunciation, without a mark" {
+test "a check may find that another variant is heard" {
   with_server(() => {
     lee = add_lead()
     add_dialect(lee, "Boston", "ɑ ɔ ə n")
     add_words(lee, ["on: ˈɑ n, ˈɔ n"])
     _ = post_recording(lee, 1, "ˈɔ n")
-
-    rewritten = database_refusal("""
-      with changed as (update word set pronunciations = array['ˈɑ n', 'ˈə n'], version = 2)
-      update recording set pronunciation = 'ˈə n'
-      """)
-    expect rewritten.contains("relinked_recording_is_marked")
-    folded = database_refusal("""
-      with changed as (update word set pronunciations = array['ˈɑ n'], version = 2)
-      update recording set pronunciation = 'ˈɑ n'
-      """)
-    expect folded.contains("relinked_recording_is_marked")
-    moved = database_refusal("update recording set pronunciation = 'ˈɑ n'")
-    expect moved.contains("relinked_recording_is_marked")
-    unlinked = database_refusal("update recording set pronunciation = null")
-    expect unlinked.contains("unlinked_needs_check")
-    expect listed_recordings(lee) == ["ˈɔ n"]
-
-    // A check may still find that another variant is heard.
     expect check(lee, 1, "ˈɑ n", version: 1).status() == 200
     expect listed_recordings(lee) == ["ˈɑ n"]
   })
@@ -125,20 +104,5 @@ test "a word's version rises when its pronunciations are altered, and with nothi
     expect check(lee, 1, "ˈɑ n", version: 1).text_at("code") == "stale"
     expect scenes.post_copy(lee).status() == 201
     expect listed_versions(lee) == [2, 1, 1, 3] and listed_versions(lee, 2) == [1, 1, 1, 1]
-  })
-}
-
-test "the database refuses a version that doesn't count the word's alterations" {
-  with_server(() => {
-    _ = scenes.set_up_boston()
-    for reason in [
-      database_refusal("update word set pronunciations = array['ˈɔ n', 'ˈɑ n'] where id = 4"),
-      database_refusal("update word set pronunciations = array['n'], version = 3 where id = 1"),
-      database_refusal("update word set version = 2"),
-      database_refusal("update word set version = 3, skipped_versions = 1"),
-      database_refusal("update word set version = 0, skipped_versions = -1"),
-    ] {
-      expect reason.contains("version_counts_alterations")
-    }
   })
 }

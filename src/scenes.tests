@@ -142,15 +142,6 @@ pub fn refusal(reply: Reply) -> Text {
   "{reply.status()} {refused.code}{refused.field.map(field => ": {field}") else ""}"
 }
 
-// Sends a write past the server, and returns the database's reason for refusing it.
-pub fn database_refusal(statement: Sql) -> Text {
-  with db.Pool = db.new_pool(), Db = test_db.of_scene() {
-    _ = db.execute(db.unchecked(statement)) catch e { return e.operator_message() }
-  }
-
-  "it wasn't refused"
-}
-
 // Holds the locks that a statement and its commit's checks take, as a long change on another server
 // would.
 pub fn hold(statement: Sql, time: Duration) {

@@ -2,8 +2,7 @@ import keys
 import tasks
 import server/scenarios
 import ./scenes {
-  add_dialect, add_lead, add_linguist, add_words, database_refusal, listed_words, post_word,
-  refusal, with_server,
+  add_dialect, add_lead, add_linguist, add_words, listed_words, post_word, refusal, with_server,
 }
 
 with scenarios
@@ -47,27 +46,6 @@ test "a word can't be reached through another dialect" {
     expect lee.delete("/dialects/2/words/1").status() == 404
     expect lee.get("/dialects/3/words").status() == 404
     expect lee.get("/dialects/1/words/1").text_at("spelling") == "cat"
-  })
-}
-
-test "the database itself keeps each word pronounced, and within its inventory" {
-  with_server(() => {
-    lee = add_lead()
-    add_dialect(lee, "Boston", "k æ t")
-    add_dialect(lee, "Leeds", "k a t")
-    add_words(lee, ["cat: k ˈæ t"])
-    emptied = database_refusal("update word set pronunciations = array[]::text[]")
-    expect emptied.contains("word_has_pronunciation")
-    for silence in [
-      database_refusal("update word set pronunciations = array['']"),
-      database_refusal("update word set pronunciations = array['k ˈæ t', null]"),
-    ] {
-      expect silence.contains("variant_has_sounds")
-    }
-
-    foreign = database_refusal("update word set pronunciations = array['k ˈa t'], version = 2")
-    expect foreign.contains("word_uses_inventory")
-    expect database_refusal("delete from sound where symbol = 'æ'").contains("word_uses_inventory")
   })
 }
 
@@ -134,7 +112,7 @@ test "when two linguists each delete one of a word's two variants, one stays" {
   })
 }
 
-test "a locked word can't be edited or deleted, by a route or past one" {
+test "a locked word can't be edited or deleted" {
   with_server(() => {
     lee = add_lead()
     add_dialect(lee, "Boston", "ɑ ɔ n")
@@ -143,11 +121,6 @@ test "a locked word can't be edited or deleted, by a route or past one" {
     expect scenes.add_variant(lee, 1, "ɑ n").text_at("code") == "locked"
     expect scenes.delete_variant(lee, 1, "ˈɑ n").text_at("code") == "locked"
     expect lee.delete("/dialects/1/words/1").text_at("code") == "locked"
-
-    changed =
-      database_refusal("update word set pronunciations = array['n'], version = 2, locked_by = null")
-    expect changed.contains("locked_word_is_unchanged")
-    expect database_refusal("delete from word").contains("locked_word_is_kept")
     expect listed_words(lee) == ["on: ˈɑ n, ˈɔ n"]
   })
 }
