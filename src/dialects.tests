@@ -48,3 +48,20 @@ test "a dialect's name is trimmed and put in NFC, so one that looks the same is 
     expect lee.get("/dialects/{id}").text_at("name") == "Denver"
   })
 }
+
+test "each kind of write but a copy raises its dialect's revision by one" {
+  (method, path, body) = scenes.writes[each(0..scenes.writes.size)]
+  with_server(() => {
+    lee = scenes.set_up_for_write(method, path)
+    before = scenes.revision_of(lee)
+    expect lee.call(method, "/dialects/1/{path}", body).status() < 300
+    expect scenes.revision_of(lee) == before + Int(path != "copies")
+  })
+}
+
+test "a write to a dialect that isn't there gets 404" {
+  with_server(() => {
+    lee = scenes.set_up_two_dialects()
+    expect lee.put("/dialects/{each("3", "-1", "x")}/words/1/lock", "").status() == 404
+  })
+}

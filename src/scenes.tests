@@ -66,6 +66,15 @@ pub fn set_up_london() -> TestClient {
   lee
 }
 
+// Returns the lead of Boston, which is dialect 1 and has the one word "on", and of Leeds, which
+// is 2.
+pub fn set_up_two_dialects() -> TestClient {
+  lee = add_lead()
+  for name in ["Boston", "Leeds"] { add_dialect(lee, name, "n ɑ ɔ") }
+  add_words(lee, ["on: ˈɑ n, ˈɔ n"])
+  lee
+}
+
 // `variants` has commas between its pronunciations.
 pub fn post_word(client: TestClient, spelling: Str, variants: Str, dialect: Int = 1) -> Reply {
   body = json.object().put("spelling", spelling).put("pronunciations", variants.split(',').list())
@@ -246,3 +255,33 @@ pub fn removal(sound: Str) -> Text {
 }
 
 pub fn replacing(rules: [Text]) -> Text { "\{\"type\":\"replace\",\"rules\":[{rules.join(",")}]}" }
+
+// Each of the routes under a dialect that write, with a body that it can read.
+pub const writes: List<(Text, Text, Text)> = [
+  ("POST", "sounds", `{"sounds":["t"]}`),
+  ("POST", "copies", `{"name":"Denver"}`),
+  ("POST", "changes", `{"change":{"type":"remove","sound":"ɔ"}}`),
+  ("POST", "imports", `{"words":[{"spelling":"ah","pronunciations":["ɑ"]}]}`),
+  ("POST", "words", `{"spelling":"ah","pronunciations":["ɑ"]}`),
+  ("DELETE", "words/1", ""),
+  ("POST", "words/1/pronunciations", `{"pronunciation":"n"}`),
+  ("DELETE", "words/1/pronunciations?pronunciation=n", ""),
+  ("PUT", "words/1/spelling", `{"spelling":"awn"}`),
+  ("PUT", "words/1/lock", ""),
+  ("DELETE", "words/1/lock", ""),
+  ("POST", "recordings", `{"word_id":1,"pronunciation":"ˈɑ n","location":"on.wav"}`),
+  ("POST", "recordings/1/check", `{"pronunciation":"ˈɑ n","version":1}`),
+  ("DELETE", "recordings/1", ""),
+]
+
+// Like `set_up_two_dialects`, with what this one of the `writes` needs to succeed in Boston.
+pub fn set_up_for_write(method: Str, path: Str) -> TestClient {
+  lee = set_up_two_dialects()
+  add_words(lee, ["on: ˈɑ n"], dialect: 2)
+  if path.contains("?") { expect add_variant(lee, 1, "n").status() == 200 }
+  if (method, path) != ("DELETE", "words/1") {
+    expect post_recording(lee, 1, "ˈɔ n").status() == 201
+  }
+
+  lee
+}

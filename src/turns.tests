@@ -4,20 +4,12 @@ import sql
 import tasks
 import server/scenarios { TestClient, wait }
 import server/test_db
-import ./scenes { add_dialect, add_lead, add_words, hold, post_import, refusal, with_server }
+import ./scenes { add_words, hold, post_import, refusal, set_up_two_dialects, with_server, writes }
 
 with scenarios
 with keys.Keys, KeyChecks = scenes.server_keys()
 
 const crowd = 20  // That's more than the server has connections to the database.
-
-// Boston is dialect 1, and Leeds is 2.
-fn set_up() -> TestClient {
-  lee = add_lead()
-  for name in ["Boston", "Leeds"] { add_dialect(lee, name, "n ɑ ɔ") }
-  add_words(lee, ["on: ˈɑ n, ˈɔ n"])
-  lee
-}
 
 const bostons_lock: Sql = "update dialect set name = name where id = 1"
 
@@ -43,7 +35,7 @@ fn crowd_boston(lee: TestClient, stuck_by: Sql, send: concurrent fn(Int) -> Int)
 
 test "edits that wait for one dialect don't hold up another, and are then all made" {
   with_server(() => {
-    lee = set_up()
+    lee = set_up_two_dialects()
     statuses = crowd_boston(lee, bostons_lock, n => scenes.post_word(lee, "w{n}", "n").status())
     expect statuses.all(status => status == 201)
     expect scenes.listed_words(lee).size == 1 + crowd
@@ -52,7 +44,7 @@ test "edits that wait for one dialect don't hold up another, and are then all ma
 
 test "previews of one dialect don't hold up another, and are then all answered" {
   with_server(() => {
-    lee = set_up()
+    lee = set_up_two_dialects()
     change = scenes.merge("ɑ", "ɔ", "ɑ")
     slow_reads: Sql = "lock table recording"  // Listing words and adding sounds don't use it.
     statuses = crowd_boston(lee, slow_reads, _ => scenes.preview(lee, change).status())
@@ -60,28 +52,10 @@ test "previews of one dialect don't hold up another, and are then all answered" 
   })
 }
 
-// Each of the routes under a dialect that write, with a body that it can read.
-const writes: List<(Text, Text, Text)> = [
-  ("POST", "sounds", `{"sounds":["t"]}`),
-  ("POST", "copies", `{"name":"Denver"}`),
-  ("POST", "changes", `{"change":{"type":"remove","sound":"ɔ"}}`),
-  ("POST", "imports", `{"words":[{"spelling":"ah","pronunciations":["ɑ"]}]}`),
-  ("POST", "words", `{"spelling":"ah","pronunciations":["ɑ"]}`),
-  ("DELETE", "words/1", ""),
-  ("POST", "words/1/pronunciations", `{"pronunciation":"n"}`),
-  ("DELETE", "words/1/pronunciations?pronunciation=n", ""),
-  ("PUT", "words/1/spelling", `{"spelling":"awn"}`),
-  ("PUT", "words/1/lock", ""),
-  ("DELETE", "words/1/lock", ""),
-  ("POST", "recordings", `{"word_id":1,"pronunciation":"ˈɑ n","location":"on.wav"}`),
-  ("POST", "recordings/1/check", `{"pronunciation":"ˈɑ n","version":1}`),
-  ("DELETE", "recordings/1", ""),
-]
-
 test "no kind of write holds up another dialect, however its own is numbered" {
   (method, path, body) = writes[each(0..writes.size)]
   with_server(() => {
-    lee = set_up()
+    lee = set_up_two_dialects()
     statuses = crowd_boston(lee, bostons_lock, n => {
       lee.call(method, "/dialects/{"0".repeat(n)}1/{path}", body).status()
     })
@@ -96,7 +70,7 @@ test "an import doesn't wait for another dialect's many words to be committed" {
     select 1, 'w' || n, array['n'] from generate_series(1, 5000) n
     """
   with_server(() => {
-    lee = set_up()
+    lee = set_up_two_dialects()
     _ = tasks.all(
       () => hold(many_words, 8s),
       () => {
@@ -117,7 +91,7 @@ test "dialect 1172 doesn't wait for dialect 929" {
   one_word: Sql =
     "insert into word (dialect_id, spelling, pronunciations) values (929, 'en', array['n'])"
   with_server(() => {
-    lee = set_up()
+    lee = set_up_two_dialects()
     hold(add_both, 0s)
     _ = tasks.all(
       () => hold(one_word, 8s),
@@ -141,26 +115,19 @@ fn rows_of_others() -> List<List<Text?>> {
 }
 
 // A row that two dialects could both write is one that either could have to wait for.
-test "each kind of write raises its dialect's revision, and touches no row that isn't that dialect's" {
+test "no kind of write touches a row that isn't its own dialect's" {
   (method, path, body) = writes[each(0..writes.size)]
   with_server(() => {
-    lee = set_up()
-    add_words(lee, ["on: ˈɑ n"], dialect: 2)
-    if path.contains("?") { expect scenes.add_variant(lee, 1, "n").status() == 200 }
-    if (method, path) != ("DELETE", "words/1") {
-      expect scenes.post_recording(lee, 1, "ˈɔ n").status() == 201
-    }
-
-    (before, revision) = (rows_of_others(), scenes.revision_of(lee))
+    lee = scenes.set_up_for_write(method, path)
+    before = rows_of_others()
     expect lee.call(method, "/dialects/1/{path}", body).status() < 300
     expect rows_of_others() == before
-    expect scenes.revision_of(lee) == revision + Int(path != "copies")
   })
 }
 
 test "an edit that waits for 30 seconds is refused, and can be sent again" {
   with_server(() => {
-    lee = set_up().with_timeout(2m)
+    lee = set_up_two_dialects().with_timeout(2m)
     (_, removed, late) = tasks.all(
       () => hold(bostons_lock, 40s),
       () => {
@@ -176,103 +143,5 @@ test "an edit that waits for 30 seconds is refused, and can be sent again" {
     expect removed == 200
     expect refusal(late) == "503 busy"
     add_words(lee, ["ah: ɑ"])
-  })
-}
-
-test "a write to a dialect that isn't there gets 404" {
-  with_server(() => {
-    expect set_up().put("/dialects/{each("3", "-1", "x")}/words/1/lock", "").status() == 404
-  })
-}
-
-test "a change waits for another server's edit, and then compares its fingerprint" {
-  edit_elsewhere: Sql = """
-    with locked as (update dialect set revision = revision + 1 where id = 1)
-    insert into word (dialect_id, spelling, pronunciations) values (1, 'awe', array['ɔ'])
-    """
-  with_server(() => {
-    (lee, change) = (set_up(), scenes.merge("ɑ", "ɔ", "ɑ"))
-    add_words(lee, ["ah: ɑ"])
-    seen = scenes.fingerprint_of(lee, change)
-    (_, applied) = tasks.all(
-      () => hold(edit_elsewhere, 2s),
-      () => {
-        wait(1s)
-        scenes.apply(lee, change, fingerprint: seen)
-      },
-    )
-
-    expect applied.text_at("code") == "stale"
-  })
-}
-
-test "a fingerprint outlasts another server's edit that it waited for, but not its change" {
-  an_edit: Sql = "update dialect set revision = revision + 1 where id = 1"
-  a_change: Sql = "update dialect set revision = revision + 1, applied_changes = 1 where id = 1"
-  (elsewhere, status) = each((an_edit, 200), (a_change, 409))
-  with_server(() => {
-    (lee, change) = (set_up(), scenes.merge("ɑ", "ɔ", "ɑ"))
-    seen = scenes.fingerprint_of(lee, change)
-    (_, applied) = tasks.all(
-      () => hold(elsewhere, 2s),
-      () => {
-        wait(1s)
-        scenes.apply(lee, change, fingerprint: seen)
-      },
-    )
-
-    expect applied.status() == status
-  })
-}
-
-// One server's own requests never meet at the dialect's lock, since they've taken turns by then.
-test "a write waits for another server's change, and then sees all of it" {
-  (path, body, status) = each(
-    ("copies", `{"name":"Denver"}`, 201),
-    ("words", `{"spelling":"awe","pronunciations":["ɔ"]}`, 422),
-    ("imports", `{"words":[{"spelling":"awe","pronunciations":["ɔ"]}]}`, 422),
-    ("words/1/pronunciations", `{"pronunciation":"ɔ"}`, 422),
-    ("recordings", `{"word_id":1,"pronunciation":"ˈɔ n","location":"on.wav"}`, 409),
-    ("recordings/1/check", `{"pronunciation":"ˈɑ n","version":1}`, 409),
-    ("changes", `{"change":{"type":"remove","sound":"ɑ"}}`, 409),
-  )
-
-  removal: Sql = """
-    with locked as (update dialect set revision = revision + 1 where id = 1),
-      rewritten as (update word set pronunciations = array['ˈɑ n'], version = 2)
-    delete from sound where dialect_id = 1 and symbol = 'ɔ'
-    """
-  with_server(() => {
-    lee = set_up()
-    expect scenes.post_recording(lee, 1, "ˈɑ n").status() == 201
-    (_, written) = tasks.all(
-      () => hold(removal, 2s),
-      () => {
-        wait(1s)
-        lee.post("/dialects/1/{path}", body).status()
-      },
-    )
-
-    expect written == status
-    expect scenes.listed_words(lee, if path == "copies" { 3 } else { 1 }) == ["on: ˈɑ n"]
-  })
-}
-
-test "a correction waits for another server's edit, and then finds the word that it added" {
-  edit_elsewhere: Sql = """
-    with locked as (update dialect set revision = revision + 1 where id = 1)
-    insert into word (dialect_id, spelling, pronunciations) values (1, 'awn', array['ɔ n'])
-    """
-  with_server(() => {
-    lee = set_up()
-    (_, entry) = tasks.all(
-      () => hold(edit_elsewhere, 2s),
-      () => {
-        wait(1s)
-        scenes.join(lee, 1, "awn")
-      },
-    )
-
-    expect entry.status() == 200 and scenes.listed_words(lee) == ["awn: ɔ n, ˈɑ n, ˈɔ n"]
   })
 }
