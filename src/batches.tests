@@ -93,6 +93,19 @@ test "a lock in the last batch undoes the earlier ones, in a copy too" {
   })
 }
 
+test "a change that rewrites nearly every word of each batch is whole, or isn't made" {
+  with_server(() => {
+    (lee, change) = (set_up(), merge("n", "ɑ", "ɒ"))
+    scenes.lock(lee, last_word)
+    expect scenes.apply(lee, change).text_at("code") == "locked"
+    expect scenes.listed_words(lee)[1] == "w2: n"
+
+    _ = lee.delete("/dialects/1/words/{last_word}/lock")
+    untouched = boundary_words.size - 1
+    expect scenes.apply(lee, change).int_at("counts.rewritten_words") == last_word - untouched
+  })
+}
+
 test "a copy and a change go on after a batch that ends early" {
   set_time_limit(120s)
   with_server(() => {

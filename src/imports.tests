@@ -1,6 +1,6 @@
 import keys
 import server/scenarios
-import ./scenes { add_dialect, add_lead, add_words, listed_words, merge, post_import, with_server }
+import ./scenes { add_dialect, add_lead, add_words, listed_words, post_import, with_server }
 
 with scenarios
 with keys.Keys, KeyChecks = scenes.server_keys()
@@ -30,25 +30,5 @@ test "a word list that begins with a byte order mark doesn't import a second wor
     refused = post_import(lee, ["tot: t ˈɑ t", "\u{feff}cot: k ˈɑ t"])
     expect listed_words(lee) == before
     expect refused.status() == 400 and refused.text_at("field") == "words[1].spelling"
-  })
-}
-
-test "a change to more words than one batch is whole, or isn't made" {
-  with_server(() => {
-    lee = add_lead()
-    add_dialect(lee, "Boston", "t ɑ ɔ")
-    filler = List.filled_by(1500, at => "filler {at}: t ˈɔ")
-    _ = post_import(lee, [Text("awe: ˈɔ")] + filler + [Text("ah: ˈɑ")])
-    scenes.lock(lee, 1502)
-
-    change = merge("ɑ", "ɔ", "ɒ")
-    previewed = scenes.preview(lee, change)
-    expect scenes.listed_pairs(previewed) == ["awe=ah"] and previewed.int_at("locked.0.id") == 1502
-    expect previewed.int_at("examples.size") == 20
-    expect scenes.apply(lee, change).text_at("code") == "locked"
-    expect lee.get("/dialects/1/words/1").text_at("pronunciations.0") == "ˈɔ"
-
-    _ = lee.delete("/dialects/1/words/1502/lock")
-    expect scenes.apply(lee, change).int_at("counts.rewritten_words") == 1502
   })
 }

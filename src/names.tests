@@ -127,6 +127,15 @@ test "a name's length is counted once it's trimmed and composed" {
   expect_saved(route, " {"e\u{301}".repeat(length)} ", saved)
 }
 
+// ## Names that older builds saved
+
+// The migrations before "add_word_version". The build that had just these let a name hide a
+// character.
+const before_versions = database.Migrations.steps[..14]
+
+// Those before "locked_word_keeps_its_spelling". That build let a spelling be only joiners.
+const before_corrections = database.Migrations.steps[..16]
+
 const old_rows: [Sql] = [
   "insert into dialect (name) values ('Boston ')",
   "insert into sound select 1, unnest(array['k', 't', 'n', 'ɑ', 'ɔ', 'ə'])",
@@ -137,7 +146,6 @@ const old_rows: [Sql] = [
 ]
 
 test "a dialect and a word from an older database keep their names, and can still be worked on" {
-  before_versions = database.Migrations.steps[..14]
   test_db.run(main.main, before_versions, inserts: old_rows, () => {
     lee = scenes.add_lead()
     expect lee.get("/dialects").text_at("items.0.name") == "Boston "
@@ -167,7 +175,7 @@ test "an old spelling that's blank or hides a character can be found, and correc
   blank: Sql = """
     insert into word (dialect_id, spelling, pronunciations) values (1, chr(8205), array['n ˈɑ t'])
     """
-  test_db.run(main.main, database.Migrations.steps[..16], inserts: old_rows + [blank], () => {
+  test_db.run(main.main, before_corrections, inserts: old_rows + [blank], () => {
     ann = scenes.add_linguist()
     expect ann.get("/dialects/1/words?spelling=%E2%80%8D").int_at("items.0.id") == 2
     expect scenes.correct(ann, 2, "\u{200d}").status() == 400

@@ -1,3 +1,4 @@
+// What a replace's rules make of one pronunciation. replace_routes.tests sends them to the server.
 import ./phones { said }
 
 // Returns a rule's JSON. `from` and `into` have spaces between their symbols, and `more` is any
