@@ -33,6 +33,27 @@ test "a copy has the sounds, words, locks and recordings, and then goes its own 
   })
 }
 
+test "a copy's locks have the same holders, and they and its recordings are its own" {
+  with_server(() => {
+    (lee, ann, bo) = (scenes.set_up_london(), add_linguist("ann"), add_linguist("bo"))
+    scenes.lock(ann, 1)
+    expect scenes.post_recording(ann, 1, "k ˈɑ t").status() == 201
+    expect post_copy(lee).status() == 201
+    holder = lee.get("/dialects/1/words/1").int_at("locked_by")
+    copied = lee.get("/dialects/2/words?spelling=cot")
+    expect copied.int_at("items.0.locked_by") == holder
+
+    copied_lock = "/dialects/2/words/{copied.int_at("items.0.id")}/lock"
+    expect bo.delete(copied_lock).status() == 403
+    expect ann.delete(copied_lock).status() == 200
+    expect lee.get("/dialects/1/words/1").int_at("locked_by") == holder
+
+    // A lock doesn't protect a word's recordings.
+    expect bo.delete("/dialects/1/recordings/1").status() == 204
+    expect listed_recordings(lee).is_empty() and listed_recordings(lee, 2) == ["k ˈɑ t"]
+  })
+}
+
 test "a copy that's made during a merge is from wholly before it or wholly after" {
   with_server(() => {
     lee = add_lead()

@@ -157,6 +157,18 @@ test "a fingerprint is stale ahead of a stranded word, but after a change that m
   })
 }
 
+test "a change's form is checked first, then its revision, then its sense, and then its fingerprint" {
+  with_server(() => {
+    (lee, senseless) = (set_up_london(), scenes.removal("x"))
+    misformed = scenes.replacing([rule("u", "j u", `"stress_at":2`)])
+    refused = apply(lee, misformed, fingerprint: "x", revision: 1)
+    expect refused.status() == 400 and refused.text_at("field") == "change.rules[0].stress_at"
+    expect refusal(apply(lee, senseless, fingerprint: "x", revision: 1)) == "409 stale"
+    now = scenes.revision_of(lee)
+    expect refusal(apply(lee, senseless, fingerprint: "x", revision: now)) == "422 unknown_sound"
+  })
+}
+
 test "the largest change that can be previewed can be sent with its fingerprint and revision" {
   with_server(() => {
     lee = set_up_boston()
@@ -285,6 +297,22 @@ test "a removal is stale if it would drop a variant that its preview didn't coun
     expect apply(lee, removal, fingerprint: fresh).text_at("code") == "locked"
     expect lee.delete("/dialects/1/words/{car}/lock").status() == 200
     expect apply(lee, removal, fingerprint: fresh).int_at("counts.marked_recordings") == 2
+  })
+}
+
+test "a word that a preview lists as locked counts as reviewed, once it's unlocked" {
+  with_server(() => {
+    (lee, removal) = (set_up_london(), scenes.removal("r"))
+    expect scenes.add_variant(lee, car, "k ˈɑ r").status() == 200
+    scenes.lock(lee, car)
+    previewed = preview(lee, removal)
+    expect scenes.spellings_in(previewed, "locked") == ["car"]
+    expect previewed.int_at("counts.dropped_variants") == 0
+
+    expect lee.delete("/dialects/1/words/{car}/lock").status() == 200
+    applied = apply(lee, removal, fingerprint: previewed.text_at("fingerprint"))
+    expect applied.int_at("counts.dropped_variants") == 1
+    expect scenes.listed_words(lee)[4] == "car: k ˈɑ" and scenes.listed_versions(lee)[4] == 3
   })
 }
 

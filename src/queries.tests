@@ -148,3 +148,35 @@ test "no route takes a name with no value as left out, but for the first page's 
     }
   })
 }
+
+// ## Pages
+
+test "each page of words names the next, up to the last" {
+  with_server(() => {
+    lee = set_up_london()
+    first = lee.get("/dialects/1/words?limit=2")
+    second = lee.get("/dialects/1/words?limit=2&after={first.text_at("next")}")
+    third = lee.get("/dialects/1/words?limit=2&after={second.text_at("next")}")
+    pages = [first, second, third].map(page => scenes.spellings_in(page, "items").join(" "))
+    expect pages == ["cot caught", "on tune", "car"] and not third.contains(`"next"`)
+  })
+}
+
+test "each list has a largest limit" {
+  largest_limits = [
+    (Route { method: "GET", path: "/dialects" }, 100),
+    (Route { method: "GET", path: "/dialects/1/words" }, 1000),
+    (Route { method: "GET", path: "/dialects/1/recordings" }, 1000),
+    (Route { method: "POST", path: "/dialects/1/previews" }, 10_000),
+  ]
+  with_server(() => {
+    lee = set_up_london()
+    for (route, largest) in largest_limits {
+      expect route.send(lee, "limit={largest}").status() == 200
+      for limit in [0, largest + 1] {
+        refused = route.send(lee, "limit={limit}")
+        expect refused.status() == 400 and refused.text_at("field") == "limit"
+      }
+    }
+  })
+}

@@ -21,6 +21,20 @@ test "a recording is linked to one of its word's variants" {
   })
 }
 
+test "a recording's location has up to 2,000 bytes, and isn't blank" {
+  with_server(() => {
+    lee = scenes.set_up_london()
+    for location in ["a".repeat(2000), "\u{e9}".repeat(1000)] {
+      expect post_recording(lee, 1, "k ˈɑ t", location).status() == 201
+    }
+
+    for location in ["a".repeat(2001), "\u{e9}".repeat(1001), Text(" ")] {
+      refused = post_recording(lee, 1, "k ˈɑ t", location)
+      expect refused.status() == 400 and refused.text_at("field") == "location"
+    }
+  })
+}
+
 test "a recording outlasts its variant, and waits for a check" {
   with_server(() => {
     lee = add_lead()
@@ -63,6 +77,16 @@ test "a check may find that another variant is heard" {
     _ = post_recording(lee, 1, "ˈɔ n")
     expect check(lee, 1, "ˈɑ n", version: 1).status() == 200
     expect listed_recordings(lee) == ["ˈɑ n"]
+  })
+}
+
+test "a recording that's added after a merge has no mark, though one from before it has" {
+  with_server(() => {
+    lee = scenes.set_up_london()
+    expect post_recording(lee, 3, "ˈɑ n").status() == 201
+    expect scenes.apply(lee, scenes.merge("ɑ", "ɔ", "ɑ")).status() == 200
+    expect post_recording(lee, 3, "ˈɑ n").status() == 201
+    expect listed_recordings(lee) == ["ˈɑ n?", "ˈɑ n"]
   })
 }
 
