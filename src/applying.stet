@@ -11,15 +11,15 @@ import ./batches { Batches }
 import ./changes { Change }
 import ./dialects
 import ./fingerprints { Fingerprint }
+import ./limits
 import ./plans { Plan, Tally }
 import ./recordings { Recording }
 import ./turns
 import ./words { WordRow }
 
 pub fn add_routes(edit router: http.Router<Text>) {
-  // The largest change that a preview takes still has room for a revision and a fingerprint.
-  limits = http.Options { ..dialects.whole_dialect, max_body: 65_536 + 256 }
-  turns.change_after(edit router, "POST /dialects/:dialect_id/changes", foresee, apply, limits)
+  options = http.Options { ..limits.whole_dialect, max_body: limits.max_guarded_change }
+  turns.change_after(edit router, "POST /dialects/:dialect_id/changes", foresee, apply, options)
 }
 
 // With a `revision`, the change is only made if the dialect is still at that one. With a

@@ -7,17 +7,13 @@ import server/row_ids { Id }
 import ./access { Dialects, Lead, Words }
 import ./batches { Batch, Batches }
 import ./dialects { Dialect }
+import ./limits
 import ./phones { Pronunciation }
 import ./turns
 import ./words { Spelling }
 
 pub fn add_routes(edit router: http.Router<Text>) {
-  turns.change(
-    edit router,
-    "POST /dialects/:dialect_id/copies",
-    copy_dialect,
-    dialects.whole_dialect,
-  )
+  turns.change(edit router, "POST /dialects/:dialect_id/copies", copy_dialect, limits.whole_dialect)
 }
 
 data NewCopy is Json { name: dialects.Name }

@@ -8,24 +8,24 @@ import server/owned
 import server/row_ids { Id }
 import server/verbs { Verbs }
 import ./access { Dialects, Editing, Lead, Linguist }
+import ./limits
 import ./names
 import ./phones { Symbol }
 import ./turns
 
-// The limits for a route that goes through all of a dialect's words.
-pub const whole_dialect = http.Options { time_limit: 10m, cpu: 60s, memory: 2 << 30 }
+// The longest list of symbols takes 196 KB, if JSON escapes it.
+const max_sounds_body = 256 << 10
 
 pub fn add_routes(edit router: http.Router<Text>) {
   router.read("GET /dialects", list_dialects)
   router.query("GET /dialects/:id", show_dialect)
-
-  // The longest list of symbols takes 196 KB, if JSON escapes it.
-  router.with(http.Options { max_body: 256 << 10 }, group => {
+  router.with(http.Options { max_body: max_sounds_body }, group => {
     group.change("POST /dialects", add_dialect)
-
-    // It may wait for minutes, behind a copy or a change of its dialect.
-    turns.change(edit group, "POST /dialects/:dialect_id/sounds", add_sounds, whole_dialect)
   })
+
+  // It may wait for minutes, behind a copy or a change of its dialect.
+  options = http.Options { ..limits.whole_dialect, max_body: max_sounds_body }
+  turns.change(edit router, "POST /dialects/:dialect_id/sounds", add_sounds, options)
 }
 
 const max_name_chars = 100

@@ -12,8 +12,8 @@ import ./turns
 import ./words { NewWord, Spelling, WordRow }
 
 pub fn add_routes(edit router: http.Router<Text>) {
-  limits = http.Options { max_body: 4 << 20, cpu: 10s, time_limit: 10m }
-  turns.change(edit router, "POST /dialects/:dialect_id/imports", import_words, limits)
+  options = http.Options { max_body: 4 << 20, cpu: 10s, time_limit: 10m }
+  turns.change(edit router, "POST /dialects/:dialect_id/imports", import_words, options)
 }
 
 type NewWords = List<NewWord> where 1 <= it.size <= 10_000

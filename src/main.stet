@@ -18,6 +18,7 @@ import ./database
 import ./dialects
 import ./errors
 import ./imports
+import ./limits
 import ./previews
 import ./queries
 import ./recordings
@@ -46,7 +47,7 @@ pub fn main() {
     fail config.invalid("ADMIN_TOKEN", "it's under 16 bytes, so it could be guessed")
   }
 
-  http_config = http.Config { max_body: 65_536, staff_role: Int(Role.admin) }
+  http_config = http.Config { max_body: limits.max_body, staff_role: Int(Role.admin) }
 
   // Check the settings first, since a migration can't be undone.
   http_config.validate(host)

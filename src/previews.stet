@@ -5,15 +5,15 @@ import server/row_ids { Id }
 import server/verbs { Verbs }
 import ./access { Dialects, Linguist }
 import ./changes { Change }
-import ./dialects
 import ./fingerprints
 import ./homophones { Cursor, Entry, PageSize, Pair }
+import ./limits
 import ./plans { Tally }
 import ./surveys { Example, LockedWord, UnclearWord, WordName }
 import ./turns
 
 pub fn add_routes(edit router: http.Router<Text>) {
-  router.with(dialects.whole_dialect, group => {
+  router.with(limits.whole_dialect, group => {
     group.read("POST /dialects/:dialect_id/previews", preview_in_turn)
   })
 }

@@ -12,31 +12,24 @@ import server/row_ids { Id }
 import server/slots
 import server/verbs { Caller, Outcome }
 import ./access { Dialects }
+import ./limits
 
 const previews_at_once = 2
 
-// A request that has a time limit of its own doesn't take one of the slots that reads need.
-pub const one_edit = http.Options { time_limit: 30s }
-
 // Like `router.change`, for a route that takes the lock of the dialect at its path's :dialect_id.
+// Pass all of its limits in `options`, since those would override any from a `router.with` around
+// it.
 pub fn change<W: Caller<Text>, A: record of Input, O: row_ids.Searchable + Outcome of db.Recorded>(
   edit router: http.Router<Text>,
   route: Route<W, A>,
   handler: pure fn(W, edit Tx, ..A) -> O fails error.Error | json.Error allowing marks.InTx,
-  limits: http.Options = one_edit,
+  options: http.Options = limits.one_edit,
 ) {
   from handler
 
-  router.with(limits, group => group.writes(route.planned, call => {
-    among_writes(call.sent(), () => {
-      verbs.change_once<http.Router<Text>, W, A, O>(
-        call,
-        repeats.key_sent(call),
-        :optional,
-        (caller, edit tx) => handler(caller, edit tx, ..call.inputs<A>()),
-      )
-    })
-  }))
+  add_queued(edit router, route, options, call => {
+    run_once<W, A, O>(call, (caller, edit tx) => handler(caller, edit tx, ..call.inputs<A>()))
+  })
 }
 
 // Like `change`, for one that needs a long computation. In a transaction, that would hold up all
@@ -47,26 +40,40 @@ pub fn change_after<W: Caller<Text>, A: record of Input, P: Owned, O: row_ids.Se
   route: Route<W, A>,
   prepare: concurrent fn(http.Request, ..A) -> P? fails error.Error,
   handler: pure fn(W, edit Tx, P?, ..A) -> O fails error.Error | json.Error allowing marks.InTx,
-  limits: http.Options,
+  options: http.Options,
 ) {
   from prepare, handler
 
-  router.with(limits, group => group.writes(route.planned, call => {
-    among_writes(call.sent(), () => {
-      prepared = prepare(call.request, ..call.inputs<A>()) catch _ { none }
-      verbs.change_once<http.Router<Text>, W, A, O>(
-        call,
-        repeats.key_sent(call),
-        :optional,
-        (caller, edit tx) => handler(caller, edit tx, prepared, ..call.inputs<A>()),
-      )
-    })
+  add_queued(edit router, route, options, call => {
+    prepared = prepare(call.request, ..call.inputs<A>()) catch _ { none }
+    run_once<W, A, O>(
+      call,
+      (caller, edit tx) => handler(caller, edit tx, prepared, ..call.inputs<A>()),
+    )
+  })
+}
+
+// Adds a route that's answered only when it's first among its dialect's writes.
+fn add_queued<W: Caller<Text>, A>(
+  edit router: http.Router<Text>,
+  route: Route<W, A>,
+  options: http.Options,
+  answer: concurrent fn(http.Call<W.By>) -> http.Response fails error.Error | json.Error,
+) {
+  from answer
+
+  router.with(options, group => group.writes(route.planned, call => {
+    dialect_id = call.sent().read<Id<Dialects>>("dialect_id")
+    in_turn("writes of {dialect_id.value}", at_once: 1, () => answer(call))
   }))
 }
 
-fn among_writes<R: Owned, E>(sent: http.Sent, write: fn() -> R fails E) -> R {
-  dialect_id = sent.read<Id<Dialects>>("dialect_id")
-  in_turn("writes of {dialect_id.value}", at_once: 1, write)
+// Runs `work` in one transaction. A repeat of an idempotency key gets the first reply instead.
+fn run_once<W: Caller<Text>, A: record of Input, O: row_ids.Searchable + Outcome of db.Recorded>(
+  call: http.Call<W.By>,
+  work: pure fn(W, edit Tx) -> O fails error.Error | json.Error allowing marks.InTx,
+) -> http.Response {
+  verbs.change_once<http.Router<Text>, W, A, O>(call, repeats.key_sent(call), :optional, work)
 }
 
 // A preview takes no lock, but keeps a connection while it reads the whole dialect.

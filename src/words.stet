@@ -11,6 +11,7 @@ import server/verbs { Verbs }
 import ./access { Dialects, Editing, Linguist, Words }
 import ./dialects
 import ./errors
+import ./limits
 import ./names
 import ./phones { Pronunciation, Symbol }
 import ./turns
@@ -21,9 +22,8 @@ pub fn add_routes(edit router: http.Router<Text>) {
     group.query("GET /dialects/:dialect_id/words", list_words)
   })
 
-  router.with(http.Options { max_body: 512 << 10 }, group => {
-    turns.change(edit group, "POST /dialects/:dialect_id/words", add_word)
-  })
+  options = http.Options { ..limits.one_edit, max_body: 512 << 10 }
+  turns.change(edit router, "POST /dialects/:dialect_id/words", add_word, options)
 
   router.query("GET /dialects/:dialect_id/words/:id", show_word)
   turns.change(edit router, "DELETE /dialects/:dialect_id/words/:id", delete_word)
