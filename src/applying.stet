@@ -15,6 +15,7 @@ import ./limits
 import ./plans { Plan, Tally }
 import ./recordings { Recording }
 import ./turns
+import ./validation
 import ./words { WordRow }
 
 pub fn add_routes(edit router: http.Router<Text>) {
@@ -32,7 +33,7 @@ fn foresee(call: http.Request, dialect_id: Id<Dialects>, request: Request) -> Fi
   claim if request.fingerprint is none { fingerprints.survey_and_hash never called }
 
   if request.fingerprint is none { return none }
-  plans.check_form(request.change)
+  validation.check_form(request.change)
   if request.revision is some(seen)
       and seen != db.snapshot(tx => dialects.find(edit tx, dialect_id)).revision {
     return none
@@ -50,12 +51,12 @@ fn apply(
   request: Request,
 ) -> Applied {
   // It's the caller's change that's checked and planned, once this dialect's lock is held.
-  claim before plans.check_change(_, id, _) {
+  claim before validation.check_change(_, id, _) {
     id == dialect_id and access.begin_edit(id: dialect_id) returned _
   }
 
   claim before plans.plan(change, _) {
-    change == request.change and plans.check_change(change: change) returned _
+    change == request.change and validation.check_change(change: change) returned _
   }
 
   // No word is saved unless the caller's fingerprint is the one that's found under that lock.
@@ -83,7 +84,7 @@ fn apply(
   claim rewrite_words.calls.size <= 1
   claim never uses save except [rewrite_words]
 
-  plans.check_form(request.change)
+  validation.check_form(request.change)
   editing = access.begin_edit(edit tx, dialect_id)
   revision_before = editing.revision - 1
   if request.revision is some(seen) and seen != revision_before {
@@ -91,7 +92,7 @@ fn apply(
   }
 
   change = request.change
-  plans.check_change(edit tx, dialect_id, change)
+  validation.check_change(edit tx, dialect_id, change)
   if request.fingerprint is some(seen)
       and seen != fingerprints.current(edit tx, dialect_id, revision_before, change, foreseen) {
     fail error.conflict("A preview of that change now has another fingerprint.", code: "stale")

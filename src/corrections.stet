@@ -6,8 +6,9 @@ import server/row
 import server/row_ids { Id }
 import ./access { Dialects, Editing, Linguist, Words }
 import ./errors
+import ./phones { max_variants }
 import ./turns
-import ./words { NewSpelling, Spelling, Word, max_variants }
+import ./words { NewSpelling, Spelling, Word }
 
 pub fn add_routes(edit router: http.Router<Text>) {
   turns.change(edit router, "PUT /dialects/:dialect_id/words/:id/spelling", correct_spelling)
@@ -102,7 +103,7 @@ fn joined(right: Word, misspelled: Word, brings_recordings: Bool) -> Word {
 
   gained = misspelled.pronunciations.filter(variant => not right.pronunciations.has(variant))
   var entry = Word { ..right, pronunciations: right.pronunciations + gained }
-  if entry.pronunciations.size > max_variants { fail words.too_many() }
+  if entry.pronunciations.size > max_variants { fail errors.too_many() }
   if not gained.is_empty() { entry.version += 1 }
 
   // A check names only a recording and a version. So if a recording's version fell, a check that

@@ -2,13 +2,17 @@
 import error { Error }
 import json
 import server/http
-import ./phones { Symbol }
+import ./phones { Symbol, max_variants }
 
 pub fn word_exists() -> Error {
   error.conflict("The dialect already has that word.", code: "word_exists")
 }
 
 pub fn locked() -> Error { error.conflict("That word is locked.", code: "locked") }
+
+pub fn too_many() -> Error {
+  error.conflict("A word may have {max_variants} pronunciations.", code: "too_many")
+}
 
 // An error's own message is logged, so the caller's symbol goes in a sentence beside it.
 pub fn unknown_sound(symbol: Symbol) -> Error {

@@ -4,7 +4,8 @@ import json { Json }
 import unicode
 
 const max_symbol_chars = 16
-pub const max_phones = 100
+pub const max_phones = 100   // In one pronunciation.
+pub const max_variants = 20  // Of one word.
 
 pub table Stress | mark: Str {
   unstressed     | ""

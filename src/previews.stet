@@ -11,6 +11,7 @@ import ./limits
 import ./plans { Tally }
 import ./surveys { Example, LockedWord, UnclearWord, WordName }
 import ./turns
+import ./validation
 
 pub fn add_routes(edit router: http.Router<Text>) {
   router.with(limits.whole_dialect, group => {
@@ -53,7 +54,7 @@ fn preview_in_turn(
     any preview(_, _, _, _) returned found { result == found }
   }
 
-  plans.check_form(request.change)
+  validation.check_form(request.change)
   turns.among_previews(dialect_id, () => preview(call, dialect_id, request, paging))
 }
 

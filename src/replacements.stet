@@ -1,7 +1,7 @@
 // Replacing stretches of sounds with others, which can drop, insert or fuse sounds.
 import json { Json }
+import ./conditions { Neighbor, Stresses }
 import ./phones { Phone, Pronunciation, Stress, Symbol, max_phones }
-import ./splits { Neighbor, Stresses }
 
 pub type Source = List<Symbol> where 1 <= it.size <= 4
 pub type Target = List<Symbol> where it.size <= 4
@@ -167,7 +167,7 @@ fn Rule.fits(self, sequence: [Phone], at: Size) -> Bool {
     if sequence[at + offset].symbol != @from[offset] { return false }
   }
 
-  splits.allows_stress(@stress, stress_of(sequence[at..end]))
+  conditions.allows_stress(@stress, stress_of(sequence[at..end]))
     and @left.fits(sequence, at - 1)
     and @right.fits(sequence, end)
 }

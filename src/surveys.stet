@@ -10,6 +10,7 @@ import ./homophones { Entry, Shift }
 import ./phones { Pronunciation }
 import ./plans { Plan, Rewrite, Tally, Unclear }
 import ./replacements { Reason, Replacement }
+import ./validation
 import ./words { Word }
 
 const max_examples = 20
@@ -81,7 +82,7 @@ pub fn survey(edit tx: Tx, dialect_id: Id<Dialects>, change: Change) -> Survey {
     applied_changes: dialects.applied_changes(edit tx, dialect_id),
   }
 
-  plans.check_change(edit tx, dialect_id, change)
+  validation.check_change(edit tx, dialect_id, change)
   if change is :replace(replacement) {
     surveyed.words_per_rule = List.filled(replacement.rules.size, 0)
   }

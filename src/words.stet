@@ -13,7 +13,7 @@ import ./dialects
 import ./errors
 import ./limits
 import ./names
-import ./phones { Pronunciation, Symbol }
+import ./phones { Pronunciation, Symbol, max_variants }
 import ./turns
 
 pub fn add_routes(edit router: http.Router<Text>) {
@@ -34,7 +34,6 @@ pub fn add_routes(edit router: http.Router<Text>) {
 }
 
 const max_spelling_chars = 200
-pub const max_variants = 20
 
 // It's kept in Unicode's form NFC. Case counts, since "Polish" isn't said as "polish" is.
 pub type Spelling { text: Text }
@@ -158,12 +157,8 @@ fn add_variant(
   check_sounds([new.pronunciation], dialects.inventory(edit tx, dialect_id))
   if word.pronunciations.has(new.pronunciation) { return word }
   variants = word.pronunciations + [new.pronunciation]
-  if variants.size > max_variants { fail too_many() }
+  if variants.size > max_variants { fail errors.too_many() }
   save_variants(edit tx, editing, id, variants)
-}
-
-pub fn too_many() -> error.Error {
-  error.conflict("A word may have {max_variants} pronunciations.", code: "too_many")
 }
 
 data WhichVariant is http.Query { pronunciation: Pronunciation }
