@@ -44,7 +44,7 @@ pub Name is FromText {
 
   fn read(text: Str) -> Name? {
     tidied = try names.tidy(text, max_name_chars)
-    if tidied.is_blank() or names.hides_a_character(tidied) { none } else { Name { text: tidied } }
+    if names.is_allowed(tidied) { Name { text: tidied } } else { none }
   }
 }
 

@@ -52,8 +52,7 @@ pub Spelling is FromText {
 
 // Looking a word up takes any spelling, so that it finds one that was saved without this rule.
 pub type NewSpelling = Spelling
-  where not it.text.is_blank() and not names.hides_a_character(it.text),
-    "must not be blank, and have no control or invisible character"
+  where names.is_allowed(it.text), "must not be blank, and have no control or invisible character"
 
 pub data Word is Json, Row {
   id: Id<Words>,
