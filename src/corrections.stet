@@ -119,6 +119,9 @@ fn joined(right: Word, misspelled: Word, brings_recordings: Bool) -> Word {
   entry
 }
 
+// The database wants each rise of a version accounted for (version_counts_alterations_and_skips).
+// It allows one if the pronunciations are altered, so the rest of the rise is added to
+// `skipped_versions`. On the right of each `=`, a column still has its old value.
 fn save_join(edit tx: Tx, editing: Editing, entry: Word, misspelled_id: Id<Words>) {
   tx.must_change("""
     update {editing.words()}

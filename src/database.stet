@@ -1,4 +1,16 @@
 // The tables, and the rules that the database itself keeps.
+//
+// The migrations are a history, so they include three rules that were later dropped, each marked
+// "Dropped below". Apart from the tables' keys, these are the rules in force:
+// - word_has_pronunciation, variant_has_sounds: a word has a pronunciation, and none is empty.
+// - word_uses_inventory (the trigger): a word uses only its dialect's sounds.
+// - locked_word_is_unchanged, locked_word_keeps_its_spelling, locked_word_is_kept: a locked word
+//   isn't altered, respelled or deleted.
+// - version_counts_alterations_and_skips: a word's version rises by one when its pronunciations are
+//   altered, and otherwise only by the versions that are counted as skipped.
+// - recording_is_of_a_variant (the trigger), unlinked_needs_check: a recording is linked to one of
+//   its word's variants, or else to none and is marked.
+// - relinked_recording_is_marked: a write that changes a recording's pronunciation marks it.
 import server/db
 import server/db_rules
 import server/idempotency_sql
@@ -6,7 +18,7 @@ import server/idempotency_sql
 pub type Migrations {}
 
 // At startup the server runs any of these that it hasn't run before. To change a table, add a step
-// at the end, and never edit one that has run.
+// at the end, and never edit one that has run. If it adds or drops a rule, mend the list above.
 pub Migrations is db.Schema {
   steps = [
     // Another app has another id, so neither starts on the other's database.
@@ -56,6 +68,7 @@ pub Migrations is db.Schema {
         create index word_by_dialect on word (dialect_id, id)
         """,
     ),
+    // Dropped below, and replaced by the trigger of the same name.
     db_rules.always(
       "word_uses_inventory",
       "word",
@@ -90,6 +103,7 @@ pub Migrations is db.Schema {
         create index recording_by_dialect on recording (dialect_id, id)
         """,
     ),
+    // Dropped below, and replaced by the trigger of the same name.
     db_rules.always(
       "recording_is_of_a_variant",
       "recording",
@@ -116,6 +130,7 @@ pub Migrations is db.Schema {
     // An older build would take a check that names no version.
     db.step("add_word_version", "alter table word add version bigint not null default 1")
       .block_rollback(),
+    // Dropped below, and replaced by version_counts_alterations_and_skips.
     db_rules.on_update(
       "version_counts_alterations",
       "word",
@@ -255,6 +270,7 @@ pub Migrations is db.Schema {
         initially deferred for each row execute function recording_is_of_a_variant()
         """,
     ),
+    // These drop only the two rules from db_rules. The triggers of the same names stay in force.
     db_rules.drop("word_uses_inventory"),
     db_rules.drop("recording_is_of_a_variant"),
   ]
