@@ -46,8 +46,6 @@ These are the ones that neither SPEC.md nor README.md gives.
 - A copy keeps each lock and its holder. It has recordings of its own, with the same audio and marks.
 - A recording whose variant is dropped or deleted stays with its word, linked to no variant, until a
   check names one.
-- A recording that was made before a change and added after it has no mark, if its variant is still
-  there.
 
 ### Changes
 - A split's `into` may be another of the inventory's sounds, which is a conditioned merger.
@@ -58,7 +56,6 @@ These are the ones that neither SPEC.md nor README.md gives.
 - A word with an unclear pronunciation is never `stranded`, whatever becomes of its other variants.
 
 ### Previews and fingerprints
-- Two words are indistinguishable when they share a pronunciation, stress included.
 - A preview's pairs treat locked words as if they were unlocked. Its counts and examples leave out
   the words that are in the way.
 - Each page of a preview is worked out afresh. Pages with the same `fingerprint` agree about the
