@@ -369,13 +369,14 @@ proof fn stretch_keeps_its_mark(rule: Rule, stretch: [Phone]) {
   if stress is :unstressed {
     prove marks_of(stretch).is_empty()
   } else {
-    // The stretch has just this one mark, and so has what's written, at `stress_at`.
     prove marks_of(stretch).has(stress)
-    prove marks_of(stretch) == [stress]
+    prove marks_of(stretch) == [stress]  // The stretch has just this one mark.
+
+    // What's written has it at `stress_at`, and none on either side.
     at = rule.stress_at else 0
-    prove written == written[..at] + [written[at]] + written[at + 1..]
+    prove written == written[..at] + [written[at]] + written[at + 1..]  // Cut it there.
     prove marks_of(written[..at]).is_empty() and marks_of(written[at + 1..]).is_empty()
-    prove marks_of(written) == [stress]
+    prove marks_of(written) == [stress]  // So the two have the same marks.
   }
 }
 
